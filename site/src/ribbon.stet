@@ -1,0 +1,70 @@
+// A mouse's chromosomes, laid end to end as a ribbon of two strands, and how they're handed down.
+import json { Json }
+import random { Rng }
+import ./family { Family }
+
+pub const chromosome_count = 3
+pub const chromosome_size = 6
+pub const stretch_count = chromosome_count * chromosome_size
+
+pub type Position = Int where 0 <= it < stretch_count
+
+// One founder's stretch at one position. The quilt has a square for each.
+pub data Patch { family: Family, position: Position }
+pub Patch is Json
+
+// A strand says which founder each of its stretches came from.
+pub type Strand = List<Family> where it.size == stretch_count
+pub data Ribbon { from_mother: Strand, from_father: Strand }
+
+pub fn Ribbon.solid(family: Family) -> Ribbon {
+  claim every patch: Patch { result.carries(patch) == (patch.family == family) }
+
+  strand = List.filled(stretch_count, family)
+  Ribbon { from_mother: strand, from_father: strand }
+}
+
+pub fn Ribbon.carries(self, patch: Patch) -> Bool {
+  @from_mother[patch.position] == patch.family or @from_father[patch.position] == patch.family
+}
+
+// Whether every stretch of the strand is at the same position in the parent's ribbon.
+pub spec fn comes_from(strand: Strand, parent: Ribbon) -> Bool {
+  every at in 0..stretch_count {
+    strand[at] == parent.from_mother[at] or strand[at] == parent.from_father[at]
+  }
+}
+
+// Makes the strand that a parent gives to one pup. Each chromosome starts on either of the parent's
+// strands, and may cross over to the other once.
+pub fn Ribbon.shuffle(self, edit rng: Rng) -> Strand {
+  claim comes_from(result, self)
+
+  starts = List.filled_by(chromosome_count, _ => rng.below(2) == 0)
+  crossings = List.filled_by(chromosome_count, _ => rng.below(chromosome_size))
+  List.filled_by(stretch_count, at => {
+    chromosome = at / chromosome_size
+    has_crossed = at % chromosome_size >= crossings[chromosome]
+    if starts[chromosome] == has_crossed { @from_mother[at] } else { @from_father[at] }
+  })
+}
+
+// Every patch of the quilt, family by family.
+pub fn all_patches() -> List<Patch> {
+  claim every patch: Patch { result.has(patch) }
+
+  Family.all.flat_map(family => patches_of(family))
+}
+
+pub fn patches_of(family: Family) -> List<Patch> {
+  claim every position: Position { result.has(Patch { family, position }) }
+
+  List.filled_by(stretch_count, position => Patch { family, position })
+}
+
+// A position's name is its chromosome's letter and a number, from A1 to C6.
+pub fn position_label(position: Position) -> Text {
+  "{["A", "B", "C"][position / chromosome_size]}{position % chromosome_size + 1}"
+}
+
+pub fn Patch.label(self) -> Text { "{@family.label} {position_label(@position)}" }
