@@ -1,4 +1,5 @@
 // The record of every mouse that has lived in the boot, and of how they're related.
+import json { Json }
 import random { Rng }
 import ./family { Family, Sex }
 import ./names
@@ -8,6 +9,7 @@ import ./ribbon { Patch, Ribbon, comes_from }
 pub type Id = Size
 
 pub data Pair { mother: Id, father: Id }
+pub Pair is Json
 
 pub data Mouse { name: Text, sex: Sex, parents: Pair?, ribbon: Ribbon, born: Int, is_frail: Bool }
 

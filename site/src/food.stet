@@ -1,0 +1,49 @@
+// The crumbs that fall from the giant's table, and what they do for a litter.
+import json { Json }
+import random
+import ./pedigree { Kinship, Pair, certain }
+
+pub const largest_litter = 4
+pub const cheese_cost = 2
+
+pub table Harvest | crumbs: Int | label: Str {
+  lean            | 5           | "lean"
+  fair            | 8           | "fair"
+  rich            | 11          | "rich"
+}
+
+// The first harvest is always fair. Births draw on the streams from 0 up, so these go down from 0.
+pub fn harvest_in(seed: Int, generation: Int) -> Harvest {
+  if generation == 1 { return :fair }
+  var rng = random.stream(seed, -generation)
+  [Harvest.lean, :fair, :fair, :rich][rng.below(4)]
+}
+
+pub type LitterSize = Int where 1 <= it <= largest_litter
+
+// A match, and the food that's been set aside for it.
+pub data Nest { pair: Pair, pups: LitterSize, has_cheese: Bool }
+pub Nest is Json
+
+// Each pup takes one crumb.
+pub fn Nest.cost(self) -> Int {
+  @pups + (if @has_cheese { cheese_cost } else { 0 })
+}
+
+// The chance in a hundred that a pup is born frail, given its parents' kinship.
+pub fn frailty(kinship: Kinship, has_cheese: Bool) -> Int {
+  claim 0 <= result <= 90
+
+  percent = min(300 * kinship / certain, 90)
+  if has_cheese { percent / 2 } else { percent }
+}
+
+pub proof fn closer_kin_have_frailer_litters(far: Kinship, close: Kinship, has_cheese: Bool) {
+  claim if far <= close { frailty(far, has_cheese) <= frailty(close, has_cheese) }
+  claim frailty(close, true) <= frailty(close, false)
+}
+
+expect frailty(0, false) == 0
+expect frailty(certain / 16, false) == 18
+expect frailty(certain / 16, true) == 9
+expect frailty(certain / 2, false) == 90
