@@ -1,22 +1,36 @@
 // The boot and who lives in it. Each generation has a spring, when matches are made, and an autumn,
 // when the pups have grown and there aren't enough beds.
-import random { Rng }
+import json { Json }
+import random
 import ./family { Sex }
 import ./food { Nest }
 import ./pedigree { Id, Mouse, Pair, Pedigree }
-import ./ribbon { Patch }
+import ./ribbon { Patch, all_patches }
 
+pub const bed_count = 16
 pub const nest_count = 4
+pub const generation_count = 20
 
 // How many springs a mouse sees after the one that it was born in.
 pub const hardy_springs = 3
 pub const frail_springs = 1
 
-pub type Season = spring | autumn
+pub type Season = spring | autumn | over
 
-pub data Resident { key id: Id, last_generation: Int }
+pub data Resident { key id: Id, last_generation: Int, has_had_supper: Bool = false }
+pub data Departure { id: Id, generation: Int, is_retired: Bool }
 
-pub type Refusal = wrong_season | bad_plan
+// A move that sends mice away lists the patches that the player has been warned will go with them.
+pub type Move =
+  | plan(List<Nest>)
+  | welcome_litters
+  | serve_supper(Id)
+  | move_away(ids: List<Id>, warned: List<Patch>)
+  | end_generation(warned: List<Patch>)
+
+pub Move is Json
+
+pub type Refusal = wrong_season | not_allowed | too_few_beds | needs_warning
 
 pub type Boot {
   pub readonly seed: Int,
@@ -24,12 +38,16 @@ pub type Boot {
   pub readonly season: Season,
   pub readonly pedigree: Pedigree,
   pub readonly residents: List<Resident>,
+  pub readonly departures: List<Departure> = [],
   pub readonly nests: List<Nest>,
   pub readonly pantry: Int,
 }
   claim every resident in @residents { resident.id < @pedigree.mice.size }
   claim every nest in @nests { is_eligible(@pedigree, @residents, nest.pair) }
   claim @season == :spring or @nests.is_empty()
+  claim 1 <= @generation <= generation_count
+  // Only in autumn can a mouse be without a bed.
+  claim @season == :autumn or @residents.size <= bed_count
   // No food is promised that isn't there.
   claim 0 <= @nests.sum(nest => nest.cost()) <= @pantry
 
@@ -80,28 +98,160 @@ pub fn Boot.allows(self, nests: [Nest]) -> Bool {
 
 fn share_a_mouse(a: Pair, b: Pair) -> Bool { a.mother == b.mother or a.father == b.father }
 
-pub fn Boot.plan(edit self, nests: [Nest]) {
-  if @season != :spring { fail Refusal.wrong_season }
-  if not @allows(nests) { fail Refusal.bad_plan }
+// In the autumn of its last generation, a mouse packs to retire to the meadow.
+pub fn Boot.is_packing(self, resident: Resident) -> Bool {
+  @season == :autumn and resident.last_generation <= @generation
+}
+
+pub fn Boot.packing(self) -> List<Id> {
+  @residents.filter(resident => @is_packing(resident)).map(resident => resident.id)
+}
+
+pub fn Boot.staying(self) -> List<Id> {
+  @residents.filter(resident => not @is_packing(resident)).map(resident => resident.id)
+}
+
+pub fn Boot.beds_short(self) -> Int { max(@staying().size - bed_count, 0) }
+
+// The patches that these mice carry, and that no other mouse who's staying does.
+pub fn Boot.at_stake(self, ids: [Id]) -> List<Patch> {
+  claim every patch: Patch {
+    result.has(patch)
+      == (ids.any(id => @pedigree.carries(id, patch)) and not @is_kept_without(ids, patch))
+  }
+
+  all_patches().filter(patch => {
+    ids.any(id => @pedigree.carries(id, patch)) and not @is_kept_without(ids, patch)
+  })
+}
+
+fn Boot.is_kept_without(self, ids: [Id], patch: Patch) -> Bool {
+  @residents.any(resident => {
+    @pedigree.carries(resident.id, patch) and not @is_packing(resident) and not ids.has(resident.id)
+  })
+}
+
+pub fn Boot.can_have_supper(self, resident: Resident) -> Bool {
+  @is_packing(resident) and not resident.has_had_supper and @pantry >= food.supper_cost
+}
+
+// This is the only way to change a boot.
+pub fn Boot.play(edit self, move: Move) {
+  claim if fails { identical(self, old self) }
+
+  // Nothing is ever lost without a warning that names it.
+  claim every patch: Patch {
+    if old @is_alive(patch) and not @is_alive(patch) { warnings_in(move).has(patch) }
+  }
+
+  // What's lost never comes back.
+  claim every patch: Patch {
+    if @is_alive(patch) { old @is_alive(patch) }
+  }
+
+  is_spring_move = move is :plan(_) | :welcome_litters
+  if @season != (if is_spring_move { :spring } else { :autumn }) { fail Refusal.wrong_season }
+  match move {
+    :plan(nests) => @plan(nests)
+    :welcome_litters => @welcome_litters()
+    :serve_supper(id) => @serve_supper(id)
+    :move_away(ids, warned) => @move_away(ids, warned)
+    :end_generation(warned) => @end_generation(warned)
+  }
+}
+
+spec fn warnings_in(move: Move) -> [Patch] {
+  match move {
+    :move_away(_, warned) | :end_generation(warned) => warned
+    else => []
+  }
+}
+
+fn Boot.plan(edit self, nests: [Nest]) {
+  require @season == :spring
+
+  if not @allows(nests) { fail Refusal.not_allowed }
   @nests = nests
 }
 
-pub fn Boot.welcome_litters(edit self) {
-  if @season != :spring { fail Refusal.wrong_season }
+fn Boot.welcome_litters(edit self) {
+  claim every patch: Patch { @is_alive(patch) == old @is_alive(patch) }
+
   var rng = random.stream(@seed, @generation)
   @pantry = @spare_crumbs()
-  for nest in replace(edit @nests, []) {
-    // A litter's pups are does and bucks by turns, so that luck alone can't leave the boot with
-    // one.
-    var sex: Sex = if rng.below(2) == 0 { :doe } else { :buck }
-    for _ in 0..nest.pups {
-      is_frail = rng.below(100) < @frailty(nest.pair, nest.has_cheese)
-      id = @pedigree.add_pup(nest.pair, sex, @generation, is_frail, edit rng)
-      springs = if is_frail { frail_springs } else { hardy_springs }
-      @residents.push(Resident { id, last_generation: @generation + springs })
-      sex = if sex == :doe { :buck } else { :doe }
-    }
+  births = replace(edit @nests, []).flat_map(nest => List.filled(nest.pups, nest))
+  @season = :autumn
+
+  // Pups are does and bucks by turns, so that luck alone can't leave the boot short of either.
+  first = rng.below(2)
+  for turn, nest in births {
+    invariant @season == :autumn
+    invariant every birth in births { @is_home(birth.pair.mother) and @is_home(birth.pair.father) }
+    invariant every patch: Patch { @is_alive(patch) == old @is_alive(patch) }
+
+    @welcome_pup(nest, if turn % 2 == first { :doe } else { :buck }, edit rng)
+  }
+}
+
+fn Boot.welcome_pup(edit self, nest: Nest, sex: Sex, edit rng: random.Rng) {
+  proved require @season == :autumn and @is_home(nest.pair.mother) and @is_home(nest.pair.father)
+  claim @season == :autumn
+  claim every id: Id {
+    if old @is_home(id) { @is_home(id) }
   }
 
-  @season = :autumn
+  claim every patch: Patch { @is_alive(patch) == old @is_alive(patch) }
+
+  is_frail = rng.below(100) < @frailty(nest.pair, nest.has_cheese)
+  id = @pedigree.add_pup(nest.pair, sex, @generation, is_frail, edit rng)
+  springs = if is_frail { frail_springs } else { hardy_springs }
+  @residents.push(Resident { id, last_generation: @generation + springs })
+}
+
+// A supper keeps a mouse who's packing for one more generation.
+fn Boot.serve_supper(edit self, id: Id) {
+  at = @residents.find_where(resident => resident.id == id) else fail Refusal.not_allowed
+  if not @can_have_supper(@residents[at]) { fail Refusal.not_allowed }
+  @pantry -= food.supper_cost
+  @residents[at] = Resident { id, last_generation: @generation + 1, has_had_supper: true }
+}
+
+fn Boot.move_away(edit self, ids: [Id], warned: [Patch]) {
+  require @season == :autumn
+
+  staying = @staying()
+  if not ids.all(id => staying.has(id)) { fail Refusal.not_allowed }
+  @say_goodbye(ids, warned)
+}
+
+fn Boot.end_generation(edit self, warned: [Patch]) {
+  require @season == :autumn
+
+  if @beds_short() > 0 { fail Refusal.too_few_beds }
+  leaving = @packing()
+  prove every resident in @residents {
+    if @is_packing(resident) { leaving.has(resident.id) }
+  }
+
+  prove @residents.count(resident => not leaving.has(resident.id)) <= @staying().size
+  @say_goodbye(leaving, warned)
+  if @generation == generation_count or @residents.is_empty() {
+    @season = :over
+  } else {
+    @generation += 1
+    @season = :spring
+    @pantry += food.harvest_in(@seed, @generation).crumbs
+  }
+}
+
+fn Boot.say_goodbye(edit self, ids: [Id], warned: [Patch]) {
+  require @season == :autumn
+
+  if not @at_stake(ids).all(patch => warned.has(patch)) { fail Refusal.needs_warning }
+  leaving = @residents.filter(resident => ids.has(resident.id))
+  @departures += leaving.map(resident => {
+    Departure { id: resident.id, generation: @generation, is_retired: @is_packing(resident) }
+  })
+
+  @residents.retain(resident => not ids.has(resident.id))
 }

@@ -1,5 +1,6 @@
 import ./family { Family }
 import ./food { LitterSize }
+import ./ribbon { patches_of }
 
 // A founder's id is its family's place in the table.
 fn nest(mother: Family, father: Family, pups: LitterSize, has_cheese: Bool = false) -> Nest {
@@ -8,9 +9,9 @@ fn nest(mother: Family, father: Family, pups: LitterSize, has_cheese: Bool = fal
 
 test "a litter has the pups that it was fed for, and its crumbs are spent" {
   var boot = Boot(1)
-  boot.plan([nest(:poppy, :rowan, 3), nest(:fern, :yew, 1, has_cheese: true)])
+  boot.play(:plan([nest(:poppy, :rowan, 3), nest(:fern, :yew, 1, has_cheese: true)]))
   expect boot.spare_crumbs() == 2
-  boot.welcome_litters()
+  boot.play(:welcome_litters)
 
   pups = boot.pedigree.mice[11..]
   expect pups.map(pup => pup.parents?.mother) == [0, 0, 0, 3]
@@ -19,8 +20,8 @@ test "a litter has the pups that it was fed for, and its crumbs are spent" {
   expect pups[3].ribbon.from_mother.all(family => family == :fern)
   expect pups[3].ribbon.from_father.all(family => family == :yew)
   expect boot.residents.size == 15 and boot.pantry == 2
-  expect boot.welcome_litters() fails Refusal.wrong_season
-  expect boot.plan([]) fails Refusal.wrong_season
+  expect boot.play(:welcome_litters) fails Refusal.wrong_season
+  expect boot.play(:plan([])) fails Refusal.wrong_season
 }
 
 test "a plan needs a doe and a buck to each nest, and food for them all" {
@@ -39,8 +40,70 @@ test "a plan needs a doe and a buck to each nest, and food for them all" {
     Nest { pair: Pair { mother: 0, father: 99 }, pups: 1, has_cheese: false },
   ])
   expect boot.allows([nest(:poppy, :rowan, 4), nest(:fern, :yew, 4)])
-  expect boot.plan([
+  expect boot.play(:plan([
     nest(:poppy, :rowan, 4),
     nest(:fern, :yew, 3, has_cheese: true),
-  ]) fails Refusal.bad_plan
+  ])) fails Refusal.not_allowed
+}
+
+// Eleven founders, and then pups 11 to 14 of Poppy and Rowan and 15 to 18 of Fern and Yew.
+fn crowded_autumn() -> Boot {
+  var boot = Boot(1)
+  boot.play(:plan([nest(:poppy, :rowan, 4), nest(:fern, :yew, 4)]))
+  boot.play(:welcome_litters)
+  boot
+}
+
+fn pass_generation(edit boot: Boot) {
+  boot.play(:welcome_litters)
+  boot.play(:end_generation(all_patches()))
+}
+
+test "a generation can't end until everyone has a bed" {
+  var boot = crowded_autumn()
+  expect boot.beds_short() == 3
+  boot.play(:move_away([11, 12], []))
+  expect boot.play(:end_generation([])) fails Refusal.too_few_beds
+  expect boot.play(:move_away([12], [])) fails Refusal.not_allowed
+  boot.play(:move_away([15], []))
+  boot.play(:end_generation([]))
+  expect boot.generation == 2 and boot.season == :spring and boot.residents.size == 16
+  expect boot.pantry == food.harvest_in(1, 2).crumbs
+}
+
+test "a last carrier leaves only after a warning about all that it carries" {
+  var boot = crowded_autumn()
+  violet = Int(Family.violet)
+  hers = patches_of(:violet)
+  expect boot.at_stake([violet]) == hers
+  expect boot.play(:move_away([violet], [])) fails Refusal.needs_warning
+  expect boot.play(:move_away([violet], hers[1..])) fails Refusal.needs_warning
+  boot.play(:move_away([violet], hers))
+  expect not hers.any(patch => boot.is_alive(patch))
+}
+
+test "mice that are the last carriers between them need a warning too" {
+  boot = crowded_autumn()
+  expect boot.at_stake([0]).is_empty() and boot.at_stake([11, 12, 13, 14]).is_empty()
+  expect boot.at_stake([0, 11, 12, 13, 14]) == patches_of(:poppy)
+}
+
+test "the founders retire after three springs, and a supper keeps one for a fourth" {
+  var boot = Boot(1)
+  for _ in 0..2 { pass_generation(edit boot) }
+  boot.play(:welcome_litters)
+  expect boot.packing().size == 11
+  expect boot.play(:end_generation([])) fails Refusal.needs_warning
+
+  pantry = boot.pantry
+  boot.play(:serve_supper(4))
+  expect boot.pantry == pantry - 2 and boot.staying() == [4]
+  expect boot.play(:serve_supper(4)) fails Refusal.not_allowed
+  boot.play(:end_generation(boot.at_stake(boot.packing())))
+  expect boot.staying() == [4]
+
+  boot.play(:welcome_litters)
+  expect boot.play(:serve_supper(4)) fails Refusal.not_allowed
+  boot.play(:end_generation(patches_of(:yew)))
+  expect boot.season == :over and boot.generation == 4 and boot.departures.size == 11
 }

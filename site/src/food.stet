@@ -5,6 +5,7 @@ import ./pedigree { Kinship, Pair, certain }
 
 pub const largest_litter = 4
 pub const cheese_cost = 2
+pub const supper_cost = 2
 
 pub table Harvest | crumbs: Int | label: Str {
   lean            | 5           | "lean"
