@@ -1,0 +1,120 @@
+// The matchmaker ranks the pairs that could be matched, and will plan a season if she's asked to.
+import ./boot { Boot, nest_count }
+import ./food { Nest }
+import ./pedigree { Id, Kinship, Pair }
+
+const usual_litter = 2
+
+// `treasures` counts the patches that either mouse is the last carrier of.
+pub data Match { key pair: Pair, kinship: Kinship, treasures: Int }
+
+// Every eligible pair of mice that are still single, least related first. Between pairs that are
+// equally related, the one with more to lose comes first.
+pub fn ranking(boot: Boot) -> List<Match> {
+  claim every found in result { is_open(boot, found.pair) }
+  claim every pair: Pair {
+    if is_open(boot, pair) { result.any(found => found.pair == pair) }
+  }
+
+  claim every found in result {
+    found.kinship == boot.pedigree.kinship(found.pair.mother, found.pair.father)
+  }
+
+  claim every at in 1..result.size { result[at - 1].kinship <= result[at].kinship }
+
+  // She never suggests siblings or direct ancestors.
+  claim every found in result {
+    not boot.pedigree.are_too_close(found.pair.mother, found.pair.father)
+  }
+
+  treasures = Map.of(boot.residents, resident => (resident.id, boot.at_stake([resident.id]).size))
+  open_pairs(boot)
+    .map(pair => Match {
+      pair,
+      kinship: boot.pedigree.kinship(pair.mother, pair.father),
+      treasures: treasures[pair.mother] + treasures[pair.father],
+    })
+    .sorted_by(found => (found.kinship, -found.treasures))
+}
+
+fn open_pairs(boot: Boot) -> List<Pair> {
+  claim every pair: Pair { result.has(pair) == is_open(boot, pair) }
+
+  ids = boot.residents.map(resident => resident.id)
+  all_pairs(ids).filter(pair => is_open(boot, pair))
+}
+
+fn all_pairs(ids: [Id]) -> List<Pair> {
+  claim every pair: Pair {
+    if ids.has(pair.mother) and ids.has(pair.father) { result.has(pair) }
+  }
+
+  ids.flat_map(mother => ids.map(father => Pair { mother, father }))
+}
+
+fn is_open(boot: Boot, pair: Pair) -> Bool {
+  boot.is_eligible(pair) and not boot.is_matched(pair.mother) and not boot.is_matched(pair.father)
+}
+
+// This spring's nests with one more, or none if there's no nest or no crumb to spare for it.
+pub fn nests_with(boot: Boot, pair: Pair) -> List<Nest>? {
+  pups = try food.LitterSize.of(min(usual_litter, boot.spare_crumbs()))
+  nests = boot.nests + [Nest { pair, pups, has_cheese: false }]
+  if boot.allows(nests) { nests } else { none }
+}
+
+// Fills the empty nests from the top of the ranking.
+pub fn suggested_nests(take boot: Boot) -> List<Nest> {
+  for found in ranking(boot) {
+    if nests_with(boot, found.pair) is some(nests) {
+      boot.play(:plan(nests)) catch _ { panic("the boot refused nests that it allows") }
+    }
+  }
+
+  boot.nests
+}
+
+// The mice that are staying, apart from those who are `going`, starting with the one who would take
+// least away. Between equals, the one with least time left comes first.
+pub fn easiest_to_spare(boot: Boot, going: [Id]) -> List<Id> {
+  boot.residents
+    .filter(resident => not boot.is_packing(resident) and not going.has(resident.id))
+    .map(
+      resident => (boot.at_stake(going + [resident.id]).size, resident.last_generation, resident.id)
+    )
+    .sorted()
+    .map(((_, _, id)) => id)
+}
+
+// Just enough mice to give the rest a bed. She keeps a doe and a buck for each nest if she can.
+pub fn suggested_leavers(boot: Boot) -> List<Id> {
+  var going = List<Id>()
+  for _ in 0..boot.beds_short() {
+    choices = easiest_to_spare(boot, going)
+    plentiful = choices.first_where(id => {
+      choices.count(other => boot.mouse(other).sex == boot.mouse(id).sex) > nest_count
+    })
+
+    going.push(plentiful else choices[0])
+  }
+
+  going
+}
+
+// The game as it ends if the matchmaker makes every choice. She never serves cheese or supper.
+pub fn play_alone(seed: Int) -> Boot {
+  var boot = Boot(seed)
+  while boot.season != :over {
+    play_generation(edit boot) catch _ { panic("the boot refused the matchmaker's advice") }
+  }
+
+  boot
+}
+
+fn play_generation(edit boot: Boot) {
+  boot.play(:plan(suggested_nests(boot)))
+  boot.play(:welcome_litters)
+  leavers = suggested_leavers(boot)
+  boot.play(:move_away(leavers, boot.at_stake(leavers)))
+  boot.play(:end_generation(boot.at_stake(boot.packing())))
+}
