@@ -111,7 +111,7 @@ pub fn play_alone(seed: Int) -> Boot {
   boot
 }
 
-fn play_generation(edit boot: Boot) {
+pub fn play_generation(edit boot: Boot) {
   boot.play(:plan(suggested_nests(boot)))
   boot.play(:welcome_litters)
   leavers = suggested_leavers(boot)

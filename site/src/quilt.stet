@@ -1,0 +1,105 @@
+// What has become of each founder's stretches.
+import ./boot { Boot, Departure }
+import ./family { Family }
+import ./pedigree { Id, Pedigree }
+import ./ribbon { Patch, all_patches }
+
+// A patch is slipping away if the only mice who carry it are packing. A lost patch remembers when
+// its last carrier left.
+pub type Fate = shared(List<Id>) | last(Id) | slipping(List<Id>) | lost(Departure)
+
+pub data Square { key patch: Patch, fate: Fate }
+pub data Quilt { squares: List<Square> }
+
+pub fn of(boot: Boot) -> Quilt {
+  claim every patch: Patch { result.squares.any(square => square.patch == patch) }
+  claim every square in result.squares { square.survives() == boot.is_alive(square.patch) }
+
+  // A mouse that's named as the last carrier has the patch, and nobody else who's staying does.
+  claim every square in result.squares {
+    if square.fate is :last(carrier) {
+      boot.staying().has(carrier) and every id in boot.staying() {
+        boot.pedigree.carries(id, square.patch) == (id == carrier)
+      }
+    }
+  }
+
+  prove every id: Id {
+    boot.is_home(id) == (boot.staying().has(id) or boot.packing().has(id))
+  }
+
+  sew(boot.pedigree, boot.staying(), boot.packing(), boot.departures)
+}
+
+// The quilt as it was at the end of a generation that's over. The founders are generation 0.
+pub fn after(boot: Boot, generation: Int) -> Quilt {
+  gone = boot.departures.filter(departure => departure.generation <= generation)
+  born = boot.pedigree.mice.count(mouse => mouse.born <= generation)
+  home = List.filled_by(born, id => Id(id)).filter(id => not gone.any(left => left.id == id))
+  sew(boot.pedigree, home, [], gone)
+}
+
+fn sew(pedigree: Pedigree, staying: [Id], packing: [Id], gone: [Departure]) -> Quilt {
+  Quilt {
+    squares: all_patches().map(patch => {
+      Square { patch, fate: fate_of(patch, pedigree, staying, packing, gone) }
+    }),
+  }
+}
+
+fn fate_of(
+  patch: Patch,
+  pedigree: Pedigree,
+  staying: [Id],
+  packing: [Id],
+  gone: [Departure],
+) -> Fate {
+  claim (result is :lost(_))
+    == not (staying.any(id => pedigree.carries(id, patch))
+      or packing.any(id => pedigree.carries(id, patch)))
+
+  keepers = staying.filter(id => pedigree.carries(id, patch))
+  if keepers is [only] { return :last(only) }
+  if not keepers.is_empty() { return :shared(keepers) }
+
+  leavers = packing.filter(id => pedigree.carries(id, patch))
+  if not leavers.is_empty() { return :slipping(leavers) }
+
+  last = gone.last_where(departure => pedigree.carries(departure.id, patch))
+  :lost(last else panic("a patch's founder is neither at home nor gone"))
+}
+
+pub fn Square.survives(self) -> Bool { @fate is not :lost(_) }
+
+// The mice who have the patch, or else the one who had it last.
+pub fn Square.carriers(self) -> List<Id> {
+  match @fate {
+    :shared(ids) | :slipping(ids) => ids
+    :last(id) => [id]
+    :lost(departure) => [departure.id]
+  }
+}
+
+pub fn Quilt.square(self, patch: Patch) -> Square {
+  @squares.first_where(square => square.patch == patch) else panic("the quilt has every patch")
+}
+
+pub fn Quilt.patches_kept(self) -> Int { @squares.count(square => square.survives()) }
+
+pub fn Quilt.patches_kept_of(self, family: Family) -> Int {
+  @squares.count(square => square.patch.family == family and square.survives())
+}
+
+pub fn Quilt.families_kept(self) -> Int { Family.all.count(family => @patches_kept_of(family) > 0) }
+
+// A line of parents and children by which the patch came from its founder to this carrier.
+pub fn handed_down(pedigree: Pedigree, patch: Patch, carrier: Id) -> List<Id> {
+  var line: List<Id> = [carrier], id = carrier
+  while pedigree.mice[id].parents is some(pair) {
+    is_mothers = pedigree.mice[id].ribbon.from_mother[patch.position] == patch.family
+    id = if is_mothers { pair.mother } else { pair.father }
+    line.push(id)
+  }
+
+  line.reversed()
+}
