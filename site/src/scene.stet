@@ -1,0 +1,56 @@
+// The picture of the boot, with a button for each mouse.
+import ./figures { Head, Strands, fur_of }
+import ./game
+import ./scenery { Scenery }
+import ./seating { Seat, picture_height, picture_width }
+
+pub view Scene() {
+  <section class="scene" aria-label="The boot">
+    <Scenery/>
+    for seat in seating.seats(game.boot) key seat.resident.id { <SeatedMouse seat={seat}/> }
+  </section>
+}
+
+view SeatedMouse(seat: Seat) {
+  live id = seat.resident.id
+  live mouse = game.boot.mouse(@id)
+  live treasures = game.boot.at_stake([@id])
+
+  <button
+    class="plain mouse {seat.place.name}"
+    aria-label={@mouse.name}
+    style.left="{100.0 * seat.spot.x / picture_width}%"
+    style.top="{100.0 * seat.spot.y / picture_height}%"
+    style.width="{100.0 * seating.bed_width * seat.spot.scale / picture_width}%"
+  >
+    <Body seat={seat}/>
+    <span class="blanket"><Strands ribbon={@mouse.ribbon} marked={@treasures}/></span>
+    <span class="name">{@mouse.name}</span>
+    if not @treasures.is_empty() { <span class="treasures">"{@treasures.size}"</span> }
+  </button>
+}
+
+// A mouse wears spectacles in its last generation, and shoulders a bundle when it's packing.
+view Body(seat: Seat) {
+  live id = seat.resident.id
+  live is_pup = game.boot.mouse(@id).born == game.boot.generation
+
+  <svg class="body" viewBox="0 0 114 70" aria-hidden="true">
+    <g transform="translate(57 70) scale({if @is_pup { 0.82 } else { 1.0 }})">
+      if seat.place == :packing {
+        <path class="stick" d="M -10 -4 L -44 -40"/>
+        <circle class="bundle" cx="-43" cy="-27" r="11"/>
+      }
+      <path class="tail" d="M 18 -2 C 40 2 46 -10 40 -18 S 42 -30 47 -28"/>
+      <path class="fur" fill={fur_of(@id)} d="M -23 0 C -23 -32 23 -32 23 0 Z"/>
+      <g class="nodding" style.animation-delay="{@id * -1300}ms">
+        <g transform="translate(0 -35)">
+          <Head id={@id}/>
+          if seat.resident.last_generation <= game.boot.generation {
+            <path class="spectacles" d="M -2 1 a 6 6 0 1 0 0 0.1 h 4 a 6 6 0 1 0 0 -0.1"/>
+          }
+        </g>
+      </g>
+    </g>
+  </svg>
+}
