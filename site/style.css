@@ -24,3 +24,53 @@ h1, h2, h3 { font-family: var(--font-heading); letter-spacing: 0 }
   grid-template-columns: minmax(0, max(36rem, (100dvh - 8.5rem) * 800 / 720)) minmax(26rem, 1fr);
   gap: 1.25rem;
 }
+
+/* The panel is as tall as the picture, and its middle scrolls. */
+.panel {
+  display: flex;
+  flex-direction: column;
+  contain: size;
+  border: 1px solid var(--stitch);
+  border-radius: 1.1rem;
+  background: var(--sheet);
+}
+.panel-top, .panel-foot { display: flex; align-items: center; justify-content: space-between; gap: 0.5rem; padding: 0.7rem 1rem }
+.panel-top { border-bottom: 2px dashed var(--stitch) }
+.panel-top h2 { font-size: 1.35rem; outline: none }
+.panel-foot { border-top: 2px dashed var(--stitch); border-radius: 0 0 1.1rem 1.1rem; background: var(--sheet) }
+.panel-body { display: flex; flex: 1; flex-direction: column; gap: 1rem; padding: 0.8rem 1rem; overflow-y: auto }
+.panel h3 { margin-bottom: 0.35rem; font-size: 1.1rem }
+.panel h3 small { margin-left: 0.3rem; color: var(--muted-foreground); font: 400 0.8rem var(--font-sans) }
+
+.pantry { display: grid; justify-items: end; line-height: 1.25; white-space: nowrap }
+.pantry strong { display: flex; align-items: center; gap: 0.3rem }
+.pantry small, .words small, .hint { color: var(--muted-foreground) }
+.hint { font-size: 0.9rem }
+
+.rows { display: grid; gap: 0.25rem; margin: 0; padding: 0; list-style: none; outline: none }
+.rows > li { display: flex; align-items: center; gap: 0.5rem; margin: 0; padding: 0.3rem 0.45rem; border-radius: var(--radius) }
+.rows > li:hover { background-color: color-mix(in srgb, var(--stitch) 28%, transparent) }
+.words { display: grid; flex: 1; min-width: 0; line-height: 1.25 }
+.faces { display: flex }
+.faces > * + * { margin-left: -0.7rem }
+
+.gold {
+  min-width: 1.7em;
+  padding: 0 0.3em;
+  border: 1.5px solid #3a2a20;
+  border-radius: 1em;
+  background: var(--gold);
+  color: #33231a;
+  font-size: 0.78rem;
+  font-weight: 700;
+  text-align: center;
+}
+
+@media (max-width: 62rem) {
+  .page { max-width: 46rem; padding-inline: 0.5rem }
+  .play { grid-template-columns: minmax(0, 1fr); gap: 0.6rem }
+  .panel { contain: none }
+  .panel-top h2 { font-size: 1.1rem }
+  .panel-body, .panel-top, .panel-foot { padding-inline: 0.6rem }
+  .panel-foot { position: sticky; bottom: 0 }
+}

@@ -1,11 +1,24 @@
 // Eleven Families in a Boot: a game of matchmaking among the last mice of their kind.
+import widgets/dialog
+import widgets/toasts
+import widgets/tooltips
+import ./game
 import ./scene { Scene }
+import ./spring { Matchmaking, Spring }
 
 view Page() {
   <div class="page">
     <header class="masthead"><h1>"Eleven Families in a Boot"</h1></header>
     <main>
-      <div class="play"><Scene/></div>
+      <div class="play">
+        <Scene/>
+        <div class="panel">
+          if game.boot.season == :spring { <Spring><Matchmaking/></Spring> }
+        </div>
+      </div>
     </main>
+    <dialog.ConfirmDialog/>
+    <toasts.ToastList/>
+    <tooltips.Tooltips/>
   </div>
 }

@@ -1,0 +1,33 @@
+// The frame of the panel beside the boot, which spring and autumn share.
+import icons { Icon }
+import ./boot { generation_count }
+import ./food
+import ./game
+
+// The focus comes here when the season turns, since the button that had it has gone.
+pub view SeasonHeading(season: Str) {
+  <header class="panel-top">
+    <h2 id="season" tabindex="-1">"{season} of generation {game.boot.generation}"</h2>
+    <Pantry/>
+  </header>
+}
+
+view Pantry() {
+  live next = food.harvest_in(game.boot.seed, game.boot.generation + 1)
+
+  <p class="pantry" data-tip="Crumbs that you don't use will keep.">
+    <strong>
+      <Icon name={icons.cookie}/>{game.boot.spare_crumbs().with_noun("crumb", "crumbs")}
+    </strong>
+    if game.boot.generation < generation_count {
+      <small>"Next spring: {@next.label}, +{@next.crumbs}"</small>
+    }
+  </p>
+}
+
+// One of these takes another's place when it's pressed, so it ignores the rest of a double click.
+pub view StepButton(on.press, children: view(), ...button) {
+  <button ... on.click={if event.click_count <= 1 { on.press() }}>
+    children()
+  </button>
+}

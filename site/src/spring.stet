@@ -1,0 +1,196 @@
+// Spring's panel, where matches are made and food is shared out.
+import icons { Icon }
+import widgets/dialog
+import ./boot { nest_count }
+import ./figures { Face, name_of }
+import ./food { LitterSize, Nest }
+import ./game
+import ./matchmaker { Match }
+import ./panel { SeasonHeading, StepButton }
+import ./pedigree { Pair }
+import ./wording
+
+pub live ranking = matchmaker.ranking(game.boot)
+
+pub view Spring(children: view()) {
+  live pups = game.boot.nests.sum(nest => nest.pups)
+  live can_match = @ranking.any(found => matchmaker.nests_with(game.boot, found.pair) is not none)
+
+  <SeasonHeading season="Spring"/>
+  <div class="panel-body">children()</div>
+  <footer class="panel-foot">
+    <button
+      disabled={not @can_match}
+      on.click={game.play(:plan(matchmaker.suggested_nests(game.boot)))}
+    >
+      <Icon name={icons.sparkles}/>"Match for me"
+    </button>
+    <StepButton class={if @pups > 0 { "primary" } else { "ghost" }} on.press={welcome_litters()}>
+      if @pups > 0 { "Welcome {@pups.with_noun("pup", "pups")}" } else { "Skip this spring" }
+      <Icon name={icons.arrow_right}/>
+    </StepButton>
+  </footer>
+}
+
+action welcome_litters() {
+  skip if running
+
+  if game.boot.nests.is_empty() and not @ranking.is_empty() {
+    detail = "You haven't made any matches, and everyone will still grow older."
+    if not await dialog.confirm("A spring with no pups?", detail: detail, accept: "Skip it") {
+      return
+    }
+  }
+
+  if game.play(:welcome_litters) { Window.focus("season") }
+}
+
+pub view Matchmaking() {
+  <section aria-label="Nests">
+    <h3>"Nests " <small>"{game.boot.nests.size} of {nest_count}"</small></h3>
+    if game.boot.nests.is_empty() {
+      <p class="hint">
+        "Make up to {nest_count} matches, from the list or by picking a mouse in the boot. "
+        "A gold number counts the patches that no other mouse carries, so those mice need pups."
+      </p>
+    }
+    <ul class="rows" tabindex="-1">
+      for at, nest in game.boot.nests key nest.pair { <NestRow at={at} nest={nest}/> }
+    </ul>
+  </section>
+  <section aria-label="The matchmaker's list">
+    <h3>"The matchmaker’s list " <small>"least related first"</small></h3>
+    <Ranking matches={@ranking}/>
+  </section>
+}
+
+view NestRow(at: Size, nest: Nest) {
+  live couple = couple_name(nest.pair)
+  live fewer = with_pups(at, nest.pups - 1)
+  live more = with_pups(at, nest.pups + 1)
+  live toggled = replacing(at, Nest { ..nest, has_cheese: not nest.has_cheese })
+  live needs_no_cheese = not nest.has_cheese and game.boot.frailty(nest.pair, false) == 0
+
+  <li class="nest">
+    <Couple pair={nest.pair} has_cheese={nest.has_cheese}/>
+    <div class="stepper" data-tip="Each pup takes one crumb.">
+      <PlanButton nests={@fewer} aria-label="Fewer pups for {@couple}">
+        <Icon name={icons.minus}/>
+      </PlanButton>
+      <output>{nest.pups.with_noun("pup", "pups")}</output>
+      <PlanButton nests={@more} aria-label="More pups for {@couple}">
+        <Icon name={icons.plus}/>
+      </PlanButton>
+    </div>
+    <PlanButton
+      nests={if @needs_no_cheese { none } else { @toggled }}
+      aria-label="Cheese for {@couple}"
+      aria-pressed={nest.has_cheese}
+      data-tip="Cheese costs {food.cheese_cost} crumbs, and halves the chance of frail pups."
+    >
+      <Cheese/>
+    </PlanButton>
+    <PlanButton nests={game.boot.nests.filter(other => other != nest)} aria-label="Part {@couple}">
+      <Icon name={icons.x}/>
+    </PlanButton>
+  </li>
+}
+
+fn with_pups(at: Size, count: Int) -> List<Nest>? {
+  nest = try game.boot.nests.get(at)
+  replacing(at, Nest { ..nest, pups: try LitterSize.of(count) })
+}
+
+// This spring's nests with one changed, or none if there isn't the food for that.
+fn replacing(at: Size, nest: Nest) -> List<Nest>? {
+  var nests = game.boot.nests
+  if at >= nests.size { return none }
+  nests[at] = nest
+  if game.boot.allows(nests) { nests } else { none }
+}
+
+view PlanButton(nests: List<Nest>?, children: view(), ...button) {
+  <button
+    ...
+    class="icon small ghost"
+    disabled={nests is none}
+    on.click={if nests is some(plan) { game.play(:plan(plan)) }}
+  >
+    children()
+  </button>
+}
+
+view Cheese() {
+  <svg class="cheese" viewBox="0 0 24 24" aria-hidden="true">
+    <path d="M 2 12 L 15 4 Q 21 6 22 12 V 20 H 2 Z M 2 12 H 22"/>
+    <circle cx="8" cy="16" r="1.6"/>
+    <circle cx="16" cy="16.5" r="1.2"/>
+  </svg>
+}
+
+const short_list = 6
+
+pub view Ranking(matches: [Match], on.pair_up) {
+  var shows_all = false
+
+  if game.boot.nests.size == nest_count {
+    <p class="hint">"Every nest is taken. Part a pair to make another match."</p>
+  } else if matches.is_empty() {
+    <p class="hint">
+      "There’s no one to suggest. A match needs a single doe and a single buck who aren’t siblings, and neither of whom descends from the other."
+    </p>
+  } else if game.boot.spare_crumbs() == 0 {
+    <p class="hint">"There are no crumbs left. Make a litter smaller to feed another."</p>
+  } else {
+    <ol class="rows ranking" tabindex="-1">
+      for found in matches[
+        ..if @shows_all { matches.size } else { min(matches.size, short_list) }
+      ] {
+        <li>
+          <Couple pair={found.pair}/>
+          if found.treasures > 0 {
+            <span
+              class="gold"
+              data-tip="Each of these patches has one of the two as its last carrier."
+            >
+              "{found.treasures}"
+            </span>
+          }
+          <StepButton
+            class="small"
+            aria-label="Match {couple_name(found.pair)}"
+            on.press={
+              if matchmaker.nests_with(game.boot, found.pair) is some(nests)
+                  and game.play(:plan(nests)) {
+                on.pair_up()
+              }
+            }
+          >
+            <Icon name={icons.heart}/>"Match"
+          </StepButton>
+        </li>
+      }
+    </ol>
+    if matches.size > short_list {
+      <button class="link" on.click={@shows_all = not @shows_all}>
+        if @shows_all { "Show fewer" } else { "Show all {matches.size} pairs" }
+      </button>
+    }
+  }
+}
+
+view Couple(pair: Pair, has_cheese: Bool = false) {
+  live kinship = game.boot.pedigree.kinship(pair.mother, pair.father)
+  live frailty = game.boot.frailty(pair, has_cheese)
+
+  <span class="faces"><Face id={pair.mother}/><Face id={pair.father}/></span>
+  <div class="words">
+    <strong>{couple_name(pair)}</strong>
+    <small>
+      "Kinship {wording.kinship(@kinship)} · "
+      <span class.danger={@frailty >= 40}>"{@frailty}% frail"</span>
+    </small>
+  </div>
+}
+
+fn couple_name(pair: Pair) -> Text { "{name_of(pair.mother)} & {name_of(pair.father)}" }
