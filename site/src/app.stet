@@ -2,9 +2,11 @@
 import widgets/dialog
 import widgets/toasts
 import widgets/tooltips
+import ./autumn { Autumn, Farewells }
 import ./game
 import ./scene { Scene }
 import ./spring { Matchmaking, Spring }
+import ./warning { Warning }
 
 view Page() {
   <div class="page">
@@ -13,10 +15,15 @@ view Page() {
       <div class="play">
         <Scene/>
         <div class="panel">
-          if game.boot.season == :spring { <Spring><Matchmaking/></Spring> }
+          if game.boot.season == :spring {
+            <Spring><Matchmaking/></Spring>
+          } else {
+            <Autumn><Farewells/></Autumn>
+          }
         </div>
       </div>
     </main>
+    if game.warning is some(farewell) { <Warning farewell={farewell}/> }
     <dialog.ConfirmDialog/>
     <toasts.ToastList/>
     <tooltips.Tooltips/>

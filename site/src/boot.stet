@@ -62,6 +62,10 @@ pub fn Boot.new(seed: Int) -> Boot {
 
 pub fn Boot.mouse(self, id: Id) -> read Mouse { @pedigree.mice[id] }
 
+pub fn Boot.resident(self, id: Id) -> Resident? {
+  @residents.first_where(resident => resident.id == id)
+}
+
 pub fn Boot.is_home(self, id: Id) -> Bool { @residents.any(resident => resident.id == id) }
 
 pub fn Boot.is_alive(self, patch: Patch) -> Bool {

@@ -2,7 +2,7 @@
 import ./family { Family }
 import ./game
 import ./pedigree { Id }
-import ./ribbon { Patch, Position, Ribbon, chromosome_size }
+import ./ribbon { Patch, Position, Ribbon, chromosome_size, position_label, stretch_count }
 
 const furs: List<Literal> = [
   "#b9946f", "#a9a29b", "#d9c3a0", "#94765c", "#efe6d8", "#c98f5f", "#867f7c",
@@ -83,3 +83,28 @@ pub view Strands(ribbon: Ribbon, marked: [Patch] = []) {
 
 // There's a gap between one chromosome and the next.
 pub fn stretch_x(position: Position) -> Int { 3 + position * 10 + position / chromosome_size * 4 }
+
+// Patches by name, on a line for each family. `note` says what else there is to say of a family.
+pub view PatchList(patches: [Patch], note: view(Family) = view(family) {}) {
+  <ul class="patch-list">
+    for family in Family.all if patches.any(patch => patch.family == family) {
+      positions = patches.filter(patch => patch.family == family).map(patch => patch.position)
+      <li>
+        <Swatch family={family}/>
+        <span>
+          <b>"{family.label} "</b>
+          if positions.size == stretch_count {
+            "from end to end"
+          } else {
+            {positions.map(position_label).join(", ")}
+          }
+          note(family)
+        </span>
+      </li>
+    }
+  </ul>
+}
+
+pub view Swatch(family: Family) {
+  <i class="swatch" style.background-color={family.color}></i>
+}

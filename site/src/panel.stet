@@ -24,10 +24,3 @@ view Pantry() {
     }
   </p>
 }
-
-// One of these takes another's place when it's pressed, so it ignores the rest of a double click.
-pub view StepButton(on.press, children: view(), ...button) {
-  <button ... on.click={if event.click_count <= 1 { on.press() }}>
-    children()
-  </button>
-}

@@ -6,6 +6,18 @@
   box-shadow: 0 1px 0 #0002, 0 10px 30px -14px #3a241680;
 }
 
+.sign {
+  position: absolute;
+  left: 73.75%;
+  padding: 0.15em 0.8em;
+  border-radius: 0.4em;
+  background: #6f4526;
+  color: #fff6e0;
+  font: italic 600 max(0.55rem, 1.8cqw) / 1.3 var(--font-heading);
+  white-space: nowrap;
+  translate: -50% -60%;
+}
+
 .mouse {
   position: absolute;
   display: block;

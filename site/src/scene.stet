@@ -7,8 +7,16 @@ import ./seating { Seat, picture_height, picture_width }
 pub view Scene() {
   <section class="scene" aria-label="The boot">
     <Scenery/>
+    if not game.boot.packing().is_empty() {
+      <Sign top={seating.packing_top}>"Off to the meadow"</Sign>
+    }
+    if game.boot.beds_short() > 0 { <Sign top={seating.waiting_top}>"No bed yet"</Sign> }
     for seat in seating.seats(game.boot) key seat.resident.id { <SeatedMouse seat={seat}/> }
   </section>
+}
+
+view Sign(top: F64, children: view()) {
+  <p class="sign" style.top="{100.0 * top / picture_height}%">children()</p>
 }
 
 view SeatedMouse(seat: Seat) {

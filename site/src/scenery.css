@@ -1,10 +1,10 @@
 .scenery {
-  --sky: #d5ecf0; --sun: #fdf3c4; --far: #c3dfae; --near: #a5cf8b; --ground: #7fb069; --petals: #fff;
+  --sky: #d5ecf0; --sun: #fdf3c4; --far: #c3dfae; --near: #a5cf8b; --ground: #7fb069;
   display: block;
   width: 100%;
 }
 .scenery.autumn {
-  --sky: #fbe3bd; --sun: #f9c27a; --far: #e8c883; --near: #d9ac62; --ground: #a99a4c; --petals: #c8552f;
+  --sky: #fbe3bd; --sun: #f9c27a; --far: #e8c883; --near: #d9ac62; --ground: #a99a4c;
 }
 .sky, .sun, .far-hill, .near-hill, .ground { transition: fill 0.9s }
 .sky { fill: var(--sky) }
@@ -13,7 +13,9 @@
 .far-hill { fill: var(--far) }
 .near-hill { fill: var(--near) }
 .ground { fill: var(--ground) }
-.petals { fill: none; stroke: var(--petals); stroke-width: 6; stroke-dasharray: 0 6.28; stroke-linecap: round }
+.petals { fill: none; stroke: #fff; stroke-width: 6; stroke-dasharray: 0 6.28; stroke-linecap: round }
+.daisy { transition: opacity 0.9s }
+.autumn .daisy { opacity: 0 }
 .pollen { fill: #e9b42f }
 
 .stalk, .tuft, .pole, .string, .strap, .seam, .lace { fill: none; stroke-linecap: round }

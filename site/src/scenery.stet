@@ -29,7 +29,7 @@ view Meadow() {
   <path class="far-hill" d="M 0 250 Q 200 190 400 214 T 800 204 V 720 H 0 Z"/>
   <path class="near-hill" d="M 0 320 Q 300 350 520 296 T 800 300 V 720 H 0 Z"/>
   for x in [430, 505, 596, 668, 752] {
-    <g transform="translate({x} {262 + x % 7 * 13})">
+    <g class="daisy" transform="translate({x} {262 + x % 7 * 13})">
       <path class="stalk" d="M 0 0 q 3 12 0 24"/>
       <circle class="petals" r="5"/>
       <circle class="pollen" r="2.6"/>

@@ -6,7 +6,7 @@ import ./figures { Face, name_of }
 import ./food { LitterSize, Nest }
 import ./game
 import ./matchmaker { Match }
-import ./panel { SeasonHeading, StepButton }
+import ./panel { SeasonHeading }
 import ./pedigree { Pair }
 import ./wording
 
@@ -25,10 +25,10 @@ pub view Spring(children: view()) {
     >
       <Icon name={icons.sparkles}/>"Match for me"
     </button>
-    <StepButton class={if @pups > 0 { "primary" } else { "ghost" }} on.press={welcome_litters()}>
+    <button class={if @pups > 0 { "primary" } else { "ghost" }} on.click={welcome_litters()}>
       if @pups > 0 { "Welcome {@pups.with_noun("pup", "pups")}" } else { "Skip this spring" }
       <Icon name={icons.arrow_right}/>
-    </StepButton>
+    </button>
   </footer>
 }
 
@@ -156,10 +156,10 @@ pub view Ranking(matches: [Match], on.pair_up) {
               "{found.treasures}"
             </span>
           }
-          <StepButton
+          <button
             class="small"
             aria-label="Match {couple_name(found.pair)}"
-            on.press={
+            on.click={
               if matchmaker.nests_with(game.boot, found.pair) is some(nests)
                   and game.play(:plan(nests)) {
                 on.pair_up()
@@ -167,7 +167,7 @@ pub view Ranking(matches: [Match], on.pair_up) {
             }
           >
             <Icon name={icons.heart}/>"Match"
-          </StepButton>
+          </button>
         </li>
       }
     </ol>

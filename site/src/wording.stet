@@ -1,4 +1,5 @@
 // How the page puts numbers and lists into words.
+import ./boot { Boot, Resident }
 import ./pedigree { Kinship, certain }
 
 // Rounded to a tenth of a percent.
@@ -15,6 +16,15 @@ pub fn mice(count: Int) -> Text { count.with_noun("mouse", "mice") }
 pub fn list(words: [Text]) -> Text {
   if words.size <= 1 { return words.join("") }
   "{words[..words.size - 1].join(", ")} and {words[words.size - 1]}"
+}
+
+// What a mouse is, and how many springs it has ahead of it, counting this one.
+pub fn outlook(boot: Boot, resident: Resident) -> Text {
+  mouse = boot.mouse(resident.id)
+  kind = if mouse.is_frail { "frail {mouse.sex.name}" } else { "{mouse.sex.name}" }
+  springs =
+    resident.last_generation - boot.generation + (if boot.season == :spring { 1 } else { 0 })
+  if springs == 0 { kind } else { "{kind}, {springs.with_noun("spring", "springs")} left" }
 }
 
 expect [0, 1, certain / 16, certain / 4].map(kinship) == ["0%", "under 0.1%", "6.3%", "25.0%"]

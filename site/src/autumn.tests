@@ -1,0 +1,82 @@
+import test_tabs { BrowserTab, css, open_tab, role }
+import ./boot { Move }
+import ./helpers { her_moves, open_game }
+
+with test_tabs
+
+// Violet, Clover and Burdock have had no pups, and the other founders have had two each.
+fn crowded_autumn() -> BrowserTab { open_game(1, her_moves(1, 1)[..2]) }
+
+// No founder has had a pup, and all of them are packing.
+fn childless_autumn() -> BrowserTab {
+  quiet: List<Move> = [:welcome_litters, :end_generation([])]
+  open_game(1, quiet + quiet + [:welcome_litters])
+}
+
+test "spring can't come until enough mice have moved away" {
+  tab = crowded_autumn()
+  expect tab.texts(css(".bed-count .words > *"))
+    == ["Help 3 mice move away.", "10 does and 9 bucks, for 16 beds"]
+  expect tab.count(css(".mouse.waiting")) == 3 and tab.is_disabled("Next spring")
+  tab.click("Move away: Pip")
+  expect tab.texts(css(".bed-count .words > *"))
+    == ["Help 2 mice move away.", "9 does and 9 bucks, for 16 beds"]
+  tab.click("Choose for me")
+  expect tab.count(css(".mouse.in_bed")) == 16 and tab.count(css(".mouse")) == 16
+  tab.click("Next spring")
+  expect tab.is_focused(role(:heading, "Spring of generation 2"))
+}
+
+test "the last carriers are at the bottom of the list, with what they'd take away" {
+  tab = crowded_autumn()
+  expect tab.texts(css("ol strong"))[16..] == ["Violet", "Clover", "Burdock"]
+  expect tab.texts(css("ol .gold")) == ["18", "18", "18"]
+  expect tab.texts(css("ol small"))[18] == "buck, 2 springs left"
+}
+
+test "a last carrier stays unless the warning is accepted, and undo brings her back" {
+  tab = crowded_autumn()
+  tab.click("Move away: Clover")
+  expect tab.texts(css("dialog h2")) == ["Clover is the last carrier of 18 patches"]
+  expect tab.texts(css("dialog li"))
+    == ["Clover from end to end That’s all that is left of the family."]
+  tab.click("Not yet")
+  tab.click("Move away: Clover")
+  tab.press("escape")
+  expect tab.count(css(".mouse")) == 19 and tab.is_disabled("Undo")
+
+  tab.click("Move away: Clover")
+  tab.click("Say goodbye")
+  expect tab.count(css(".mouse")) == 18 and tab.count(css(".pennant.faded")) == 1
+  tab.reload()
+  tab.click("Undo")
+  expect tab.count(css(".mouse")) == 19 and tab.count(css(".pennant.faded")) == 0
+}
+
+test "there's a warning before last carriers retire, which leaves out one who's had supper" {
+  tab = childless_autumn()
+  expect tab.count(css(".mouse.packing")) == 11 and tab.is_visible("The boot will be empty.")
+  tab.click("Supper for Yew")
+  expect tab.texts(css(".mouse.in_bed .name")) == ["Yew"]
+  expect tab.is_visible("There can be no more pups without a doe and a buck.")
+  tab.click("Next spring")
+  expect tab.has_text(css("dialog h2"), "Clover and Burdock are the last carriers of 180 patches")
+  expect tab.count(css("dialog li")) == 10 and not tab.has_text(css("dialog"), "Yew")
+  tab.click("Say goodbye")
+  expect tab.texts(css(".mouse .name")) == ["Yew"]
+}
+
+test "a warning is withdrawn when another tab changes the boot" {
+  tab = crowded_autumn()
+  tab.click("Move away: Clover")
+  open_tab("/").click("Move away: Pip")
+  expect tab.count(css("dialog")) == 0 and tab.count(css(".mouse")) == 18
+}
+
+test "a double click sends one mouse away, and doesn't answer a warning" {
+  tab = crowded_autumn()
+  tab.double_click("Move away: Pip")
+  expect tab.count(css(".mouse")) == 18
+  tab.double_click("Move away: Clover")
+  expect tab.count(css(".mouse")) == 18 and tab.count(css("dialog")) == 1
+}
