@@ -3,6 +3,7 @@ import widgets/dialog
 import widgets/toasts
 import widgets/tooltips
 import ./autumn { Autumn, Farewells }
+import ./card { Card }
 import ./game
 import ./scene { Scene }
 import ./spring { Matchmaking, Spring }
@@ -12,13 +13,25 @@ view Page() {
   <div class="page">
     <header class="masthead"><h1>"Eleven Families in a Boot"</h1></header>
     <main>
-      <div class="play">
+      <div class="play" on.keydown.escape={game.put_down()}>
         <Scene/>
         <div class="panel">
           if game.boot.season == :spring {
-            <Spring><Matchmaking/></Spring>
+            <Spring>
+              if game.picked is some(resident) {
+                <Card key={resident.id} resident={resident}/>
+              } else {
+                <Matchmaking/>
+              }
+            </Spring>
           } else {
-            <Autumn><Farewells/></Autumn>
+            <Autumn>
+              if game.picked is some(resident) {
+                <Card key={resident.id} resident={resident}/>
+              } else {
+                <Farewells/>
+              }
+            </Autumn>
           }
         </div>
       </div>

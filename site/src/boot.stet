@@ -84,8 +84,11 @@ fn is_eligible(pedigree: Pedigree, residents: [Resident], pair: Pair) -> Bool {
 
 pub fn Boot.is_eligible(self, pair: Pair) -> Bool { is_eligible(@pedigree, @residents, pair) }
 
-pub fn Boot.is_matched(self, id: Id) -> Bool {
-  @nests.any(nest => nest.pair.mother == id or nest.pair.father == id)
+pub fn Boot.is_matched(self, id: Id) -> Bool { @nests.any(nest => nest.pair.has(id)) }
+
+pub fn Boot.partner_of(self, id: Id) -> Id? {
+  pair = (try @nests.first_where(nest => nest.pair.has(id))).pair
+  if pair.mother == id { pair.father } else { pair.mother }
 }
 
 pub fn Boot.frailty(self, pair: Pair, has_cheese: Bool) -> Int {

@@ -56,9 +56,10 @@ pub view Face(id: Id) {
   <svg class="face" viewBox="-38 -32 76 64" aria-hidden="true"><Head id={id}/></svg>
 }
 
-// The mother's strand is above the father's. The patches in `marked` get a dot.
-pub view Strands(ribbon: Ribbon, marked: [Patch] = []) {
-  <svg class="ribbon" viewBox="0 0 194 34" aria-hidden="true">
+// The mother's strand is above the father's. The patches in `marked` get a dot. If there's a
+// `gift`, the stretches that don't match it are faded.
+pub view Strands(ribbon: Ribbon, marked: [Patch] = [], gift: [Family] = []) {
+  <svg class="ribbon" viewBox="0 0 194 34" preserveAspectRatio="none" aria-hidden="true">
     <rect class="backing" width="194" height="34" rx="4"/>
     for row, strand in [ribbon.from_mother, ribbon.from_father] key row {
       for position, family in strand key position {
@@ -66,6 +67,7 @@ pub view Strands(ribbon: Ribbon, marked: [Patch] = []) {
         y = 3 + row * 15
         <rect
           class="stretch"
+          class.faded={gift.get(position) is some(given) and given != family}
           data-family={family.name}
           x={x}
           y={y}

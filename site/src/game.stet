@@ -2,6 +2,7 @@
 import storage
 import widgets/toasts
 import ./boot { Move }
+import ./matchmaker
 import ./pedigree { Id }
 import ./playthrough { Playthrough }
 import ./quilt
@@ -14,6 +15,7 @@ live saved = storage.slot("boot", Playthrough(@first_seed), on.outside_change: f
 
 pub live boot = @saved.value.boot
 pub live patchwork = quilt.of(@boot)
+pub live ranking = matchmaker.ranking(@boot)
 pub live can_undo = @saved.value.can_undo()
 
 // Some mice who are about to leave, and the patches that would go with them.
@@ -22,7 +24,31 @@ pub data Farewell { leavers: List<Id>, patches: List<Patch>, ends_generation: Bo
 // The farewell that the player is being warned about.
 pub var warning: Farewell? = none
 
-fn forget_choices() { @warning = none }
+var picked_id: Id? = none
+
+// The mouse whose card is open, for as long as it lives in the boot.
+pub live picked = @boot.resident(try @picked_id)
+
+pub fn pick(id: Id) {
+  @picked_id = id
+  Window.focus("picked")
+}
+
+pub fn put_down() {
+  id = @picked_id.take() else return
+  Window.focus("mouse-{id}")
+}
+
+fn forget_choices() { (@warning, @picked_id) = (none, none) }
+
+fn turn_season(move: Move) {
+  if play(move) {
+    forget_choices()
+    Window.focus("season")
+  }
+}
+
+pub fn welcome_litters() { turn_season(:welcome_litters) }
 
 // Returns false, with a word to the player, if the move is refused. The page only offers moves that
 // are allowed, so that takes another tab getting in first.
@@ -52,9 +78,9 @@ pub fn answer_warning(goes_ahead: Bool) {
 }
 
 fn finish_farewell(farewell: Farewell) {
-  if not farewell.ends_generation {
-    play(:move_away(farewell.leavers, farewell.patches))
-  } else if play(:end_generation(farewell.patches)) {
-    Window.focus("season")
+  if farewell.ends_generation {
+    turn_season(:end_generation(farewell.patches))
+  } else if play(:move_away(farewell.leavers, farewell.patches)) {
+    forget_choices()
   }
 }

@@ -31,3 +31,9 @@ fn record(edit boot: Boot, edit moves: List<Move>, take move: Move) {
   boot.play(move)
   moves.push(move)
 }
+
+pub fn boot_after(seed: Int, moves: [Move]) -> Boot {
+  var boot = Boot(seed)
+  for move in moves { boot.play(move) }
+  boot
+}

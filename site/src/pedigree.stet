@@ -11,6 +11,8 @@ pub type Id = Size
 pub data Pair { mother: Id, father: Id }
 pub Pair is Json
 
+pub fn Pair.has(self, id: Id) -> Bool { @mother == id or @father == id }
+
 pub data Mouse { name: Text, sex: Sex, parents: Pair?, ribbon: Ribbon, born: Int, is_frail: Bool }
 
 // Kinship is the chance that a stretch drawn from one mouse, and one drawn from the same position

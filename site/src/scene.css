@@ -30,6 +30,8 @@
   cursor: pointer;
 }
 .mouse:hover { background: #ffe9a830 }
+.mouse[aria-pressed=true] { background: #ffe9a855; box-shadow: 0 0 0 0.45cqw var(--gold) }
+.mouse.unsuitable { filter: brightness(0.6) saturate(0.5) }
 .body { position: absolute; top: 0; left: 0; width: 100%; overflow: visible }
 .blanket { position: absolute; top: 62.5%; left: 5.5%; width: 89% }
 .name {
@@ -54,6 +56,18 @@
   text-align: center;
 }
 
+.offer {
+  position: absolute;
+  top: 0;
+  right: 0;
+  padding: 0 0.45em;
+  border-radius: 1em;
+  background: #fff;
+  color: #a3293c;
+  font: 700 max(0.55rem, 1.6cqw) / 1.55 var(--font-sans);
+}
+.heart { position: absolute; top: 4%; right: 2%; width: 20%; height: 20%; fill: #e0566a; color: #fff }
+
 .fur { stroke: #3a2a20; stroke-width: 1.4 }
 .tail { fill: none; stroke: #e5a39e; stroke-width: 3; stroke-linecap: round }
 .stick { stroke: #6f5236; stroke-width: 3; stroke-linecap: round }
@@ -61,7 +75,7 @@
 .spectacles { fill: #fff5; stroke: #4a3418; stroke-width: 1.4 }
 
 @media (prefers-reduced-motion: no-preference) {
-  .mouse { transition: left 0.6s, top 0.6s, width 0.6s, opacity 0.2s; animation: arrive 0.6s }
+  .mouse { transition: left 0.6s, top 0.6s, width 0.6s, filter 0.2s; animation: arrive 0.6s }
   .nodding { animation: nod 7s ease-in-out infinite }
 }
 @keyframes arrive { from { scale: 0 } 70% { scale: 1.12 } }

@@ -1,8 +1,13 @@
 // The picture of the boot, with a button for each mouse.
+import icons { Icon }
+import ./boot { Resident }
 import ./figures { Head, Strands, fur_of }
 import ./game
+import ./matchmaker { Match }
+import ./pedigree { Id }
 import ./scenery { Scenery }
 import ./seating { Seat, picture_height, picture_width }
+import ./wording
 
 pub view Scene() {
   <section class="scene" aria-label="The boot">
@@ -23,10 +28,18 @@ view SeatedMouse(seat: Seat) {
   live id = seat.resident.id
   live mouse = game.boot.mouse(@id)
   live treasures = game.boot.at_stake([@id])
+  live is_picked = game.picked?.id == @id
+  live suitor = suitor_except(@id)
+  live offer = offer_between(try @suitor, @id)
 
   <button
     class="plain mouse {seat.place.name}"
+    class.unsuitable={@suitor is not none and @offer is none}
+    id="mouse-{@id}"
     aria-label={@mouse.name}
+    aria-pressed={@is_picked}
+    data-tip={summary(seat.resident, @treasures.size)}
+    on.click={if @is_picked { game.put_down() } else { game.pick(@id) }}
     style.left="{100.0 * seat.spot.x / picture_width}%"
     style.top="{100.0 * seat.spot.y / picture_height}%"
     style.width="{100.0 * seating.bed_width * seat.spot.scale / picture_width}%"
@@ -35,7 +48,28 @@ view SeatedMouse(seat: Seat) {
     <span class="blanket"><Strands ribbon={@mouse.ribbon} marked={@treasures}/></span>
     <span class="name">{@mouse.name}</span>
     if not @treasures.is_empty() { <span class="treasures">"{@treasures.size}"</span> }
+    if @offer is some(found) {
+      <span class="offer">{wording.kinship(found.kinship)}</span>
+    } else if game.boot.is_matched(@id) {
+      <Icon class="heart" name={icons.heart}/>
+    }
   </button>
+}
+
+// The picked mouse, if it's looking for a partner and isn't this one.
+fn suitor_except(id: Id) -> Id? {
+  picked = (try game.picked).id
+  is_looking = game.boot.season == :spring and not game.boot.is_matched(picked)
+  if is_looking and picked != id { picked } else { none }
+}
+
+fn offer_between(a: Id, b: Id) -> Match? {
+  game.ranking.first_where(found => found.pair.has(a) and found.pair.has(b))
+}
+
+fn summary(resident: Resident, treasures: Int) -> Text {
+  outlook = "A {wording.outlook(game.boot, resident)}."
+  if treasures == 0 { outlook } else { "{outlook} Last carrier of {wording.patches(treasures)}." }
 }
 
 // A mouse wears spectacles in its last generation, and shoulders a bundle when it's packing.

@@ -2,6 +2,9 @@
 .stepper { display: flex; align-items: center }
 .stepper output { width: 3.1rem; font-size: 0.875rem; font-weight: 600; text-align: center }
 
+.elders { --face-size: 1.7rem; display: flex; flex-wrap: wrap; gap: 0.3rem }
+.matched { fill: #e0566a; color: #a3293c }
+
 .cheese { width: 1.35rem; height: 1.35rem; fill: none; stroke: currentColor; stroke-width: 1.6; stroke-linejoin: round }
 :global([aria-pressed=true]) .cheese { fill: var(--gold); stroke: #8a5a12 }
 

@@ -10,11 +10,10 @@ import ./panel { SeasonHeading }
 import ./pedigree { Pair }
 import ./wording
 
-pub live ranking = matchmaker.ranking(game.boot)
-
 pub view Spring(children: view()) {
   live pups = game.boot.nests.sum(nest => nest.pups)
-  live can_match = @ranking.any(found => matchmaker.nests_with(game.boot, found.pair) is not none)
+  live can_match =
+    game.ranking.any(found => matchmaker.nests_with(game.boot, found.pair) is not none)
 
   <SeasonHeading season="Spring"/>
   <div class="panel-body">children()</div>
@@ -35,14 +34,14 @@ pub view Spring(children: view()) {
 action welcome_litters() {
   skip if running
 
-  if game.boot.nests.is_empty() and not @ranking.is_empty() {
+  if game.boot.nests.is_empty() and not game.ranking.is_empty() {
     detail = "You haven't made any matches, and everyone will still grow older."
     if not await dialog.confirm("A spring with no pups?", detail: detail, accept: "Skip it") {
       return
     }
   }
 
-  if game.play(:welcome_litters) { Window.focus("season") }
+  game.welcome_litters()
 }
 
 pub view Matchmaking() {
@@ -58,10 +57,33 @@ pub view Matchmaking() {
       for at, nest in game.boot.nests key nest.pair { <NestRow at={at} nest={nest}/> }
     </ul>
   </section>
+  <LastChances/>
   <section aria-label="The matchmaker's list">
     <h3>"The matchmaker’s list " <small>"least related first"</small></h3>
-    <Ranking matches={@ranking}/>
+    <Ranking matches={game.ranking}/>
   </section>
+}
+
+// The last carriers who retire this autumn are the ones whom a player most needs to know about.
+view LastChances() {
+  live elders = game.boot.residents
+    .filter(resident => resident.last_generation == game.boot.generation)
+    .map(resident => (resident.id, game.boot.at_stake([resident.id]).size))
+    .filter(((_, treasures)) => treasures > 0)
+
+  if not @elders.is_empty() {
+    <section aria-label="Last chances">
+      <h3>"Their last spring " <small>"last carriers who retire this autumn"</small></h3>
+      <div class="elders">
+        for (id, treasures) in @elders key id {
+          <button class="small" aria-label="Last spring for {name_of(id)}" on.click={game.pick(id)}>
+            <Face id={id}/>{name_of(id)}<span class="gold">"{treasures}"</span>
+            if game.boot.is_matched(id) { <Icon name={icons.heart} class="matched"/> }
+          </button>
+        }
+      </div>
+    </section>
+  }
 }
 
 view NestRow(at: Size, nest: Nest) {

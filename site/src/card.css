@@ -1,0 +1,11 @@
+.mouse-card { display: grid; gap: 0.8rem }
+header { --face-size: 4.2rem; display: flex; align-items: center; gap: 0.5rem }
+.mouse-card header h3 { margin: 0; font-size: 1.5rem; outline: none }
+
+.inheritance { display: grid; grid-template-columns: 4.2rem 1fr; align-items: center; gap: 0.15rem 0.5rem }
+.parent, .own { display: grid; font-size: 0.85rem; line-height: 1.15; text-align: right }
+.parent small { color: var(--muted-foreground) }
+.own { font-weight: 700 }
+.gift :global(.ribbon) { height: 1.9rem }
+.ruler { width: 100% }
+.ruler text { fill: var(--muted-foreground); font-size: 5px; text-anchor: middle }
