@@ -66,6 +66,9 @@ h1, h2, h3 { font-family: var(--font-heading); letter-spacing: 0 }
   text-align: center;
 }
 
+.so-far { margin-top: 2rem }
+.so-far h2 { margin-bottom: 0.6rem; font-size: 1.5rem }
+
 @media (max-width: 62rem) {
   .page { max-width: 46rem; padding-inline: 0.5rem }
   .play { grid-template-columns: minmax(0, 1fr); gap: 0.6rem }

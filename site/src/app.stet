@@ -5,6 +5,7 @@ import widgets/tooltips
 import ./autumn { Autumn, Farewells }
 import ./card { Card }
 import ./game
+import ./patchwork { Patchwork }
 import ./scene { Scene }
 import ./spring { Matchmaking, Spring }
 import ./warning { Warning }
@@ -35,6 +36,10 @@ view Page() {
           }
         </div>
       </div>
+      <section id="quilt" class="so-far" aria-label="The quilt so far">
+        <h2>"The quilt so far"</h2>
+        <Patchwork/>
+      </section>
     </main>
     if game.warning is some(farewell) { <Warning farewell={farewell}/> }
     <dialog.ConfirmDialog/>

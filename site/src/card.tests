@@ -1,4 +1,4 @@
-import test_tabs { BrowserTab, css }
+import test_tabs { BrowserTab, css, role }
 import ./helpers { boot_after, her_moves, open_game }
 
 with test_tabs
@@ -15,7 +15,7 @@ test "a card draws a pup's own ribbon, between its mother's and its father's" {
   id = boot.residents[boot.residents.size - 1].id
   pair = boot.mouse(id).parents else panic("the youngest is a founder")
   tab = open_game(1, moves)
-  tab.click(boot.mouse(id).name)
+  tab.click(role(:button, boot.mouse(id).name))
   for (selector, shown) in [
     ("#mouse-{id} .ribbon", id),
     (".inheritance > .ribbon", id),
@@ -34,7 +34,7 @@ test "a card draws a pup's own ribbon, between its mother's and its father's" {
 
 test "Pip is offered every buck but her father and her brother" {
   tab = open_game(1, her_moves(1, 1)[..2] + [:move_away([13, 15, 17], []), :end_generation([])])
-  tab.click("Pip")
+  tab.click(role(:button, "Pip"))
   expect tab.texts(css(".parent")) == ["Poppy mother", "Rowan father"]
   tab.click("Show all 7 pairs")
   offered = tab.texts(css(".ranking strong")).map(couple => couple.replace("Pip & ", ""))
@@ -42,21 +42,21 @@ test "Pip is offered every buck but her father and her brother" {
   expect tab.texts(css(".mouse:has(.offer) .name")).sorted() == offered.sorted()
   tab.click("Match Pip & Burdock")
   expect tab.texts(css(".nest strong")) == ["Pip & Burdock"] and tab.count(css(".heart")) == 2
-  tab.click("Pip")
+  tab.click(role(:button, "Pip"))
   expect tab.is_visible("Pip has a nest with Burdock this spring.")
 }
 
 test "Escape closes a card, and the focus goes back to its mouse" {
   tab = open_game(1)
-  tab.click("Fern")
+  tab.click(role(:button, "Fern"))
   expect tab.is_visible("Last carrier of 18 patches")
   tab.press("escape")
-  expect tab.count(css(".mouse-card")) == 0 and tab.is_focused("Fern")
+  expect tab.count(css(".mouse-card")) == 0 and tab.is_focused(role(:button, "Fern"))
 }
 
 test "a card closes when its mouse moves away, and undo doesn't open it again" {
   tab = open_game(1, her_moves(1, 1)[..2])
-  tab.click("Pip")
+  tab.click(role(:button, "Pip"))
   tab.click("Move away: Pip")
   tab.click("Undo")
   expect tab.count(css(".mouse-card")) == 0 and tab.count(css(".mouse")) == 19

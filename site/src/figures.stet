@@ -87,7 +87,7 @@ pub view Strands(ribbon: Ribbon, marked: [Patch] = [], gift: [Family] = []) {
 pub fn stretch_x(position: Position) -> Int { 3 + position * 10 + position / chromosome_size * 4 }
 
 // Patches by name, on a line for each family. `note` says what else there is to say of a family.
-pub view PatchList(patches: [Patch], note: view(Family) = view(family) {}) {
+pub view PatchList(patches: [Patch], note: view(Family) = view(_) {}) {
   <ul class="patch-list">
     for family in Family.all if patches.any(patch => patch.family == family) {
       positions = patches.filter(patch => patch.family == family).map(patch => patch.position)

@@ -1,0 +1,59 @@
+import test_tabs { css, role }
+import ./boot { Boot }
+import ./family { Family }
+import ./helpers { boot_after, her_moves, open_game }
+import ./ribbon { all_patches, patches_of }
+
+with test_tabs
+
+fn carriers(boot: Boot, patch: Patch) -> List<Id> {
+  boot.residents.map(resident => resident.id).filter(id => {
+    ribbon = boot.mouse(id).ribbon
+    [ribbon.from_mother[patch.position], ribbon.from_father[patch.position]].has(patch.family)
+  })
+}
+
+test "every patch and every row's total agrees with the ribbons in the boot" {
+  moves = her_moves(2, 12)
+  boot = boot_after(2, moves)
+  tab = open_game(2, moves)
+  kept = all_patches().filter(patch => not carriers(boot, patch).is_empty())
+  expect tab.texts(css(".block:not(.lost) text")) == kept.map(patch => match carriers(boot, patch) {
+    [only] => boot.mouse(only).name
+    several => "{several.size}"
+  })
+
+  expect tab.count(css(".block.lost")) == 198 - kept.size and kept.size < 180
+  expect tab.texts(css(".cloth .kept"))
+    == Family.all.map(family => "{patches_of(family).count(patch => kept.has(patch))} of 18")
+}
+
+test "a patch's story follows it from its founder to its last carrier, and then to its loss" {
+  // Pip is the only pup of Poppy and Rowan, so when Poppy goes she has all that's left of her.
+  tab = open_game(1)
+  tab.click("Match Poppy & Rowan")
+  tab.click("Fewer pups for Poppy & Rowan")
+  tab.click("Welcome 1 pup")
+  tab.click(css(`[data-patch="Poppy B2"]`))
+  expect tab.texts(css(".fate")) == ["Poppy and Pip carry it."]
+
+  tab.click(role(:button, "Poppy"))
+  tab.click("Move away: Poppy")
+  expect tab.texts(css(".fate")) == ["Pip is its last carrier."]
+  expect tab.texts(css(".line li > :not(svg)")) == ["Poppy", "founder", "Pip", "generation 1"]
+
+  tab.click(role(:button, "Pip"))
+  tab.click("Move away: Pip")
+  tab.click("Say goodbye")
+  expect tab.texts(css(".fate")) == ["It was lost in generation 1, when Pip moved away."]
+  expect tab.texts(css(".block.lost text")) == List.filled(18, "Pip")
+}
+
+test "the arrow keys go from patch to patch, and stop at the edges" {
+  tab = open_game(1)
+  tab.focus(css(".cloth"))
+  for key in ["right", "up", "left"] { tab.press(key) }
+  expect tab.texts(css(".story h3")) == ["Poppy A1"]
+  for key in ["right", "right", "down"] { tab.press(key) }
+  expect tab.texts(css(".story h3")) == ["Rowan A3"]
+}
