@@ -13,10 +13,9 @@
 
 html, body { background: var(--paper) }
 h1, h2, h3 { font-family: var(--font-heading); letter-spacing: 0 }
+h1, h2, h3, p { margin-block: 0 }
 
 .page { max-width: 84rem; margin: auto; padding: 0.75rem 1.25rem 3rem }
-.masthead { display: flex; flex-wrap: wrap; align-items: center; gap: 0.25rem 1.5rem }
-.masthead h1 { font-size: 1.7rem }
 
 /* The picture is as large as it can be while all of it is in the window. */
 .play {

@@ -5,6 +5,7 @@ import widgets/tooltips
 import ./autumn { Autumn, Farewells }
 import ./card { Card }
 import ./game
+import ./masthead { FamilyTapes, Masthead }
 import ./patchwork { Patchwork }
 import ./scene { Scene }
 import ./spring { Matchmaking, Spring }
@@ -12,8 +13,9 @@ import ./warning { Warning }
 
 view Page() {
   <div class="page">
-    <header class="masthead"><h1>"Eleven Families in a Boot"</h1></header>
+    <Masthead/>
     <main>
+      <FamilyTapes/>
       <div class="play" on.keydown.escape={game.put_down()}>
         <Scene/>
         <div class="panel">

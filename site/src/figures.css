@@ -9,7 +9,7 @@
 .ribbon { display: block; width: 100% }
 .backing { fill: #fffaf0; stroke: #d9c9ab; stroke-width: 0.6 }
 .stretch { shape-rendering: crispEdges; transition: opacity 0.2s }
-.stretch.faded { opacity: 0.16 }
+.stretch.faded, .stretch.shaded { opacity: 0.16 }
 .mark { fill: #fff; stroke: #3a2a20; stroke-width: 0.9 }
 
 .patch-list { display: grid; gap: 0.2rem; margin: 0; padding: 0; list-style: none; font-size: 0.9rem }

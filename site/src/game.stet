@@ -2,6 +2,7 @@
 import storage
 import widgets/toasts
 import ./boot { Move }
+import ./family { Family }
 import ./matchmaker
 import ./pedigree { Id }
 import ./playthrough { Playthrough }
@@ -16,6 +17,7 @@ live saved = storage.slot("boot", Playthrough(@first_seed), on.outside_change: f
 pub live boot = @saved.value.boot
 pub live patchwork = quilt.of(@boot)
 pub live ranking = matchmaker.ranking(@boot)
+pub live has_begun = @saved.value.has_begun()
 pub live can_undo = @saved.value.can_undo()
 
 // Some mice who are about to leave, and the patches that would go with them.
@@ -39,6 +41,13 @@ pub fn put_down() {
   Window.focus("mouse-{id}")
 }
 
+// The family whose color is picked out in every ribbon.
+pub var spotlight: Family? = none
+
+pub fn toggle_spotlight(family: Family) {
+  @spotlight = if @spotlight == family { none } else { family }
+}
+
 fn forget_choices() { (@warning, @picked_id) = (none, none) }
 
 fn turn_season(move: Move) {
@@ -60,6 +69,15 @@ pub fn play(move: Move) -> ignorable Bool {
 
   true
 }
+
+pub fn start(seed: Int) {
+  @saved.set(Playthrough(seed))
+  forget_choices()
+  @spotlight = none
+  Window.focus("season")
+}
+
+pub fn start_new_boot() { start(Random.below(seed_count)) }
 
 pub fn undo() { @saved.change(it => it.undo()) }
 

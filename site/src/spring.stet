@@ -5,6 +5,7 @@ import ./boot { nest_count }
 import ./figures { Face, name_of }
 import ./food { LitterSize, Nest }
 import ./game
+import ./help { Welcome }
 import ./matchmaker { Match }
 import ./panel { SeasonHeading }
 import ./pedigree { Pair }
@@ -45,6 +46,7 @@ action welcome_litters() {
 }
 
 pub view Matchmaking() {
+  if game.boot.generation == 1 and game.boot.nests.is_empty() { <Welcome/> }
   <section aria-label="Nests">
     <h3>"Nests " <small>"{game.boot.nests.size} of {nest_count}"</small></h3>
     if game.boot.nests.is_empty() {

@@ -1,0 +1,47 @@
+// The rules, as they're told to the player.
+import widgets/dialog
+import ./boot { bed_count, frail_springs, generation_count, hardy_springs, nest_count }
+import ./food { cheese_cost, largest_litter, supper_cost }
+import ./ribbon { stretch_count }
+
+pub view Welcome() {
+  <p class="welcome">
+    "The last mice of their kind have found shelter in a giant’s boot. Each founder has a ribbon of one color, and every pup gets a shuffle of its parents’. "
+    <b>
+      "Keep something of all eleven alive for {generation_count} generations, in only {bed_count} beds."
+    </b>
+  </p>
+}
+
+pub view Help(on.close) {
+  <dialog.Dialog class="help" aria-labelledby="help" on.close={on.close()}>
+    <h2 id="help" tabindex="-1" autofocus>"How to play"</h2>
+    <Welcome/>
+    <h3>"Ribbons and patches"</h3>
+    <p>
+      "A ribbon has two strands of {stretch_count} stretches: the top one from the mother, and the bottom one from the father. "
+      "Each stretch of each founder is a patch of the quilt, and lasts while a mouse in the boot carries it. "
+      <span class="gold">"3"</span>
+      " on a mouse means that it’s the last carrier of three patches, which are dotted on its ribbon."
+    </p>
+    <h3>"In spring, make matches"</h3>
+    <p>
+      "There are {nest_count} nests. A doe wears a bow and a buck a bow tie, and siblings or direct ancestors can’t be matched. "
+      "Each pup takes a crumb, up to {largest_litter} to a litter. "
+      "The closer the kinship, the more pups are frail, and a frail mouse has {frail_springs} spring where a hardy one has {hardy_springs}. "
+      "Cheese costs {cheese_cost} crumbs, and halves the risk."
+    </p>
+    <h3>"In autumn, find the beds"</h3>
+    <p>
+      "Help grown children move away until the rest have a bed. "
+      "Mice in spectacles retire to the meadow, though a supper of {supper_cost} crumbs will keep one for another generation, once. "
+      "You’re always warned before a last carrier leaves."
+    </p>
+    <h3>"Outdo the matchmaker"</h3>
+    <p>
+      "She’ll choose for you whenever you ask, but she puts kinship first and never saves for a supper. "
+      "Give last carriers big litters before they retire, and your quilt should be fuller than hers."
+    </p>
+    <footer><button class="primary" on.click={on.close()}>"Back to the boot"</button></footer>
+  </dialog.Dialog>
+}

@@ -1,0 +1,39 @@
+import test_tabs { css }
+import ./helpers { open_game }
+import ./ribbon { patches_of }
+
+with test_tabs
+
+test "the totals and the tapes follow a family's loss" {
+  tab = open_game(1, [:welcome_litters, :move_away([3], patches_of(:fern)), :end_generation([])])
+  expect tab.texts(css(".totals dd")) == ["2 of 20", "10 of 11", "180 of 198"]
+  expect tab.texts(css(".tape.gone span")) == ["Fern"]
+  expect tab.texts(css(".tape b"))[2..5] == ["18", "0", "18"]
+  expect tab.count(css(".tape rect")) == 180
+}
+
+test "a family's tape picks out its color until it's pressed again" {
+  tab = open_game(1)
+  tab.click("Yew: 18 of 18 patches")
+  expect tab.count(css(".scene .shaded")) == 10 * 36 and tab.count(css("#mouse-4 .shaded")) == 0
+  tab.click("Yew: 18 of 18 patches")
+  expect tab.count(css(".shaded")) == 0
+}
+
+test "a game that's under way is given up only on purpose" {
+  tab = open_game(1, [:welcome_litters])
+  tab.click("New boot")
+  tab.click("Cancel")
+  expect tab.is_visible("Autumn of generation 1")
+  tab.click("New boot")
+  tab.click("Start again")
+  expect tab.is_visible("Spring of generation 1")
+}
+
+test "the rules open and close" {
+  tab = open_game(1)
+  tab.click("How to play")
+  expect tab.has_text(css("dialog"), "a frail mouse has 1 spring where a hardy one has 3")
+  tab.click("Back to the boot")
+  expect tab.count(css("dialog")) == 0
+}
