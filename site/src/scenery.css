@@ -6,6 +6,11 @@
 .scenery.autumn {
   --sky: #fbe3bd; --sun: #f9c27a; --far: #e8c883; --near: #d9ac62; --ground: #a99a4c;
 }
+.scenery.over {
+  --sky: #2f3566; --sun: #f6f0d8; --far: #44587a; --near: #3c5a63; --ground: #35503f;
+}
+.over .cloud { opacity: 0.2 }
+.over .alcove { fill: #a8702f }
 .sky, .sun, .far-hill, .near-hill, .ground { transition: fill 0.9s }
 .sky { fill: var(--sky) }
 .sun { fill: var(--sun) }

@@ -1,0 +1,52 @@
+import test_tabs { css }
+import ./boot { Move }
+import ./helpers { boot_after, her_moves, open_game }
+
+with test_tabs
+
+fn patches_alive(boot: Boot) -> Int { all_patches().count(patch => boot.is_alive(patch)) }
+
+test "the twentieth autumn ends in the quilt, with a line and a row for what was kept" {
+  moves = her_moves(3, 20)
+  boot = boot_after(3, moves)
+  kept = patches_alive(boot)
+  tab = open_game(3, moves[..moves.size - 1])
+  tab.click("Sew the quilt")
+  tab.click("Say goodbye")
+  expect tab.texts(css(".finale h2, .verdict")) == [
+    "All eleven families live on",
+    "After 20 generations, your quilt has {kept} of its 198 patches. The matchmaker alone would have kept just as many.",
+  ]
+
+  line = (tab.attribute(css(".yours polyline"), "points") else "").words().list()
+  halfway = patches_alive(boot_after(3, moves[..40]))
+  expect line.size == 21 and line[0] == "40,13" and line[10] == "260,{310 - halfway * 3 / 2}"
+
+  // Each mouse is the last carrier of as many patches as have its name on the quilt.
+  on_quilt = tab.texts(css(".block:not(.lost) .carrier"))
+  names = tab.texts(css(".keeper"))
+  counts = names.map(name => on_quilt.count(other => other == name))
+  expect names.sorted() == boot.staying().map(id => boot.mouse(id).name).sorted()
+  expect tab.texts(css("tbody td:last-child")) == counts.map(count => "{count}")
+  expect counts == counts.sorted().reversed()
+}
+
+test "a boot that empties ends early, and can be tried again" {
+  quiet: List<Move> = [:welcome_litters, :end_generation(all_patches())]
+  hers = patches_alive(boot_after(3, her_moves(3, 20)))
+  tab = open_game(3, quiet + quiet + quiet)
+  expect tab.texts(css(".finale h2, .verdict")) == [
+    "The boot stands empty",
+    "The last mouse left in generation 3. The matchmaker alone would have kept {hers}.",
+  ]
+  expect tab.texts(css(".hers text, .yours text")) == ["Matchmaker {hers}", "You 0"]
+  expect tab.is_visible("Nobody is left.")
+  tab.click("Try this boot again")
+  expect tab.is_visible("Spring of generation 1")
+    and tab.stored(:local, "boot") == `{"seed":3,"moves":[]}`
+}
+
+test "a player who outdoes the matchmaker is told by how much" {
+  expect verdict(120, 101, 20)
+    .ends_with("That’s 19 more than the matchmaker would have kept alone.")
+}
