@@ -1,7 +1,20 @@
 .patchwork { display: grid; grid-template-columns: minmax(0, 1fr) 16rem; gap: 1.25rem }
-/* The zoom buttons get a strip of their own under the quilt. */
+/* The zoom buttons share a strip under the quilt with the slider. */
 .frame { background: none }
 .frame :global(.cloth) { margin-bottom: 3rem }
+
+.look-back {
+  position: relative;
+  display: flex;
+  align-items: center;
+  gap: 0.7rem;
+  height: 3rem;
+  margin: -3rem 8rem 0 0;
+  background: var(--paper);
+}
+.look-back button { min-width: 5.6rem }
+.look-back input { flex: 1; min-width: 0 }
+.moment { min-width: 6.3rem; font-size: 0.9rem; white-space: nowrap }
 
 .story {
   display: flex;
@@ -30,4 +43,7 @@ dd { margin: 0 0 0.6rem; font-size: 0.9rem }
 @media (max-width: 62rem) {
   .patchwork { grid-template-columns: minmax(0, 1fr); gap: 0.6rem }
   .story { contain: none }
+}
+@media (max-width: 36rem) {
+  .look-back { margin: 0 }
 }

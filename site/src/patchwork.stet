@@ -1,4 +1,5 @@
 // The quilt's part of the page, with the story of whichever patch is chosen.
+import icons { Icon }
 import extra/zoomable { Zoomable }
 import ./cloth { Cloth }
 import ./figures { Face, Swatch, name_of }
@@ -11,13 +12,76 @@ import ./wording
 pub view Patchwork() {
   var chosen: Patch? = none
 
+  // The generation that's being looked back at, or none for the quilt as it is now.
+  var past: Int? = none
+  live shown = if @past is some(generation) and generation < game.boot.generation {
+    quilt.after(game.boot, generation)
+  } else {
+    game.patchwork
+  }
+
   <div class="patchwork">
-    <Zoomable label="Zoom in on the quilt" most={4.0} class="frame">
-      <Cloth quilt={game.patchwork} chosen={@chosen} on.choose={@chosen = value}/>
-    </Zoomable>
+    <div>
+      <Zoomable label="Zoom in on the quilt" most={4.0} class="frame">
+        <Cloth quilt={@shown} chosen={@chosen} on.choose={@chosen = value}/>
+      </Zoomable>
+      <LookBack past={edit @past}/>
+    </div>
     <aside class="story" aria-live="polite">
-      if @chosen is some(patch) { <Story square={game.patchwork.square(patch)}/> } else { <Key/> }
+      if @chosen is some(patch) { <Story square={@shown.square(patch)}/> } else { <Key/> }
     </aside>
+  </div>
+}
+
+view LookBack(edit past: Int?) {
+  live now = game.boot.generation
+  live place = @past else @now
+  live moment = match @past {
+    some(0) => "The founders"
+    some(generation) => "Generation {generation}"
+    none => "Now"
+  }
+
+  action replay() {
+    restart if running
+
+    for generation in 0..@now {
+      @past = generation
+      await sleep(450ms)
+    }
+
+    @past = none
+  }
+
+  // A move in the game brings the quilt back to the present.
+  task follow_the_game {
+    restart on game.patchwork
+
+    replay.stop()
+    @past = none
+  }
+
+  <div class="look-back">
+    <button class="small" on.click={if replay.running { replay.stop() } else { replay() }}>
+      if replay.running {
+        <Icon name={icons.pause}/>"Pause"
+      } else {
+        <Icon name={icons.play}/>"Replay"
+      }
+    </button>
+    <input
+      type="range"
+      aria-label="Look back"
+      aria-valuetext={@moment}
+      min="0"
+      max={@now}
+      value={@place}
+      on.input={
+        replay.stop()
+        @past = if value < @now { value } else { none }
+      }
+    />
+    <span class="moment">{@moment}</span>
   </div>
 }
 

@@ -1,5 +1,5 @@
-import test_tabs { css, role }
-import ./boot { Boot }
+import test_tabs { css, role, wait }
+import ./boot { Boot, Move }
 import ./family { Family }
 import ./helpers { boot_after, her_moves, open_game }
 import ./ribbon { all_patches, patches_of }
@@ -56,4 +56,35 @@ test "the arrow keys go from patch to patch, and stop at the edges" {
   expect tab.texts(css(".story h3")) == ["Poppy A1"]
   for key in ["right", "right", "down"] { tab.press(key) }
   expect tab.texts(css(".story h3")) == ["Rowan A3"]
+}
+
+fn lost_after(moves: [Move]) -> Int {
+  boot = boot_after(2, moves)
+  all_patches().count(patch => carriers(boot, patch).is_empty())
+}
+
+test "looking back shows an earlier quilt, until the game moves on" {
+  moves = her_moves(2, 12)
+  tab = open_game(2, moves)
+  tab.type("Look back", "8")
+  expect tab.texts(css(".moment")) == ["Generation 8"]
+  expect tab.count(css(".block.lost")) == lost_after(moves[..8 * 4]) < lost_after(moves)
+  tab.click("Match for me")
+  tab.click(css(".panel-foot .primary"))
+  expect tab.texts(css(".moment")) == ["Now"] and tab.count(css(".block.lost")) == lost_after(moves)
+}
+
+test "a replay runs from the founders to now, unless the slider is moved" {
+  tab = open_game(2, her_moves(2, 6))
+  tab.click("Replay")
+  expect tab.texts(css(".moment")) == ["The founders"] and tab.count(css(".block.lost")) == 0
+  wait(1s)
+  expect tab.texts(css(".moment")) == ["Generation 2"]
+  wait(3s)
+  expect tab.texts(css(".moment")) == ["Now"]
+
+  tab.click("Replay")
+  tab.type("Look back", "4")
+  wait(3s)
+  expect tab.texts(css(".moment")) == ["Generation 4"] and tab.is_visible("Replay")
 }
