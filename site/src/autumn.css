@@ -7,7 +7,12 @@
   background: color-mix(in srgb, #7fb069 24%, transparent);
 }
 .bed-count.crowded { background: color-mix(in srgb, #f08a2b 24%, transparent) }
-.tally { display: flex }
+.new { margin-left: 0.4rem; color: var(--primary-text); font: italic 0.85rem var(--font-heading) }
 .strands { flex: 0 0 25% }
-.rows :global(button) { min-width: 6.6rem }
+.retiring { --face-size: 2rem; grid-template-columns: repeat(auto-fill, minmax(13.2rem, 1fr)); gap: 0 0.3rem }
+.retiring > li { gap: 0.35rem; padding-block: 0.15rem }
 .panel-foot .row { --gap: 0.25rem; flex-wrap: nowrap }
+
+@media (max-width: 30rem) {
+  .strands { display: none }
+}

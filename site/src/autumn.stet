@@ -6,6 +6,7 @@ import ./food
 import ./game
 import ./matchmaker
 import ./panel { SeasonHeading }
+import ./pedigree { Id }
 import ./wording
 
 pub view Autumn(children: view()) {
@@ -37,19 +38,8 @@ pub view Autumn(children: view()) {
 }
 
 pub view Farewells() {
-  live packing = game.boot.residents.filter(resident => game.boot.is_packing(resident))
-
   <BedCount/>
-  if not @packing.is_empty() {
-    <section aria-label="Retiring">
-      <h3>"Retiring to the meadow " <small>"unless a supper keeps them"</small></h3>
-      <ul class="rows" tabindex="-1">
-        for resident in @packing {
-          <MouseRow resident={resident}><SupperButton resident={resident}/></MouseRow>
-        }
-      </ul>
-    </section>
-  }
+  <Retiring/>
   if game.boot.beds_short() > 0 {
     <section aria-label="Who could move away">
       <h3>"Who could move away " <small>"easiest to spare first"</small></h3>
@@ -62,6 +52,45 @@ pub view Farewells() {
     </section>
   } else {
     <News/>
+  }
+}
+
+// These rows are small, so that the list under them stays in sight.
+view Retiring() {
+  live packing = game.boot.residents
+    .filter(resident => game.boot.is_packing(resident))
+    .sorted_by(resident => -game.boot.at_stake([resident.id]).size)
+
+  if not @packing.is_empty() {
+    <section aria-label="Retiring">
+      <h3>
+        "Retiring "
+        <small>"a supper of {food.supper_cost} crumbs keeps one a generation longer"</small>
+      </h3>
+      <ul class="rows retiring" tabindex="-1">
+        for resident in @packing {
+          <li>
+            <Face id={resident.id}/>
+            <strong class="words">{name_of(resident.id)}</strong>
+            <Treasures id={resident.id}/>
+            <SupperButton resident={resident}/>
+          </li>
+        }
+      </ul>
+    </section>
+  }
+}
+
+view Treasures(id: Id) {
+  live count = game.boot.at_stake([id]).size
+
+  if @count > 0 {
+    <span
+      class="gold"
+      data-tip="{name_of(id)} has {wording.patches(@count)} that no other mouse who’s staying has."
+    >
+      "{@count}"
+    </span>
   }
 }
 
@@ -122,19 +151,14 @@ view MouseRow(resident: Resident, children: view()) {
   <li>
     <Face id={resident.id}/>
     <div class="words">
-      <strong>{@mouse.name}</strong>
+      <span>
+        <strong>{@mouse.name}</strong> if @mouse.born == game.boot.generation {
+          <span class="new">"new"</span>
+        }
+      </span>
       <small>{wording.outlook(game.boot, resident)}</small>
     </div>
-    <span class="tally">
-      if not @treasures.is_empty() {
-        <span
-          class="gold"
-          data-tip="No other mouse who’s staying has {wording.patches(@treasures.size)} of {@mouse.name}’s."
-        >
-          "{@treasures.size}"
-        </span>
-      }
-    </span>
+    <Treasures id={resident.id}/>
     <span class="strands"><Strands ribbon={@mouse.ribbon} marked={@treasures}/></span>
     children()
   </li>
@@ -158,10 +182,6 @@ pub view SupperButton(resident: Resident) {
     disabled={not game.boot.can_have_supper(resident)}
     on.click={game.play(:serve_supper(resident.id))}
   >
-    if resident.has_had_supper {
-      "Had supper"
-    } else {
-      "Supper · {food.supper_cost}" <Icon name={icons.cookie}/>
-    }
+    if resident.has_had_supper { "Had one" } else { "Supper" }
   </button>
 }

@@ -1,4 +1,5 @@
 .cloth { display: block; width: 100%; border-radius: 1rem; font-family: var(--font-heading); user-select: none }
+.cloth:focus:not(:focus-visible) { outline: none }
 text { fill: #33231a; text-anchor: middle }
 
 .binding { fill: #8f3a28 }

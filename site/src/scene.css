@@ -15,13 +15,14 @@
   color: #fff6e0;
   font: italic 600 max(0.55rem, 1.8cqw) / 1.3 var(--font-heading);
   white-space: nowrap;
-  translate: -50% -60%;
+  translate: -50% -100%;
 }
 
 .mouse {
   position: absolute;
   display: block;
   min-height: 0;
+  container-type: inline-size;
   aspect-ratio: 114 / 110;
   padding: 0;
   border-radius: 1.4cqw;
@@ -39,20 +40,20 @@
   inset: 78% 0 3%;
   display: grid;
   place-content: center;
-  font: 600 max(0.6rem, 1.85cqw) / 1 var(--font-heading);
+  font: 600 max(0.6rem, 13cqw) / 1 var(--font-heading);
   white-space: nowrap;
 }
-.mouse:not(.in_bed) .name { inset-inline: 5.5%; border-radius: 0 0 0.6cqw 0.6cqw; background: #fffaf0d9; font-size: max(0.5rem, 1.6cqw) }
+.mouse:not(.in_bed) .name { inset-inline: 5.5%; border-radius: 0 0 4cqw 4cqw; background: #fffaf0d9; font-size: clamp(14cqw, 0.7rem, 19cqw) }
 
 .treasures {
   position: absolute;
   top: 40%;
-  left: 2%;
+  left: 0;
   min-width: 1.75em;
-  border: 1.5px solid #3a2a20;
+  border: 1px solid #3a2a20;
   border-radius: 1em;
   background: var(--gold);
-  font: 700 max(0.55rem, 1.6cqw) / 1.55 var(--font-sans);
+  font: 700 clamp(11.5cqw, 0.6rem, 16cqw) / 1.55 var(--font-sans);
   text-align: center;
 }
 
@@ -64,7 +65,7 @@
   border-radius: 1em;
   background: #fff;
   color: #a3293c;
-  font: 700 max(0.55rem, 1.6cqw) / 1.55 var(--font-sans);
+  font: 700 max(0.55rem, 11.5cqw) / 1.55 var(--font-sans);
 }
 .heart { position: absolute; top: 4%; right: 2%; width: 20%; height: 20%; fill: #e0566a; color: #fff }
 

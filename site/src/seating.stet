@@ -12,9 +12,9 @@ const floors = [5, 5, 2, 2, 2]
 // The part of the picture that's beside the boot's leg.
 const outside_left = 392.0
 const outside_width = 396.0
-const outside_height = 124.0
-pub const packing_top = 104.0
-pub const waiting_top = 254.0
+const outside_height = 116.0
+pub const packing_top = 112.0
+pub const waiting_top = 262.0
 
 pub type Place = in_bed | waiting | packing
 pub data Spot { x: F64, y: F64, scale: F64 = 1.0 }
@@ -70,6 +70,6 @@ test "a crowd of any size stays in its part of the picture" {
   for at in 0..count {
     spot = in_crowd(at, count, waiting_top)
     expect 391.9 < spot.x and spot.x + spot.scale * bed_width < 788.1
-    expect 253.9 < spot.y and spot.y + spot.scale * bed_height < 378.1
+    expect 261.9 < spot.y and spot.y + spot.scale * bed_height < 378.1
   }
 }
