@@ -1,4 +1,6 @@
-import test_tabs { css, open_tab }
+import test_tabs { BrowserTab, css, open_blank_tab, open_tab }
+import ./helpers { boot_after, her_moves, open_game }
+import ./ribbon { all_patches }
 
 with test_tabs
 
@@ -8,4 +10,84 @@ test "a first visit has the eleven founders in bed, each the last carrier of eig
     == "Poppy Rowan Primrose Fern Yew Teasel Bluebell Sloe Violet Clover Burdock"
   expect tab.texts(css(".mouse .treasures")) == List.filled(11, "18")
   expect tab.count(css(".bed")) == 16 and tab.count(css(".crumb")) == 8
+}
+
+fn patches_kept(tab: BrowserTab) -> Int {
+  tab.texts(css(".totals b"))[2].to_int() else panic("the total isn't a number")
+}
+
+// Presses the button and accepts any warning. Returns how many patches the warning was about.
+fn press_and_accept(tab: BrowserTab, target: Str) -> Int {
+  tab.click(target)
+  titles = tab.texts(css("dialog h2"))
+  words = (titles.first() else return 0).words().list()
+  tab.click("Say goodbye")
+  words[words.size - 2].to_int() else panic("the warning has no number")
+}
+
+test "a whole game can be played, and each generation loses just what its warnings said" {
+  set_time_limit(5m)
+  tab = open_game(5)
+  var kept = 198
+  for _ in 0..20 {
+    tab.click("Match for me")
+    tab.click(css(".panel-foot .primary"))
+    var on_moving = 0
+    if tab.is_enabled("Choose for me") { on_moving = press_and_accept(tab, "Choose for me") }
+    left = patches_kept(tab)
+    expect kept - on_moving <= left
+    kept = left - press_and_accept(tab, css(".panel-foot .primary"))
+    expect patches_kept(tab) == kept and tab.count(css(".mouse")) <= 16
+  }
+
+  boot = boot_after(5, her_moves(5, 20))
+  expect kept == all_patches().count(patch => boot.is_alive(patch))
+  expect tab.is_visible("All eleven families live on")
+}
+
+test "a saved game that can't be read gives way to a new one" {
+  tab = open_blank_tab()
+  tab.store(:local, "boot", `{"seed":1,"moves":[{"serve_supper":900}]}`)
+  tab.visit("/")
+  tab.click("Match for me")
+  expect tab.is_visible("Spring of generation 1") and tab.count(css(".nest")) == 4
+}
+
+test "two tabs share one game, even when one of them starts again" {
+  set_time_limit(2m)
+  first = open_game(1, her_moves(1, 8))
+  first.click(css(".mouse:last-of-type"))
+  first.click(css(`[data-patch="Fern B2"]`))
+  second = open_tab("/")
+  second.click("New boot")
+  second.click("Start again")
+  second.click("Match Poppy & Rowan")
+  first.click("Match for me")
+  expect first.count(css(".mouse-card")) == 0 and first.count(css(".mouse")) == 11
+  expect second.texts(css(".nest strong")) == first.texts(css(".nest strong"))
+  expect second.count(css(".nest")) == 4
+}
+
+test "a question about skipping a spring can't skip a later one" {
+  first = open_game(1)
+  first.click("Skip this spring")
+  second = open_tab("/")
+  second.click("Match for me")
+  second.click("Welcome 8 pups")
+  second.click("Choose for me")
+  second.click("Next spring")
+  first.click("Skip it")
+  expect first.is_visible("Spring of generation 2")
+}
+
+test "spring, autumn and the end all fit a small phone" {
+  set_time_limit(2m)
+  tab = open_game(2, her_moves(2, 20)[..each(45, 46, 80)])
+  tab.resize(340, 700)
+  expect not tab.overflows_horizontally(css("html"))
+}
+
+test "pressing things at random never breaks the page" {
+  set_time_limit(5m)
+  open_game(4, her_moves(4, 20)[..each(0, 38, 78)]).run_random_steps(40)
 }

@@ -35,6 +35,7 @@ test "the last carriers are at the bottom of the list, with what they'd take awa
 }
 
 test "a last carrier stays unless the warning is accepted, and undo brings her back" {
+  set_time_limit(2m)
   tab = crowded_autumn()
   tab.click("Move away: Clover")
   expect tab.texts(css("dialog h2")) == ["Clover is the last carrier of 18 patches"]

@@ -63,7 +63,7 @@ pub fn welcome_litters() { turn_season(:welcome_litters) }
 // are allowed, so that takes another tab getting in first.
 pub fn play(move: Move) -> ignorable Bool {
   @saved.change(it => it.play(move)) catch _ {
-    toasts.show("The boot has changed, so that can't be done now.", kind: :warning)
+    toasts.show("The boot has changed, so that can’t be done now.", kind: :warning)
     return false
   }
 

@@ -36,10 +36,12 @@ action welcome_litters() {
   skip if running
 
   if game.boot.nests.is_empty() and not game.ranking.is_empty() {
-    detail = "You haven't made any matches, and everyone will still grow older."
-    if not await dialog.confirm("A spring with no pups?", detail: detail, accept: "Skip it") {
-      return
-    }
+    detail = "You haven’t made any matches, and everyone will still grow older."
+    asked_about = game.boot
+    is_sure = await dialog.confirm("A spring with no pups?", detail: detail, accept: "Skip it")
+
+    // Another tab may have played on while the question was open.
+    if not is_sure or game.boot != asked_about { return }
   }
 
   game.welcome_litters()

@@ -1,5 +1,7 @@
-import test_tabs { css }
-import ./helpers { open_game }
+import test_tabs { BrowserTab, css }
+import ./boot { Move }
+import ./helpers { boot_after, open_game }
+import ./pedigree { Id }
 
 with test_tabs
 
@@ -48,4 +50,51 @@ test "a half-made plan is still there after a reload" {
   tab.click("Match Poppy & Rowan")
   tab.reload()
   expect tab.texts(css(".nest strong")) == ["Poppy & Rowan"]
+}
+
+fn litter(mother: Id, father: Id, pups: LitterSize) -> Nest {
+  Nest { pair: Pair { mother, father }, pups, has_cheese: false }
+}
+
+// Poppy and Rowan have a doe and a buck, and then the doe has two pups with Yew.
+fn third_spring() -> BrowserTab {
+  first: List<Move> = [:plan([litter(0, 1, 2)]), :welcome_litters, :end_generation([])]
+  doe = if boot_after(1, first).mouse(11).sex == :doe { 11 } else { 12 }
+  open_game(1, first + [:plan([litter(doe, 4, 2)]), :welcome_litters, :end_generation([])])
+}
+
+test "an uncle and his niece come last in the list, and no closer pair is in it" {
+  tab = third_spring()
+  tab.click(css(".ranking + button"))
+  couples = tab.texts(css(".ranking strong"))
+  expect couples.filter(couple => couple.starts_with("Mabel"))
+    == ["Teasel", "Sloe", "Burdock", "Bram"].map(buck => "Mabel & {buck}")
+  expect couples.filter(couple => couple.starts_with("Poppy")).sorted()
+    == ["Burdock", "Rowan", "Sloe", "Teasel", "Yew"].map(buck => "Poppy & {buck}")
+  expect couples.last() == "Mabel & Bram"
+
+  notes = tab.texts(css(".ranking small"))
+  expect notes.last() == "Kinship 12.5% · 37% frail"
+  expect notes[..notes.size - 1].all(note => note == "Kinship 0% · 0% frail")
+}
+
+test "cheese costs two crumbs and halves the risk, and isn't offered where there's none" {
+  tab = third_spring()
+  expect tab.texts(css(".pantry strong")) == ["17 crumbs"]
+  tab.click(css(".ranking + button"))
+  tab.click("Match Mabel & Bram")
+  tab.click("Cheese for Mabel & Bram")
+  expect tab.texts(css(".nest small")) == ["Kinship 12.5% · 18% frail"]
+  expect tab.texts(css(".pantry strong")) == ["13 crumbs"]
+  tab.click("Cheese for Mabel & Bram")
+  expect tab.texts(css(".pantry strong")) == ["15 crumbs"]
+  tab.click("Match Fern & Sloe")
+  expect tab.is_disabled("Cheese for Fern & Sloe")
+}
+
+test "the harvest that's forecast is the one that comes" {
+  tab = open_game(1, [:welcome_litters, :end_generation([]), :welcome_litters])
+  expect tab.texts(css(".pantry > *")) == ["16 crumbs", "Next spring: lean, +5"]
+  tab.click("Next spring")
+  expect tab.texts(css(".pantry strong")) == ["21 crumbs"]
 }
