@@ -46,6 +46,7 @@ pub type Boot {
   claim every nest in @nests { is_eligible(@pedigree, @residents, nest.pair) }
   claim @season == :spring or @nests.is_empty()
   claim 1 <= @generation <= generation_count
+  claim @nests.size <= nest_count
   // Only in autumn can a mouse be without a bed.
   claim @season == :autumn or @residents.size <= bed_count
   // No food is promised that isn't there.

@@ -15,6 +15,11 @@ pub fn of(boot: Boot) -> Quilt {
   claim every patch: Patch { result.squares.any(square => square.patch == patch) }
   claim every square in result.squares { square.survives() == boot.is_alive(square.patch) }
 
+  claim every square in result.squares {
+    (square.fate is :last(_))
+      == (boot.staying().count(id => boot.pedigree.carries(id, square.patch)) == 1)
+  }
+
   // A mouse that's named as the last carrier has the patch, and nobody else who's staying does.
   claim every square in result.squares {
     if square.fate is :last(carrier) {
