@@ -107,3 +107,31 @@ test "the founders retire after three springs, and a supper keeps one for a four
   boot.play(:end_generation(patches_of(:yew)))
   expect boot.season == :over and boot.generation == 4 and boot.departures.size == 11
 }
+
+// An uncle and his niece have a litter of four, in the third spring.
+fn close_litter(seed: Int, has_cheese: Bool) -> Boot {
+  var boot = Boot(seed)
+  boot.play(:plan([nest(:poppy, :rowan, 2)]))
+  pass_generation(edit boot)
+  (sister, uncle) = if boot.mouse(11).sex == :doe { (11, 12) } else { (12, 11) }
+  boot.play(:plan([Nest { pair: Pair { mother: sister, father: 4 }, pups: 2, has_cheese: false }]))
+  pass_generation(edit boot)
+  niece = if boot.mouse(13).sex == :doe { 13 } else { 14 }
+  boot.play(:plan([Nest { pair: Pair { mother: niece, father: uncle }, pups: 4, has_cheese }]))
+  boot.play(:welcome_litters)
+  boot
+}
+
+test "37 in 100 of an uncle's pups are frail, or 18 with cheese, and they have one spring" {
+  (has_cheese, percent) = each((false, 37), (true, 18))
+  var frail = 0
+  for seed in 0..500 {
+    boot = close_litter(seed, has_cheese)
+    for pup in boot.residents[15..] {
+      expect pup.last_generation == if boot.mouse(pup.id).is_frail { 4 } else { 6 }
+      if boot.mouse(pup.id).is_frail { frail += 1 }
+    }
+  }
+
+  expect (frail - percent * 20).abs() < 60
+}

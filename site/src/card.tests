@@ -1,35 +1,73 @@
 import test_tabs { BrowserTab, css, role }
+import ./boot { Boot }
+import ./family { Family }
 import ./helpers { boot_after, her_moves, open_game }
 
 with test_tabs
 
-fn families_drawn(tab: BrowserTab, ribbon: Str) -> List<Text> {
+// One attribute of each stretch of a ribbon, along the top strand and then the bottom one.
+fn drawn(tab: BrowserTab, ribbon: Str, attribute: Str) -> List<Text> {
   List.filled_by(2 * stretch_count, at => {
-    tab.attribute(css("{ribbon} rect:nth-child({at + 2} of rect)"), "data-family") else "nothing"
+    tab.attribute(css("{ribbon} rect:nth-child({at + 2} of rect)"), attribute) else "nothing"
   })
 }
 
+fn stretches(boot: Boot, id: Id) -> List<Family> {
+  boot.mouse(id).ribbon.from_mother + boot.mouse(id).ribbon.from_father
+}
+
 test "a card draws a pup's own ribbon, between its mother's and its father's" {
+  set_time_limit(2m)
   moves = her_moves(1, 6)
   boot = boot_after(1, moves)
   id = boot.residents[boot.residents.size - 1].id
-  pair = boot.mouse(id).parents else panic("the youngest is a founder")
+  pup = boot.mouse(id)
+  pair = pup.parents else panic("the youngest is a founder")
   tab = open_game(1, moves)
-  tab.click(role(:button, boot.mouse(id).name))
+  tab.click(role(:button, pup.name))
   for (selector, shown) in [
     ("#mouse-{id} .ribbon", id),
     (".inheritance > .ribbon", id),
     ("[data-role=mother] .ribbon", pair.mother),
     ("[data-role=father] .ribbon", pair.father),
   ] {
-    ribbon = boot.mouse(shown).ribbon
-    expected = (ribbon.from_mother + ribbon.from_father).map(family => "{family.name}")
-    expect families_drawn(tab, selector) == expected
+    expect drawn(tab, selector, "fill") == stretches(boot, shown).map(family => "{family.color}")
   }
 
-  // At each position, at least one of a parent's two stretches is the one that was handed down.
-  expect 0 < tab.count(css("[data-role=mother] .faded")) <= 18
-  expect 0 < tab.count(css("[data-role=father] .faded")) <= 18
+  for (selector, parent, gift) in [
+    ("[data-role=mother]", pair.mother, pup.ribbon.from_mother),
+    ("[data-role=father]", pair.father, pup.ribbon.from_father),
+  ] {
+    for at, classes in drawn(tab, selector, "class") {
+      expect classes.contains("faded") == (stretches(boot, parent)[at] != gift[at % stretch_count])
+    }
+  }
+}
+
+test "a card lists and dots just the stretches that no other mouse has" {
+  set_time_limit(2m)
+  moves = her_moves(2, 12)
+  boot = boot_after(2, moves)
+  ziggy = boot.staying().first_where(id => boot.mouse(id).name == "Ziggy") else panic("he's gone")
+  others = boot.staying().filter(id => id != ziggy).map(id => stretches(boot, id))
+  tab = open_game(2, moves)
+  tab.click(role(:button, "Ziggy"))
+  expect tab.texts(css(".mouse-card .patch-list li"))
+    == ["Rowan C4", "Primrose B1", "Fern A5, A6, B5", "Sloe A5, A6", "Clover A4"]
+
+  for at, family in stretches(boot, ziggy) {
+    is_only_his = others.all(other => other[at % 18] != family and other[at % 18 + 18] != family)
+    dots = tab.count(css(".inheritance > .ribbon rect:nth-child({at + 2} of rect) + .mark"))
+    expect (dots == 1) == is_only_his
+  }
+}
+
+test "the tags in the boot give the same kinships as the list of partners" {
+  tab = open_game(2, her_moves(2, 12))
+  tab.click(role(:button, "Ziggy"))
+  expect tab.texts(css(".ranking strong"))[0] == "Vera & Ziggy"
+  expect tab.texts(css(".ranking small"))[0] == "Kinship 9.3% · 27% frail"
+  expect tab.texts(css("[aria-label=Vera] .offer")) == ["9.3%"]
 }
 
 test "Pip is offered every buck but her father and her brother" {

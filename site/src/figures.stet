@@ -69,7 +69,6 @@ pub view Strands(ribbon: Ribbon, marked: [Patch] = [], gift: [Family] = []) {
           class="stretch"
           class.faded={gift.get(position) is some(given) and given != family}
           class.shaded={game.spotlight is some(lit) and lit != family}
-          data-family={family.name}
           x={x}
           y={y}
           width="10"

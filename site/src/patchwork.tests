@@ -88,3 +88,12 @@ test "a replay runs from the founders to now, unless the slider is moved" {
   wait(3s)
   expect tab.texts(css(".moment")) == ["Generation 4"] and tab.is_visible("Replay")
 }
+
+test "a patch has its family's color, and is in line with its family's name and its position" {
+  tab = open_game(1)
+  block = `[data-patch="Fern B2"]`
+  expect tab.attribute(css("{block} .fabric rect:first-child"), "fill") == "#9cc957"
+  expect tab.attribute(css(block), "transform") == "translate(492 206)"
+  expect tab.texts(css(`.family[transform="translate(94 206)"] text`)) == ["Fern", "18 of 18"]
+  expect tab.texts(css(`.column[x="519"]`)) == ["B2"]
+}
