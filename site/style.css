@@ -20,7 +20,7 @@ h1, h2, h3, p { margin-block: 0 }
 /* The picture is as large as it can be while all of it is in the window. */
 .play {
   display: grid;
-  grid-template-columns: minmax(0, max(36rem, (100dvh - 8.5rem) * 800 / 720)) minmax(26rem, 1fr);
+  grid-template-columns: minmax(0, max(36rem, (100dvh - 8.5rem) * 800 / 720)) minmax(30rem, 1fr);
   gap: 1.25rem;
 }
 

@@ -14,6 +14,9 @@ dd b { color: var(--foreground); font: 700 1.3rem var(--font-heading) }
 .tape[aria-pressed=true] { box-shadow: 0 0 0 2px var(--foreground) }
 .tape.gone span { color: var(--muted-foreground); text-decoration: line-through }
 
+@media (max-width: 72rem) {
+  .tools span { display: none }
+}
 @media (max-width: 62rem) {
   .masthead { column-gap: 0.25rem }
   h1 { font-size: clamp(1rem, 5vw, 1.7rem) }

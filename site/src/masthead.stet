@@ -26,10 +26,10 @@ pub view Masthead() {
     </dl>
     <div class="tools">
       <button class="ghost" aria-label="How to play" on.click={@shows_help = true}>
-        <Icon name={icons.book_open}/><span class="wide-only">"How to play"</span>
+        <Icon name={icons.book_open}/><span>"How to play"</span>
       </button>
       <button class="ghost" aria-label="New boot" on.click={ask_to_start_again()}>
-        <Icon name={icons.rotate_ccw}/><span class="wide-only">"New boot"</span>
+        <Icon name={icons.rotate_ccw}/><span>"New boot"</span>
       </button>
     </div>
   </header>
