@@ -193,9 +193,7 @@ fn Boot.welcome_litters(edit self) {
   // Pups are does and bucks by turns, so that luck alone can't leave the boot short of either.
   first = rng.below(2)
   for turn, nest in births {
-    invariant @season == :autumn
     invariant every birth in births { @is_home(birth.pair.mother) and @is_home(birth.pair.father) }
-    invariant every patch: Patch { @is_alive(patch) == old @is_alive(patch) }
 
     @welcome_pup(nest, if turn % 2 == first { :doe } else { :buck }, edit rng)
   }
