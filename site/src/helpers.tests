@@ -1,7 +1,9 @@
-// What the page tests share.
+// What the tests share.
 import json
+import random { Rng }
 import test_tabs { BrowserTab, open_blank_tab }
 import ./boot { Boot, Move }
+import ./food { Nest }
 import ./matchmaker
 import ./playthrough { Diary }
 
@@ -25,6 +27,44 @@ pub fn her_moves(seed: Int, generations: Int) -> List<Move> {
   }
 
   moves
+}
+
+// A whole game by a player who chooses at random among fair moves. Unlike the matchmaker, this one
+// matches cousins, serves cheese and suppers, and sends last carriers away, so families die out.
+pub fn careless_moves(seed: Int) -> List<Move> {
+  var boot = Boot(seed), moves = List<Move>(), rng = random.new(seed)
+  while boot.season != :over {
+    record(edit boot, edit moves, :plan(careless_nests(boot, edit rng)))
+    record(edit boot, edit moves, :welcome_litters)
+    for id in boot.packing() {
+      resident = boot.resident(id) else panic("a mouse who's packing isn't at home")
+      if boot.can_have_supper(resident) and rng.chance(0.5) {
+        record(edit boot, edit moves, :serve_supper(id))
+      }
+    }
+
+    while boot.beds_short() > 0 or rng.chance(0.2) {
+      leavers = rng.sample(boot.staying(), min(rng.between(1, 2), boot.staying().size))
+      record(edit boot, edit moves, :move_away(leavers, boot.at_stake(leavers)))
+    }
+
+    record(edit boot, edit moves, :end_generation(boot.at_stake(boot.packing())))
+  }
+
+  moves
+}
+
+fn careless_nests(boot: Boot, edit rng: Rng) -> List<Nest> {
+  var nests = List<Nest>(), matches = matchmaker.ranking(boot)
+  rng.shuffle(edit matches)
+  budget = boot.pantry - rng.below(4)
+  for found in matches {
+    nest = Nest { pair: found.pair, pups: rng.between(1, 4), has_cheese: rng.chance(0.2) }
+    more = nests + [nest]
+    if boot.allows(more) and more.sum(planned => planned.cost()) <= budget { nests = more }
+  }
+
+  nests
 }
 
 fn record(edit boot: Boot, edit moves: List<Move>, take move: Move) {

@@ -1,4 +1,7 @@
+import ./family { Family }
+import ./helpers { careless_moves }
 import ./matchmaker
+import ./ribbon { patches_of }
 
 fn first_autumn() -> Playthrough {
   var playthrough = Playthrough(7)
@@ -39,4 +42,36 @@ test "no seed and no moves can make reading a saved game panic" (diary: Diary) {
   }
 
   expect json.try_decode<Playthrough>(json.encode(playthrough)) == playthrough
+}
+
+// The page as it was first built saved this game. If this test fails, players' saved games have
+// changed too, so mend the rules and leave the file as it is.
+const old_save: [u8] = embed "samples/saved_game.json"
+
+test "a game that was saved long ago still ends with the same mice and the same quilt" {
+  text = old_save.utf8() else panic("the sample isn't text")
+  boot = (json.try_decode<Playthrough>(text) else panic("the saved game can't be read")).boot
+  expect boot.season == :over and boot.generation == 20 and boot.pantry == 0
+  expect boot.staying().map(id => boot.mouse(id).name).join(" ")
+    == "Effie Eddie Freda Felix Gilly Gorse Ivor Iris Jory June Kelp"
+  expect boot.pedigree.mice.size == 122 and boot.pedigree.mice.count(mouse => mouse.is_frail) == 47
+  expect Family.all.map(family => patches_of(family).count(patch => boot.is_alive(patch)))
+    == [13, 1, 0, 3, 3, 10, 4, 5, 0, 4, 4]
+}
+
+test "anywhere in a game, a save comes back, and undo takes back just an autumn's last choice" (
+  seed: u16,
+  stop: u8,
+) {
+  moves = careless_moves(seed)
+  last = stop % moves.size
+  before = replay(seed, moves[..last])
+  var after = copy before
+  after.play(moves[last])
+  expect json.try_decode<Playthrough>(json.encode(after)) == after
+
+  is_choice = before.boot.season == :autumn and after.boot.season == :autumn
+  var undone = copy after
+  undone.undo()
+  expect after.can_undo() == is_choice and undone == if is_choice { before } else { after }
 }
