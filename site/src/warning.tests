@@ -1,0 +1,127 @@
+import test_tabs { BrowserTab, css }
+import ./boot { Boot }
+import ./family { Family }
+import ./helpers { boot_after, careless_moves, her_moves, open_game }
+import ./pedigree { Id }
+
+with test_tabs
+
+fn open_careless_game(move_count: Int) -> BrowserTab {
+  open_game(1, careless_moves(1)[..move_count])
+}
+
+// The warning's title and then its lines, or nothing if there's no warning.
+fn warning_on(tab: BrowserTab) -> List<Text> { tab.texts(css("dialog h2, dialog li")) }
+
+fn has_stretch(boot: Boot, id: Id, family: Family, at: Int) -> Bool {
+  ribbon = boot.mouse(id).ribbon
+  ribbon.from_mother[at] == family or ribbon.from_father[at] == family
+}
+
+const places = "A1 A2 A3 A4 A5 A6 B1 B2 B3 B4 B5 B6 C1 C2 C3 C4 C5 C6"
+
+// What the warning should say, worked out from the ribbons with none of the page's own helpers.
+fn warning_for(boot: Boot, leavers: [Id]) -> List<Text> {
+  var lines = List<Text>(), carriers = Set<Id>(), total = 0
+  for family in Family.all {
+    var going = List<Text>(), is_any_left = false
+    for at, place in places.words().list() {
+      holders = boot.residents.filter(resident => has_stretch(boot, resident.id, family, at))
+      leaving = holders.filter(holder => leavers.has(holder.id))
+      is_kept = holders.any(holder => {
+        not leavers.has(holder.id) and holder.last_generation > boot.generation
+      })
+
+      if not is_kept and not leaving.is_empty() {
+        going.push(place)
+        for holder in leaving { carriers.add(holder.id) }
+      } else if not holders.is_empty() {
+        is_any_left = true
+      }
+    }
+
+    if going.is_empty() { continue }
+    total += going.size
+    listed = if going.size == 18 { "from end to end" } else { going.join(", ") }
+    note = if is_any_left { "" } else { " That’s all that is left of the family." }
+    lines.push("{family.label} {listed}{note}")
+  }
+
+  if total == 0 { return [] }
+  var names = leavers.filter(id => carriers.has(id)).map(id => boot.mouse(id).name)
+  last = names.pop() else panic("a patch is going with nobody")
+  who = if names.is_empty() {
+    "{last} is the last carrier"
+  } else {
+    "{names.join(", ")} and {last} are the last carriers"
+  }
+
+  ["{who} of {total} {if total == 1 { "patch" } else { "patches" }}"] + lines
+}
+
+test "any mouse who moves away is warned of exactly, or else leaves at once" {
+  set_time_limit(3m)
+  moves = careless_moves(1)[..each(23, 47)]
+  boot = boot_after(1, moves)
+  tab = open_game(1, moves)
+  for id in boot.staying() {
+    tab.click(css("#mouse-{id}"))
+    tab.click("Move away: {boot.mouse(id).name}")
+    expected = warning_for(boot, [id])
+    expect warning_on(tab) == expected
+    expect tab.count(css("#mouse-{id}")) == if expected.is_empty() { 0 } else { 1 }
+    tab.click(if expected.is_empty() { "Undo" } else { "Not yet" })
+  }
+}
+
+test "every autumn of a careless game ends with an exact warning, or with nothing to lose" {
+  set_time_limit(3m)
+  moves = careless_moves(1)
+  for at, move in moves {
+    if move is not :end_generation(_) { continue }
+    boot = boot_after(1, moves[..at])
+    tab = open_game(1, moves[..at])
+    tab.click(css(".panel-foot .primary"))
+    expected = warning_for(boot, boot.packing())
+    expect warning_on(tab) == expected
+    expect tab.is_visible("Autumn of generation {boot.generation}") == not expected.is_empty()
+    tab.close()
+  }
+}
+
+test "a mouse with a family's one last patch is said to have all that's left of it" {
+  tab = open_careless_game(47)
+  tab.click(css("#mouse-53"))
+  tab.click("Move away: Acorn")
+  expect warning_on(tab) == [
+    "Acorn is the last carrier of 3 patches",
+    "Rowan B2 That’s all that is left of the family.",
+    "Fern B3",
+    "Bluebell C1",
+  ]
+}
+
+test "a warning has the patches that retiring mice share, and names each mouse who has any" {
+  tab = open_careless_game(55)
+  tab.click("Next spring")
+  expect tab.count(css(".mouse.packing")) == 6 and tab.count(css("dialog .face")) == 4
+  expect warning_on(tab) == [
+    "Acorn, Midge, Cora and Honey are the last carriers of 6 patches",
+    "Rowan B2 That’s all that is left of the family.",
+    "Fern B3",
+    "Sloe C3, C4, C6",
+    "Violet B1",
+  ]
+}
+
+test "the matchmaker's choice of leavers is warned of too" {
+  tab = open_game(2, her_moves(2, 8)[..30])
+  tab.click("Choose for me")
+  expect warning_on(tab)
+    == ["Juno and Midge are the last carriers of 2 patches", "Poppy A4", "Rowan A2"]
+  tab.click("Not yet")
+  expect tab.is_visible("Help 4 mice move away.")
+  tab.click("Choose for me")
+  tab.click("Say goodbye")
+  expect tab.is_visible("Everyone has a bed.")
+}
