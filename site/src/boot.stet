@@ -6,6 +6,7 @@ import ./family { Sex }
 import ./food { Nest }
 import ./pedigree { Id, Mouse, Pair, Pedigree }
 import ./ribbon { Patch, all_patches }
+import ./rulebook { crumbs_for, goes_with, is_in_boot, is_retiring, may_be_matched }
 
 pub const bed_count = 16
 pub const nest_count = 4
@@ -43,14 +44,14 @@ pub type Boot {
   pub readonly pantry: Int,
 }
   claim every resident in @residents { resident.id < @pedigree.mice.size }
-  claim every nest in @nests { is_eligible(@pedigree, @residents, nest.pair) }
+  claim every nest in @nests { may_be_matched(@pedigree.mice, @residents, nest.pair) }
   claim @season == :spring or @nests.is_empty()
-  claim 1 <= @generation <= generation_count
-  claim @nests.size <= nest_count
+  claim 1 <= @generation <= 20
+  claim @nests.size <= 4
   // Only in autumn can a mouse be without a bed.
-  claim @season == :autumn or @residents.size <= bed_count
+  claim @season == :autumn or @residents.size <= 16
   // No food is promised that isn't there.
-  claim 0 <= @nests.sum(nest => nest.cost()) <= @pantry
+  claim 0 <= crumbs_for(@nests) <= @pantry
 
 // The seed decides the harvests and how the ribbons are shuffled.
 pub fn Boot.new(seed: Int) -> Boot {
@@ -70,12 +71,20 @@ pub fn Boot.resident(self, id: Id) -> Resident? {
 pub fn Boot.is_home(self, id: Id) -> Bool { @residents.any(resident => resident.id == id) }
 
 pub fn Boot.is_alive(self, patch: Patch) -> Bool {
+  claim result == is_in_boot(self, patch)
+
   @residents.any(resident => @pedigree.carries(resident.id, patch))
 }
 
-pub fn Boot.spare_crumbs(self) -> Int { @pantry - @nests.sum(nest => nest.cost()) }
+pub fn Boot.spare_crumbs(self) -> Int {
+  claim result == @pantry - crumbs_for(@nests)
+
+  @pantry - @nests.sum(nest => nest.cost())
+}
 
 fn is_eligible(pedigree: Pedigree, residents: [Resident], pair: Pair) -> Bool {
+  claim result == may_be_matched(pedigree.mice, residents, pair)
+
   residents.any(resident => resident.id == pair.mother)
     and residents.any(resident => resident.id == pair.father)
     and pedigree.mice[pair.mother].sex == :doe
@@ -108,14 +117,22 @@ fn share_a_mouse(a: Pair, b: Pair) -> Bool { a.mother == b.mother or a.father ==
 
 // In the autumn of its last generation, a mouse packs to retire to the meadow.
 pub fn Boot.is_packing(self, resident: Resident) -> Bool {
+  claim result == is_retiring(self, resident)
+
   @season == :autumn and resident.last_generation <= @generation
 }
 
 pub fn Boot.packing(self) -> List<Id> {
+  claim result
+    == @residents.filter(resident => is_retiring(self, resident)).map(resident => resident.id)
+
   @residents.filter(resident => @is_packing(resident)).map(resident => resident.id)
 }
 
 pub fn Boot.staying(self) -> List<Id> {
+  claim result
+    == @residents.filter(resident => not is_retiring(self, resident)).map(resident => resident.id)
+
   @residents.filter(resident => not @is_packing(resident)).map(resident => resident.id)
 }
 
@@ -123,10 +140,7 @@ pub fn Boot.beds_short(self) -> Int { max(@staying().size - bed_count, 0) }
 
 // The patches that these mice carry, and that no other mouse who's staying does.
 pub fn Boot.at_stake(self, ids: [Id]) -> List<Patch> {
-  claim every patch: Patch {
-    result.has(patch)
-      == (ids.any(id => @pedigree.carries(id, patch)) and not @is_kept_without(ids, patch))
-  }
+  claim every patch: Patch { result.has(patch) == goes_with(self, ids, patch) }
 
   all_patches().filter(patch => {
     ids.any(id => @pedigree.carries(id, patch)) and not @is_kept_without(ids, patch)
@@ -149,12 +163,12 @@ pub fn Boot.play(edit self, move: Move) {
 
   // Nothing is ever lost without a warning that names it.
   claim every patch: Patch {
-    if old @is_alive(patch) and not @is_alive(patch) { warnings_in(move).has(patch) }
+    if is_in_boot(old self, patch) and not is_in_boot(self, patch) { warnings_in(move).has(patch) }
   }
 
   // What's lost never comes back.
   claim every patch: Patch {
-    if @is_alive(patch) { old @is_alive(patch) }
+    if is_in_boot(self, patch) { is_in_boot(old self, patch) }
   }
 
   is_spring_move = move is :plan(_) | :welcome_litters
@@ -183,7 +197,7 @@ fn Boot.plan(edit self, nests: [Nest]) {
 }
 
 fn Boot.welcome_litters(edit self) {
-  claim every patch: Patch { @is_alive(patch) == old @is_alive(patch) }
+  claim every patch: Patch { is_in_boot(self, patch) == is_in_boot(old self, patch) }
 
   var rng = random.stream(@seed, @generation)
   @pantry = @spare_crumbs()
@@ -206,7 +220,7 @@ fn Boot.welcome_pup(edit self, nest: Nest, sex: Sex, edit rng: random.Rng) {
     if old @is_home(id) { @is_home(id) }
   }
 
-  claim every patch: Patch { @is_alive(patch) == old @is_alive(patch) }
+  claim every patch: Patch { is_in_boot(self, patch) == is_in_boot(old self, patch) }
 
   is_frail = rng.below(100) < @frailty(nest.pair, nest.has_cheese)
   id = @pedigree.add_pup(nest.pair, sex, @generation, is_frail, edit rng)
@@ -252,6 +266,11 @@ fn Boot.end_generation(edit self, warned: [Patch]) {
 
 fn Boot.say_goodbye(edit self, ids: [Id], warned: [Patch]) {
   require @season == :autumn
+  claim if fails { identical(self, old self) }
+  claim if succeeds {
+    @residents == (old @residents).filter(resident => not ids.has(resident.id))
+      and identical(self, Boot { ..old self, residents: @residents, departures: @departures })
+  }
 
   if not @at_stake(ids).all(patch => warned.has(patch)) { fail Refusal.needs_warning }
   leaving = @residents.filter(resident => ids.has(resident.id))

@@ -2,6 +2,7 @@
 import ./boot { Boot, nest_count }
 import ./food { Nest }
 import ./pedigree { Id, Kinship, Pair }
+import ./rulebook { may_be_suggested }
 
 const usual_litter = 2
 
@@ -11,9 +12,9 @@ pub data Match { key pair: Pair, kinship: Kinship, treasures: Int }
 // Every eligible pair of mice that are still single, least related first. Between pairs that are
 // equally related, the one with more to lose comes first.
 pub fn ranking(boot: Boot) -> List<Match> {
-  claim every found in result { is_open(boot, found.pair) }
+  claim every found in result { may_be_suggested(boot, found.pair) }
   claim every pair: Pair {
-    if is_open(boot, pair) { result.any(found => found.pair == pair) }
+    if may_be_suggested(boot, pair) { result.any(found => found.pair == pair) }
   }
 
   claim every found in result {
@@ -38,7 +39,7 @@ pub fn ranking(boot: Boot) -> List<Match> {
 }
 
 fn open_pairs(boot: Boot) -> List<Pair> {
-  claim every pair: Pair { result.has(pair) == is_open(boot, pair) }
+  claim every pair: Pair { result.has(pair) == may_be_suggested(boot, pair) }
 
   ids = boot.residents.map(resident => resident.id)
   all_pairs(ids).filter(pair => is_open(boot, pair))
@@ -53,6 +54,8 @@ fn all_pairs(ids: [Id]) -> List<Pair> {
 }
 
 fn is_open(boot: Boot, pair: Pair) -> Bool {
+  claim result == may_be_suggested(boot, pair)
+
   boot.is_eligible(pair) and not boot.is_matched(pair.mother) and not boot.is_matched(pair.father)
 }
 

@@ -4,6 +4,7 @@ import random { Rng }
 import ./family { Family, Sex }
 import ./names
 import ./ribbon { Patch, Ribbon, comes_from }
+import ./rulebook { descends_from, has_patch, kinship_of, share_a_parent }
 
 // A mouse's id is its place in the record, so parents always have smaller ids than their pups.
 pub type Id = Size
@@ -104,7 +105,27 @@ pub fn Pedigree.add_pup(
 
 pub fn Pedigree.kinship(self, a: Id, b: Id) -> Kinship { look_up(@kinships, a, b) }
 
-pub fn Pedigree.carries(self, id: Id, patch: Patch) -> Bool { @mice[id].ribbon.carries(patch) }
+// The table holds what the recurrence gives when it's worked out from the parents alone.
+pub proof fn kinship_follows_the_textbook(pedigree: Pedigree, a: Id, b: Id) {
+  require a < pedigree.mice.size and b < pedigree.mice.size
+  claim pedigree.kinship(a, b) == kinship_of(pedigree.mice, a, b)
+  decreases a + b
+
+  if pedigree.mice[max(a, b)].parents is some(pair) {
+    if a == b {
+      kinship_follows_the_textbook(pedigree, pair.mother, pair.father)
+    } else {
+      kinship_follows_the_textbook(pedigree, pair.mother, min(a, b))
+      kinship_follows_the_textbook(pedigree, pair.father, min(a, b))
+    }
+  }
+}
+
+pub fn Pedigree.carries(self, id: Id, patch: Patch) -> Bool {
+  claim result == has_patch(@mice[id], patch)
+
+  @mice[id].ribbon.carries(patch)
+}
 
 pub fn Pedigree.is_parent_of(self, parent: Id, child: Id) -> Bool {
   @mice[child].parents is some(pair) and (pair.mother == parent or pair.father == parent)
@@ -112,12 +133,15 @@ pub fn Pedigree.is_parent_of(self, parent: Id, child: Id) -> Bool {
 
 // Half siblings count too.
 pub fn Pedigree.are_siblings(self, a: Id, b: Id) -> Bool {
+  claim result == share_a_parent(@mice, a, b)
+
   @mice[a].parents is some(pair)
     and (@is_parent_of(pair.mother, b) or @is_parent_of(pair.father, b))
 }
 
 pub fn Pedigree.is_ancestor_of(self, ancestor: Id, id: Id) -> Bool {
   require id < @mice.size
+  claim result == descends_from(@mice, id, ancestor)
   claim never panics except ["deep recursion"]
   claim terminates
   decreases id

@@ -1,0 +1,108 @@
+// The rules of the game, stated a second time for the claims to use. None of this is built.
+//
+// These read only fields, and spell out their numbers. Don't have them call the game's functions or
+// use its constants, since one slip would then change both the code and the claim that judges it.
+import ./boot { Boot, Resident }
+import ./food { Nest }
+import ./pedigree { Mouse, Pair }
+import ./ribbon { Patch }
+
+pub spec fn has_patch(mouse: Mouse, patch: Patch) -> Bool {
+  mouse.ribbon.from_mother[patch.position] == patch.family
+    or mouse.ribbon.from_father[patch.position] == patch.family
+}
+
+pub spec fn is_child_of(mice: [Mouse], id: Int, parent: Int) -> Bool {
+  mice[id].parents is some(pair) and (parent == pair.mother or parent == pair.father)
+}
+
+pub spec fn share_a_parent(mice: [Mouse], a: Int, b: Int) -> Bool {
+  mice[a].parents is some(pair)
+    and (is_child_of(mice, b, pair.mother) or is_child_of(mice, b, pair.father))
+}
+
+// The pedigree claims that parents come before their pups, so no line is cut short here.
+pub spec fn descends_from(mice: [Mouse], id: Int, elder: Int) -> Bool {
+  claim if result { elder < id }
+  decreases id
+
+  if not (0 <= id < mice.size) { return false }
+  pair = mice[id].parents else return false
+  if pair.mother >= id or pair.father >= id { return false }
+  is_child_of(mice, id, elder)
+    or descends_from(mice, pair.mother, elder)
+    or descends_from(mice, pair.father, elder)
+}
+
+const whole = 2.pow(41)
+
+// The textbook recurrence, in parts of a whole. Founders are unrelated.
+pub spec fn kinship_of(mice: [Mouse], a: Int, b: Int) -> Int {
+  decreases a + b
+
+  (elder, younger) = (min(a, b), max(a, b))
+  if elder < 0 or younger >= mice.size { return 0 }
+  pair = mice[younger].parents else return if a == b { whole / 2 } else { 0 }
+  if pair.mother >= younger or pair.father >= younger { return 0 }
+  if a == b {
+    return (whole + kinship_of(mice, pair.mother, pair.father)) / 2
+  }
+
+  (kinship_of(mice, pair.mother, elder) + kinship_of(mice, pair.father, elder)) / 2
+}
+
+// A doe and a buck who aren't siblings, and neither of whom descends from the other.
+pub spec fn may_have_pups(mice: [Mouse], pair: Pair) -> Bool {
+  pair.mother < mice.size
+    and pair.father < mice.size
+    and mice[pair.mother].sex == :doe
+    and mice[pair.father].sex == :buck
+    and not share_a_parent(mice, pair.mother, pair.father)
+    and not descends_from(mice, pair.mother, pair.father)
+    and not descends_from(mice, pair.father, pair.mother)
+}
+
+pub spec fn lives_among(residents: [Resident], id: Int) -> Bool {
+  any resident in residents { resident.id == id }
+}
+
+pub spec fn may_be_matched(mice: [Mouse], residents: [Resident], pair: Pair) -> Bool {
+  lives_among(residents, pair.mother)
+    and lives_among(residents, pair.father)
+    and may_have_pups(mice, pair)
+}
+
+pub spec fn is_single(nests: [Nest], id: Int) -> Bool {
+  every nest in nests { nest.pair.mother != id and nest.pair.father != id }
+}
+
+pub spec fn may_be_suggested(boot: Boot, pair: Pair) -> Bool {
+  may_be_matched(boot.pedigree.mice, boot.residents, pair)
+    and is_single(boot.nests, pair.mother)
+    and is_single(boot.nests, pair.father)
+}
+
+// A crumb for each pup, and two for cheese.
+pub spec fn crumbs_for(nests: [Nest]) -> Int {
+  nests.sum(nest => if nest.has_cheese { nest.pups + 2 } else { nest.pups })
+}
+
+pub spec fn is_retiring(boot: Boot, resident: Resident) -> Bool {
+  boot.season == :autumn and boot.generation >= resident.last_generation
+}
+
+pub spec fn is_in_boot(boot: Boot, patch: Patch) -> Bool {
+  any resident in boot.residents { has_patch(boot.pedigree.mice[resident.id], patch) }
+}
+
+// One of the leavers has the patch, and everyone else who has it is retiring.
+pub spec fn goes_with(boot: Boot, leavers: [Size], patch: Patch) -> Bool {
+  (any id in leavers {
+    id < boot.pedigree.mice.size and has_patch(boot.pedigree.mice[id], patch)
+  })
+    and every resident in boot.residents {
+      if has_patch(boot.pedigree.mice[resident.id], patch) {
+        leavers.has(resident.id) or is_retiring(boot, resident)
+      }
+    }
+}
