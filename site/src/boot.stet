@@ -6,7 +6,9 @@ import ./family { Sex }
 import ./food { Nest }
 import ./pedigree { Id, Mouse, Pair, Pedigree }
 import ./ribbon { Patch, all_patches }
-import ./rulebook { crumbs_for, goes_with, is_in_boot, is_retiring, may_be_matched }
+import ./rulebook {
+  crumbs_for, goes_with, has_no_mouse_twice, is_in_boot, is_retiring, may_be_matched,
+}
 
 pub const bed_count = 16
 pub const nest_count = 4
@@ -44,7 +46,9 @@ pub type Boot {
   pub readonly pantry: Int,
 }
   claim every resident in @residents { resident.id < @pedigree.mice.size }
+  claim @residents.all_distinct(resident => resident.id)
   claim every nest in @nests { may_be_matched(@pedigree.mice, @residents, nest.pair) }
+  claim has_no_mouse_twice(@nests)
   claim @season == :spring or @nests.is_empty()
   claim 1 <= @generation <= 20
   claim @nests.size <= 4
@@ -141,6 +145,7 @@ pub fn Boot.beds_short(self) -> Int { max(@staying().size - bed_count, 0) }
 // The patches that these mice carry, and that no other mouse who's staying does.
 pub fn Boot.at_stake(self, ids: [Id]) -> List<Patch> {
   claim every patch: Patch { result.has(patch) == goes_with(self, ids, patch) }
+  claim result.all_distinct(patch => patch)
 
   all_patches().filter(patch => {
     ids.any(id => @pedigree.carries(id, patch)) and not @is_kept_without(ids, patch)

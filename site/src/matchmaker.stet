@@ -2,7 +2,7 @@
 import ./boot { Boot, nest_count }
 import ./food { Nest }
 import ./pedigree { Id, Kinship, Pair }
-import ./rulebook { may_be_suggested }
+import ./rulebook { kinship_of, may_be_suggested }
 
 const usual_litter = 2
 
@@ -17,8 +17,10 @@ pub fn ranking(boot: Boot) -> List<Match> {
     if may_be_suggested(boot, pair) { result.any(found => found.pair == pair) }
   }
 
+  claim result.all_distinct(found => found.pair)
+
   claim every found in result {
-    found.kinship == boot.pedigree.kinship(found.pair.mother, found.pair.father)
+    found.kinship == kinship_of(boot.pedigree.mice, found.pair.mother, found.pair.father)
   }
 
   claim every at in 1..result.size { result[at - 1].kinship <= result[at].kinship }
@@ -40,6 +42,7 @@ pub fn ranking(boot: Boot) -> List<Match> {
 
 fn open_pairs(boot: Boot) -> List<Pair> {
   claim every pair: Pair { result.has(pair) == may_be_suggested(boot, pair) }
+  claim result.all_distinct(pair => pair)
 
   ids = boot.residents.map(resident => resident.id)
   all_pairs(ids).filter(pair => is_open(boot, pair))
@@ -49,6 +52,8 @@ fn all_pairs(ids: [Id]) -> List<Pair> {
   claim every pair: Pair {
     if ids.has(pair.mother) and ids.has(pair.father) { result.has(pair) }
   }
+
+  claim if ids.all_distinct(id => id) { result.all_distinct(pair => pair) }
 
   ids.flat_map(mother => ids.map(father => Pair { mother, father }))
 }

@@ -103,12 +103,18 @@ pub fn Pedigree.add_pup(
   @mice.size - 1
 }
 
-pub fn Pedigree.kinship(self, a: Id, b: Id) -> Kinship { look_up(@kinships, a, b) }
+pub fn Pedigree.kinship(self, a: Id, b: Id) -> Kinship {
+  claim result == kinship_of(@mice, a, b)
+
+  found = look_up(@kinships, a, b)
+  proof kinship_follows_the_textbook(self, a, b)
+  found
+}
 
 // The table holds what the recurrence gives when it's worked out from the parents alone.
-pub proof fn kinship_follows_the_textbook(pedigree: Pedigree, a: Id, b: Id) {
+proof fn kinship_follows_the_textbook(pedigree: Pedigree, a: Id, b: Id) {
   require a < pedigree.mice.size and b < pedigree.mice.size
-  claim pedigree.kinship(a, b) == kinship_of(pedigree.mice, a, b)
+  claim look_up(pedigree.kinships, a, b) == kinship_of(pedigree.mice, a, b)
   decreases a + b
 
   if pedigree.mice[max(a, b)].parents is some(pair) {

@@ -13,6 +13,7 @@ pub data Quilt { squares: List<Square> }
 
 pub fn of(boot: Boot) -> Quilt {
   claim every patch: Patch { result.squares.any(square => square.patch == patch) }
+  claim result.squares.all_distinct(square => square.patch)
   claim every square in result.squares { square.survives() == boot.is_alive(square.patch) }
 
   claim every square in result.squares {

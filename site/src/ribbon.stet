@@ -52,6 +52,7 @@ pub fn Ribbon.shuffle(self, edit rng: Rng) -> Strand {
 // Every patch of the quilt, family by family.
 pub fn all_patches() -> List<Patch> {
   claim every patch: Patch { result.has(patch) }
+  claim result.all_distinct(patch => patch)
 
   Family.all.flat_map(family => patches_of(family))
 }

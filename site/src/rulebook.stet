@@ -76,6 +76,18 @@ pub spec fn is_single(nests: [Nest], id: Int) -> Bool {
   every nest in nests { nest.pair.mother != id and nest.pair.father != id }
 }
 
+pub spec fn has_no_mouse_twice(nests: [Nest]) -> Bool {
+  every later in 0..nests.size {
+    every earlier in 0..later {
+      (a, b) = (nests[earlier].pair, nests[later].pair)
+      a.mother != b.mother
+        and a.father != b.father
+        and a.mother != b.father
+        and a.father != b.mother
+    }
+  }
+}
+
 pub spec fn may_be_suggested(boot: Boot, pair: Pair) -> Bool {
   may_be_matched(boot.pedigree.mice, boot.residents, pair)
     and is_single(boot.nests, pair.mother)
