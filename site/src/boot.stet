@@ -7,7 +7,8 @@ import ./food { Nest }
 import ./pedigree { Id, Mouse, Pair, Pedigree }
 import ./ribbon { Patch, all_patches }
 import ./rulebook {
-  crumbs_for, goes_with, has_no_mouse_twice, is_in_boot, is_retiring, may_be_matched,
+  crumbs_for, goes_with, has_no_mouse_twice, is_in_boot, is_retiring, is_well_bred, parents_in,
+  may_be_matched,
 }
 
 pub const bed_count = 16
@@ -49,6 +50,8 @@ pub type Boot {
   claim @residents.all_distinct(resident => resident.id)
   claim every nest in @nests { may_be_matched(@pedigree.mice, @residents, nest.pair) }
   claim has_no_mouse_twice(@nests)
+  // No pup that was ever born had parents who are siblings, or in one line.
+  claim is_well_bred(@pedigree.mice)
   claim @season == :spring or @nests.is_empty()
   claim 1 <= @generation <= 20
   claim @nests.size <= 4
@@ -176,6 +179,13 @@ pub fn Boot.play(edit self, move: Move) {
     if is_in_boot(self, patch) { is_in_boot(old self, patch) }
   }
 
+  // The record only grows, by the pups that the nests were fed for, each born to its nest's pair.
+  claim if succeeds {
+    born = if move is :welcome_litters { parents_in(old @nests) } else { [] }
+    @pedigree.mice[..old @pedigree.mice.size] == old @pedigree.mice
+      and @pedigree.mice[old @pedigree.mice.size..].map(pup => pup.parents) == born
+  }
+
   is_spring_move = move is :plan(_) | :welcome_litters
   if @season != (if is_spring_move { :spring } else { :autumn }) { fail Refusal.wrong_season }
   match move {
@@ -203,26 +213,40 @@ fn Boot.plan(edit self, nests: [Nest]) {
 
 fn Boot.welcome_litters(edit self) {
   claim every patch: Patch { is_in_boot(self, patch) == is_in_boot(old self, patch) }
+  claim @pedigree.mice.size >= old @pedigree.mice.size
+    and @pedigree.mice[..old @pedigree.mice.size] == old @pedigree.mice
+  claim @pedigree.mice[old @pedigree.mice.size..].map(pup => pup.parents) == parents_in(old @nests)
 
   var rng = random.stream(@seed, @generation)
   @pantry = @spare_crumbs()
   births = replace(edit @nests, []).flat_map(nest => List.filled(nest.pups, nest))
+  prove births.map(birth => some(birth.pair)) == parents_in(old @nests)
   @season = :autumn
 
   // Pups are does and bucks by turns, so that luck alone can't leave the boot short of either.
   first = rng.below(2)
   for turn, nest in births {
-    invariant every birth in births { @is_home(birth.pair.mother) and @is_home(birth.pair.father) }
+    invariant every birth in births { may_be_matched(@pedigree.mice, @residents, birth.pair) }
+    invariant @pedigree.mice.size == old @pedigree.mice.size + turn
+    invariant @pedigree.mice[..old @pedigree.mice.size] == old @pedigree.mice
+    invariant every at in 0..turn {
+      @pedigree.mice[old @pedigree.mice.size + at].parents == births[at].pair
+    }
 
     @welcome_pup(nest, if turn % 2 == first { :doe } else { :buck }, edit rng)
   }
 }
 
 fn Boot.welcome_pup(edit self, nest: Nest, sex: Sex, edit rng: random.Rng) {
-  proved require @season == :autumn and @is_home(nest.pair.mother) and @is_home(nest.pair.father)
+  proved require @season == :autumn and may_be_matched(@pedigree.mice, @residents, nest.pair)
   claim @season == :autumn
-  claim every id: Id {
-    if old @is_home(id) { @is_home(id) }
+  claim @pedigree.mice.size == old @pedigree.mice.size + 1
+  claim @pedigree.mice[..old @pedigree.mice.size] == old @pedigree.mice
+  claim @pedigree.mice[old @pedigree.mice.size].parents == nest.pair
+  claim every pair: Pair {
+    if old may_be_matched(@pedigree.mice, @residents, pair) {
+      may_be_matched(@pedigree.mice, @residents, pair)
+    }
   }
 
   claim every patch: Patch { is_in_boot(self, patch) == is_in_boot(old self, patch) }

@@ -4,7 +4,9 @@ import random { Rng }
 import ./family { Family, Sex }
 import ./names
 import ./ribbon { Patch, Ribbon, comes_from }
-import ./rulebook { descends_from, has_patch, kinship_of, share_a_parent }
+import ./rulebook {
+  descends_from, has_patch, is_well_bred, kinship_of, may_have_pups, share_a_parent,
+}
 
 // A mouse's id is its place in the record, so parents always have smaller ids than their pups.
 pub type Id = Size
@@ -26,6 +28,11 @@ pub type Kinship = Int where 0 <= it <= certain
 pub type Pedigree { pub readonly mice: List<Mouse>, kinships: List<List<Kinship>> }
   claim every id, mouse in @mice {
     if mouse.parents is some(pair) { pair.mother < id and pair.father < id }
+  }
+  // Only the eleven founders have no parents, and each one's ribbon is all of its own color.
+  claim @mice.size >= 11 and every id, mouse in @mice { (mouse.parents is none) == (id < 11) }
+  claim every id in 0..11 {
+    every patch: Patch { has_patch(@mice[id], patch) == (Int(patch.family) == id) }
   }
   // Every stretch of a pup's ribbon comes from the same position in a parent.
   claim every mouse in @mice {
@@ -84,6 +91,10 @@ pub fn Pedigree.add_pup(
   require parents.mother < @mice.size and parents.father < @mice.size
   claim result == old @mice.size and @mice.size == result + 1
   claim @mice[..result] == old @mice and @mice[result].parents == parents
+  claim if is_well_bred(old @mice) and may_have_pups(old @mice, parents) { is_well_bred(@mice) }
+  claim every pair: Pair {
+    if may_have_pups(old @mice, pair) { may_have_pups(@mice, pair) }
+  }
 
   Pair { mother, father } = parents
   ribbon = Ribbon {
@@ -100,7 +111,17 @@ pub fn Pedigree.add_pup(
 
   @kinships.push(row)
   @mice.push(Mouse { name, sex, parents, ribbon, born, is_frail })
+  proof births_keep_lines(old @mice, @mice)
   @mice.size - 1
+}
+
+proof fn births_keep_lines(before: [Mouse], after: [Mouse]) {
+  require before.size <= after.size and after[..before.size] == before
+  claim every id in 0..before.size {
+    every elder in 0..before.size {
+      descends_from(after, id, elder) == descends_from(before, id, elder)
+    }
+  }
 }
 
 pub fn Pedigree.kinship(self, a: Id, b: Id) -> Kinship {

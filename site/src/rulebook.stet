@@ -62,6 +62,17 @@ pub spec fn may_have_pups(mice: [Mouse], pair: Pair) -> Bool {
     and not descends_from(mice, pair.father, pair.mother)
 }
 
+pub spec fn is_well_bred(mice: [Mouse]) -> Bool {
+  every mouse in mice {
+    if mouse.parents is some(pair) { may_have_pups(mice, pair) }
+  }
+}
+
+// The parents of each pup that these nests were fed for.
+pub spec fn parents_in(nests: [Nest]) -> [Pair?] {
+  nests.flat_map(nest => range_list(0, nest.pups).map(_ => some(nest.pair)))
+}
+
 pub spec fn lives_among(residents: [Resident], id: Int) -> Bool {
   any resident in residents { resident.id == id }
 }
