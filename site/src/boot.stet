@@ -7,8 +7,8 @@ import ./food { Nest }
 import ./pedigree { Id, Mouse, Pair, Pedigree }
 import ./ribbon { Patch, all_patches }
 import ./rulebook {
-  crumbs_for, goes_with, has_no_mouse_twice, is_in_boot, is_retiring, is_well_bred, parents_in,
-  may_be_matched,
+  crumbs_for, goes_with, has_no_mouse_twice, is_fair, is_fair_plan, is_in_boot, names_all_that_goes,
+  retirees, stayers, is_retiring, is_well_bred, parents_in, may_be_matched,
 }
 
 pub const bed_count = 16
@@ -114,6 +114,8 @@ pub fn Boot.frailty(self, pair: Pair, has_cheese: Bool) -> Int {
 
 // Whether these could be this spring's nests.
 pub fn Boot.allows(self, nests: [Nest]) -> Bool {
+  claim result == is_fair_plan(self, nests)
+
   nests.size <= nest_count
     and nests.sum(nest => nest.cost()) <= @pantry
     and nests.all(nest => @is_eligible(nest.pair))
@@ -130,15 +132,13 @@ pub fn Boot.is_packing(self, resident: Resident) -> Bool {
 }
 
 pub fn Boot.packing(self) -> List<Id> {
-  claim result
-    == @residents.filter(resident => is_retiring(self, resident)).map(resident => resident.id)
+  claim result == retirees(self)
 
   @residents.filter(resident => @is_packing(resident)).map(resident => resident.id)
 }
 
 pub fn Boot.staying(self) -> List<Id> {
-  claim result
-    == @residents.filter(resident => not is_retiring(self, resident)).map(resident => resident.id)
+  claim result == stayers(self)
 
   @residents.filter(resident => not @is_packing(resident)).map(resident => resident.id)
 }
@@ -167,6 +167,7 @@ pub fn Boot.can_have_supper(self, resident: Resident) -> Bool {
 
 // This is the only way to change a boot.
 pub fn Boot.play(edit self, move: Move) {
+  claim succeeds == is_fair(old self, move)
   claim if fails { identical(self, old self) }
 
   // Nothing is ever lost without a warning that names it.
@@ -295,6 +296,7 @@ fn Boot.end_generation(edit self, warned: [Patch]) {
 
 fn Boot.say_goodbye(edit self, ids: [Id], warned: [Patch]) {
   require @season == :autumn
+  claim succeeds == names_all_that_goes(old self, ids, warned)
   claim if fails { identical(self, old self) }
   claim if succeeds {
     @residents == (old @residents).filter(resident => not ids.has(resident.id))

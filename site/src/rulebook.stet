@@ -2,7 +2,7 @@
 //
 // These read only fields, and spell out their numbers. Don't have them call the game's functions or
 // use its constants, since one slip would then change both the code and the claim that judges it.
-import ./boot { Boot, Resident }
+import ./boot { Boot, Move, Resident }
 import ./food { Nest }
 import ./pedigree { Mouse, Pair }
 import ./ribbon { Patch }
@@ -128,4 +128,43 @@ pub spec fn goes_with(boot: Boot, leavers: [Size], patch: Patch) -> Bool {
         leavers.has(resident.id) or is_retiring(boot, resident)
       }
     }
+}
+
+pub spec fn retirees(boot: Boot) -> [Size] {
+  boot.residents.filter(resident => is_retiring(boot, resident)).map(resident => resident.id)
+}
+
+pub spec fn stayers(boot: Boot) -> [Size] {
+  boot.residents.filter(resident => not is_retiring(boot, resident)).map(resident => resident.id)
+}
+
+pub spec fn is_fair_plan(boot: Boot, nests: [Nest]) -> Bool {
+  nests.size <= 4
+    and crumbs_for(nests) <= boot.pantry
+    and has_no_mouse_twice(nests)
+    and every nest in nests {
+      may_be_matched(boot.pedigree.mice, boot.residents, nest.pair)
+    }
+}
+
+pub spec fn names_all_that_goes(boot: Boot, leavers: [Size], warned: [Patch]) -> Bool {
+  every patch: Patch {
+    if goes_with(boot, leavers, patch) { warned.has(patch) }
+  }
+}
+
+pub spec fn is_fair(boot: Boot, move: Move) -> Bool {
+  match move {
+    :plan(nests) => boot.season == :spring and is_fair_plan(boot, nests)
+    :welcome_litters => boot.season == :spring
+    :serve_supper(id) => boot.pantry >= 2 and any resident in boot.residents {
+      resident.id == id and is_retiring(boot, resident) and not resident.has_had_supper
+    }
+    :move_away(ids, warned) => boot.season == :autumn
+      and ids.all(id => stayers(boot).has(id))
+      and names_all_that_goes(boot, ids, warned)
+    :end_generation(warned) => boot.season == :autumn
+      and stayers(boot).size <= 16
+      and names_all_that_goes(boot, retirees(boot), warned)
+  }
 }
