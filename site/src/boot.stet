@@ -7,8 +7,9 @@ import ./food { Nest }
 import ./pedigree { Id, Mouse, Pair, Pedigree }
 import ./ribbon { Patch, all_patches }
 import ./rulebook {
-  crumbs_for, goes_with, has_no_mouse_twice, is_fair, is_fair_plan, is_in_boot, names_all_that_goes,
-  retirees, stayers, is_retiring, is_well_bred, parents_in, may_be_matched,
+  crumbs_for, goes_with, has_no_mouse_twice, is_fair, is_fair_plan, houses_pups, keeps_accounts,
+  keeps_house, keeps_time, sees_off, is_in_boot, names_all_that_goes, retirees, stayers,
+  is_retiring, is_well_bred, parents_in, may_be_matched,
 }
 
 pub const bed_count = 16
@@ -169,6 +170,10 @@ pub fn Boot.can_have_supper(self, resident: Resident) -> Bool {
 pub fn Boot.play(edit self, move: Move) {
   claim succeeds == is_fair(old self, move)
   claim if fails { identical(self, old self) }
+  claim if succeeds { keeps_time(old self, move, self) }
+  claim if succeeds { keeps_accounts(old self, move, self) }
+  claim if succeeds { keeps_house(old self, move, self) }
+  claim @seed == old @seed
 
   // Nothing is ever lost without a warning that names it.
   claim every patch: Patch {
@@ -217,6 +222,9 @@ fn Boot.welcome_litters(edit self) {
   claim @pedigree.mice.size >= old @pedigree.mice.size
     and @pedigree.mice[..old @pedigree.mice.size] == old @pedigree.mice
   claim @pedigree.mice[old @pedigree.mice.size..].map(pup => pup.parents) == parents_in(old @nests)
+  claim houses_pups(old self, self)
+  claim @season == :autumn and @pantry == old @pantry - crumbs_for(old @nests)
+  claim @seed == old @seed and @generation == old @generation and @departures == old @departures
 
   var rng = random.stream(@seed, @generation)
   @pantry = @spare_crumbs()
@@ -228,6 +236,7 @@ fn Boot.welcome_litters(edit self) {
   first = rng.below(2)
   for turn, nest in births {
     invariant every birth in births { may_be_matched(@pedigree.mice, @residents, birth.pair) }
+    invariant houses_pups(old self, self)
     invariant @pedigree.mice.size == old @pedigree.mice.size + turn
     invariant @pedigree.mice[..old @pedigree.mice.size] == old @pedigree.mice
     invariant every at in 0..turn {
@@ -240,7 +249,8 @@ fn Boot.welcome_litters(edit self) {
 
 fn Boot.welcome_pup(edit self, nest: Nest, sex: Sex, edit rng: random.Rng) {
   proved require @season == :autumn and may_be_matched(@pedigree.mice, @residents, nest.pair)
-  claim @season == :autumn
+  claim identical(self, Boot { ..old self, pedigree: @pedigree, residents: @residents })
+  claim houses_pups(old self, self)
   claim @pedigree.mice.size == old @pedigree.mice.size + 1
   claim @pedigree.mice[..old @pedigree.mice.size] == old @pedigree.mice
   claim @pedigree.mice[old @pedigree.mice.size].parents == nest.pair
@@ -276,14 +286,12 @@ fn Boot.move_away(edit self, ids: [Id], warned: [Patch]) {
 
 fn Boot.end_generation(edit self, warned: [Patch]) {
   require @season == :autumn
+  claim if succeeds { keeps_time(old self, :end_generation(warned), self) }
 
   if @beds_short() > 0 { fail Refusal.too_few_beds }
   leaving = @packing()
-  prove every resident in @residents {
-    if @is_packing(resident) { leaving.has(resident.id) }
-  }
-
-  prove @residents.count(resident => not leaving.has(resident.id)) <= @staying().size
+  prove every resident in @residents { leaving.has(resident.id) == is_retiring(self, resident) }
+  prove @residents.count(resident => not leaving.has(resident.id)) == stayers(self).size
   @say_goodbye(leaving, warned)
   if @generation == generation_count or @residents.is_empty() {
     @season = :over
@@ -299,7 +307,7 @@ fn Boot.say_goodbye(edit self, ids: [Id], warned: [Patch]) {
   claim succeeds == names_all_that_goes(old self, ids, warned)
   claim if fails { identical(self, old self) }
   claim if succeeds {
-    @residents == (old @residents).filter(resident => not ids.has(resident.id))
+    sees_off(old self, ids, self)
       and identical(self, Boot { ..old self, residents: @residents, departures: @departures })
   }
 

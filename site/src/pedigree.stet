@@ -91,6 +91,7 @@ pub fn Pedigree.add_pup(
   require parents.mother < @mice.size and parents.father < @mice.size
   claim result == old @mice.size and @mice.size == result + 1
   claim @mice[..result] == old @mice and @mice[result].parents == parents
+  claim @mice[result].born == born and @mice[result].is_frail == is_frail
   claim if is_well_bred(old @mice) and may_have_pups(old @mice, parents) { is_well_bred(@mice) }
   claim every pair: Pair {
     if may_have_pups(old @mice, pair) { may_have_pups(@mice, pair) }

@@ -168,3 +168,76 @@ pub spec fn is_fair(boot: Boot, move: Move) -> Bool {
       and names_all_that_goes(boot, retirees(boot), warned)
   }
 }
+
+// The rest say what an accepted move does.
+
+pub spec fn keeps_time(before: Boot, move: Move, after: Boot) -> Bool {
+  is_last = before.generation == 20 or stayers(before).is_empty()
+  match move {
+    :welcome_litters => after.season == :autumn and after.generation == before.generation
+    :end_generation(_) if is_last => after.season == :over and after.generation == before.generation
+    :end_generation(_) => after.season == :spring and after.generation == before.generation + 1
+    else => after.season == before.season and after.generation == before.generation
+  }
+}
+
+pub spec fn keeps_accounts(before: Boot, move: Move, after: Boot) -> Bool {
+  gain = after.pantry - before.pantry
+  match move {
+    :plan(nests) => gain == 0 and after.nests == nests
+    :welcome_litters => gain == -crumbs_for(before.nests)
+    :serve_supper(_) => gain == -2
+    :end_generation(_) if after.season == :spring => gain is 5 | 8 | 11 and after.nests.is_empty()
+    else => gain == 0
+  }
+}
+
+// Nobody comes but this spring's pups, and nobody goes but those who are sent away or retire.
+pub spec fn keeps_house(before: Boot, move: Move, after: Boot) -> Bool {
+  match move {
+    :plan(_) => after.residents == before.residents and after.departures == before.departures
+    :welcome_litters => after.departures == before.departures and houses_pups(before, after)
+    :serve_supper(id) => after.departures == before.departures and delays_one(before, id, after)
+    :move_away(ids, _) => sees_off(before, ids, after)
+    :end_generation(_) => sees_off(before, retirees(before), after)
+  }
+}
+
+// A frail pup has one spring, and a hardy one three.
+pub spec fn houses_pups(before: Boot, after: Boot) -> Bool {
+  (housed, recorded) = (before.residents.size, before.pedigree.mice.size)
+  after.residents.size - housed == after.pedigree.mice.size - recorded
+    and before.residents.is_prefix_of(after.residents)
+    and every at in housed..after.residents.size {
+      resident = after.residents[at]
+      pup = after.pedigree.mice[resident.id]
+      resident.id == recorded + at - housed
+        and pup.born == before.generation
+        and resident.last_generation == pup.born + (if pup.is_frail { 1 } else { 3 })
+        and not resident.has_had_supper
+    }
+}
+
+spec fn delays_one(before: Boot, id: Size, after: Boot) -> Bool {
+  after.residents.size == before.residents.size and every at, was in before.residents {
+    now = after.residents[at]
+    if was.id == id {
+      now.id == id and now.last_generation == before.generation + 1 and now.has_had_supper
+    } else {
+      now == was
+    }
+  }
+}
+
+pub spec fn sees_off(before: Boot, leavers: [Size], after: Boot) -> Bool {
+  going = before.residents.filter(resident => leavers.has(resident.id))
+  after.residents == before.residents.filter(resident => not leavers.has(resident.id))
+    and after.departures.size == before.departures.size + going.size
+    and before.departures.is_prefix_of(after.departures)
+    and every at, resident in going {
+      left = after.departures[before.departures.size + at]
+      left.id == resident.id
+        and left.generation == before.generation
+        and left.is_retired == is_retiring(before, resident)
+    }
+}
