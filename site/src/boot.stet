@@ -60,6 +60,8 @@ pub type Boot {
   claim @season == :autumn or @residents.size <= 16
   // No food is promised that isn't there.
   claim 0 <= crumbs_for(@nests) <= @pantry
+  // Food comes only with a spring, and a rich harvest is the most that one brings.
+  claim @pantry <= 11 * @generation
 
 // The seed decides the harvests and how the ribbons are shuffled.
 pub fn Boot.new(seed: Int) -> Boot {
@@ -140,6 +142,7 @@ pub fn Boot.packing(self) -> List<Id> {
 
 pub fn Boot.staying(self) -> List<Id> {
   claim result == stayers(self)
+  claim result.all_distinct(id => id)
 
   @residents.filter(resident => not @is_packing(resident)).map(resident => resident.id)
 }
@@ -148,6 +151,8 @@ pub fn Boot.beds_short(self) -> Int { max(@staying().size - bed_count, 0) }
 
 // The patches that these mice carry, and that no other mouse who's staying does.
 pub fn Boot.at_stake(self, ids: [Id]) -> List<Patch> {
+  require ids.all(id => id < @pedigree.mice.size)
+  claim never panics
   claim every patch: Patch { result.has(patch) == goes_with(self, ids, patch) }
   claim result.all_distinct(patch => patch)
 
@@ -173,7 +178,13 @@ pub fn Boot.play(edit self, move: Move) {
   claim if succeeds { keeps_time(old self, move, self) }
   claim if succeeds { keeps_accounts(old self, move, self) }
   claim if succeeds { keeps_house(old self, move, self) }
+  claim if succeeds and move is :move_away(ids, _) {
+    stayers(self).size == stayers(old self).count(id => not ids.has(id))
+  }
+
   claim @seed == old @seed
+  claim never panics except ["deep recursion"]
+  claim terminates
 
   // Nothing is ever lost without a warning that names it.
   claim every patch: Patch {
@@ -278,10 +289,19 @@ fn Boot.serve_supper(edit self, id: Id) {
 
 fn Boot.move_away(edit self, ids: [Id], warned: [Patch]) {
   require @season == :autumn
+  claim if succeeds {
+    stayers(self).size == stayers(old self).count(id => not ids.has(id))
+  }
 
   staying = @staying()
   if not ids.all(id => staying.has(id)) { fail Refusal.not_allowed }
   @say_goodbye(ids, warned)
+  prove stayers(self).size == (old @residents).count(
+    resident => not ids.has(resident.id) and not is_retiring(old self, resident)
+  )
+  prove stayers(old self).count(id => not ids.has(id)) == (old @residents).count(
+    resident => not ids.has(resident.id) and not is_retiring(old self, resident)
+  )
 }
 
 fn Boot.end_generation(edit self, warned: [Patch]) {

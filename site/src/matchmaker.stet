@@ -2,7 +2,7 @@
 import ./boot { Boot, nest_count }
 import ./food { Nest }
 import ./pedigree { Id, Kinship, Pair }
-import ./rulebook { kinship_of, may_be_suggested }
+import ./rulebook { is_fair_plan, stayers, kinship_of, may_be_suggested }
 
 const usual_litter = 2
 
@@ -18,6 +18,7 @@ pub fn ranking(boot: Boot) -> List<Match> {
   }
 
   claim result.all_distinct(found => found.pair)
+  claim never panics except ["deep recursion"]
 
   claim every found in result {
     found.kinship == kinship_of(boot.pedigree.mice, found.pair.mother, found.pair.father)
@@ -66,6 +67,8 @@ fn is_open(boot: Boot, pair: Pair) -> Bool {
 
 // This spring's nests with one more, or none if there's no nest or no crumb to spare for it.
 pub fn nests_with(boot: Boot, pair: Pair) -> List<Nest>? {
+  claim if result is some(nests) { is_fair_plan(boot, nests) }
+
   pups = try food.LitterSize.of(min(usual_litter, boot.spare_crumbs()))
   nests = boot.nests + [Nest { pair, pups, has_cheese: false }]
   if boot.allows(nests) { nests } else { none }
@@ -73,6 +76,10 @@ pub fn nests_with(boot: Boot, pair: Pair) -> List<Nest>? {
 
 // Fills the empty nests from the top of the ranking.
 pub fn suggested_nests(take boot: Boot) -> List<Nest> {
+  require boot.season == :spring
+  claim is_fair_plan(old boot, result)
+  claim never panics except ["deep recursion"]
+
   for found in ranking(boot) {
     if nests_with(boot, found.pair) is some(nests) {
       boot.play(:plan(nests)) catch _ { panic("the boot refused nests that it allows") }
@@ -85,34 +92,72 @@ pub fn suggested_nests(take boot: Boot) -> List<Nest> {
 // The mice that are staying, apart from those who are `going`, starting with the one who would take
 // least away. Between equals, the one with least time left comes first.
 pub fn easiest_to_spare(boot: Boot, going: [Id]) -> List<Id> {
-  boot.residents
-    .filter(resident => not boot.is_packing(resident) and not going.has(resident.id))
-    .map(
-      resident => (boot.at_stake(going + [resident.id]).size, resident.last_generation, resident.id)
-    )
-    .sorted()
-    .map(((_, _, id)) => id)
+  require going.all(id => id < boot.pedigree.mice.size)
+  claim every id: Id {
+    result.has(id) == (stayers(boot).has(id) and not going.has(id))
+  }
+
+  claim never panics
+
+  choices =
+    boot.residents.filter(resident => not boot.is_packing(resident) and not going.has(resident.id))
+  scores = choices.map(
+    resident => (boot.at_stake(going + [resident.id]).size, resident.last_generation, resident.id)
+  )
+  prove every resident in choices { scores.any(score => score.2 == resident.id) }
+  ranked = scores.sorted()
+  prove every resident in choices { ranked.any(score => score.2 == resident.id) }
+  ids = ranked.map(((_, _, id)) => id)
+  prove every resident in choices { ids.has(resident.id) }
+  ids
 }
 
 // Just enough mice to give the rest a bed. She keeps a doe and a buck for each nest if she can.
 pub fn suggested_leavers(boot: Boot) -> List<Id> {
+  claim result.all(id => stayers(boot).has(id))
+  claim result.size == max(stayers(boot).size - 16, 0)
+  claim stayers(boot).count(id => not result.has(id)) == stayers(boot).size - result.size
+  claim never panics
+
   var going = List<Id>()
-  for _ in 0..boot.beds_short() {
+  for turn in 0..boot.beds_short() {
+    invariant going.size == turn and going.all(id => stayers(boot).has(id))
+    invariant stayers(boot).count(id => not going.has(id)) == stayers(boot).size - turn
+
     choices = easiest_to_spare(boot, going)
     plentiful = choices.first_where(id => {
       choices.count(other => boot.mouse(other).sex == boot.mouse(id).sex) > nest_count
     })
 
-    going.push(plentiful else choices[0])
+    leaver = plentiful else choices[0]
+    proof one_fewer_stays(stayers(boot), going, leaver)
+    going.push(leaver)
   }
 
   going
 }
 
+proof fn one_fewer_stays(ids: [Id], going: [Id], leaver: Id) {
+  require ids.all_distinct(id => id) and ids.has(leaver) and not going.has(leaver)
+  claim ids.count(id => not (going + [leaver]).has(id)) == ids.count(id => not going.has(id)) - 1
+
+  if ids.find(leaver) is some(at) {
+    count_differs_at(ids, at, id => not (going + [leaver]).has(id), id => not going.has(id))
+  }
+}
+
 // The game as it ends if the matchmaker makes every choice. She never serves cheese or supper.
-pub fn play_alone(seed: Int) -> Boot {
-  var boot = Boot(seed)
+pub fn play_alone(seed: Int) -> Boot { play_to_the_end(Boot(seed)) }
+
+// No game is a dead end. Whatever state it's in, her advice is accepted until it's over.
+fn play_to_the_end(take boot: Boot) -> Boot {
+  claim result.season == :over
+  claim never panics except ["deep recursion"]
+  claim terminates
+
   while boot.season != :over {
+    decreases if boot.season == :over { 0 } else { 21 - boot.generation }
+
     play_generation(edit boot) catch _ { panic("the boot refused the matchmaker's advice") }
   }
 
@@ -120,8 +165,17 @@ pub fn play_alone(seed: Int) -> Boot {
 }
 
 pub fn play_generation(edit boot: Boot) {
-  boot.play(:plan(suggested_nests(boot)))
-  boot.play(:welcome_litters)
+  claim succeeds == (old boot.season != :over)
+  claim never panics except ["deep recursion"]
+  claim if succeeds {
+    boot.season == :over or boot.generation == old boot.generation + 1
+  }
+
+  if boot.season == :spring {
+    boot.play(:plan(suggested_nests(boot)))
+    boot.play(:welcome_litters)
+  }
+
   leavers = suggested_leavers(boot)
   boot.play(:move_away(leavers, boot.at_stake(leavers)))
   boot.play(:end_generation(boot.at_stake(boot.packing())))

@@ -1,5 +1,6 @@
 import ./boot { bed_count }
 import ./family { Family }
+import ./helpers { boot_after, careless_moves }
 import ./ribbon { all_patches }
 
 fn after_generations(seed: Int, count: Int) -> Boot {
@@ -72,6 +73,12 @@ test "alone, she sees out twenty generations and keeps about half of the quilt" 
   kept = all_patches().filter(patch => boot.is_alive(patch))
   expect boot.generation == 20 and 80 <= kept.size <= 120
   expect Family.all.all(family => kept.any(patch => patch.family == family))
+}
+
+test "she can finish a careless player's game from any move" (seed: u16, stop: u8) {
+  moves = careless_moves(seed)
+  end = play_to_the_end(boot_after(seed, moves[..stop % moves.size]))
+  expect end.season == :over and (end.generation == 20 or end.residents.is_empty())
 }
 
 test "pups are frail about as often as the nests said they would be" {
