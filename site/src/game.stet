@@ -3,11 +3,11 @@ import storage
 import widgets/toasts
 import ./boot { Move }
 import ./family { Family }
+import ./farewell { Farewell }
 import ./matchmaker
 import ./pedigree { Id }
 import ./playthrough { Playthrough }
 import ./quilt
-import ./ribbon { Patch }
 
 const seed_count = 1_000_000_000
 
@@ -19,9 +19,6 @@ pub live patchwork = quilt.of(@boot)
 pub live ranking = matchmaker.ranking(@boot)
 pub live has_begun = @saved.value.has_begun()
 pub live can_undo = @saved.value.can_undo()
-
-// Some mice who are about to leave, and the patches that would go with them.
-pub data Farewell { leavers: List<Id>, patches: List<Patch>, ends_generation: Bool }
 
 // The farewell that the player is being warned about.
 pub var warning: Farewell? = none
@@ -81,12 +78,11 @@ pub fn start_new_boot() { start(Random.below(seed_count)) }
 
 pub fn undo() { @saved.change(it => it.undo()) }
 
-pub fn move_away(leavers: [Id]) { begin_farewell(leavers, false) }
+pub fn move_away(leavers: [Id]) { begin_farewell(Farewell.moving_away(@boot, leavers)) }
 
-pub fn end_generation() { begin_farewell(@boot.packing(), true) }
+pub fn end_generation() { begin_farewell(Farewell.retiring(@boot)) }
 
-fn begin_farewell(leavers: [Id], ends_generation: Bool) {
-  farewell = Farewell { leavers, patches: @boot.at_stake(leavers), ends_generation }
+fn begin_farewell(farewell: Farewell) {
   if farewell.patches.is_empty() { finish_farewell(farewell) } else { @warning = farewell }
 }
 
@@ -97,8 +93,8 @@ pub fn answer_warning(goes_ahead: Bool) {
 
 fn finish_farewell(farewell: Farewell) {
   if farewell.ends_generation {
-    turn_season(:end_generation(farewell.patches))
-  } else if play(:move_away(farewell.leavers, farewell.patches)) {
+    turn_season(farewell.move())
+  } else if play(farewell.move()) {
     forget_choices()
   }
 }

@@ -58,7 +58,7 @@ pub fn all_patches() -> List<Patch> {
 }
 
 pub fn patches_of(family: Family) -> List<Patch> {
-  claim every position: Position { result.has(Patch { family, position }) }
+  claim every patch: Patch { result.has(patch) == (patch.family == family) }
 
   List.filled_by(stretch_count, position => Patch { family, position })
 }

@@ -1,15 +1,12 @@
 // The warning that comes before a last carrier leaves.
 import widgets/dialog
+import ./farewell { Farewell }
 import ./figures { Face, PatchList, name_of }
-import ./game { Farewell }
+import ./game
 import ./wording
 
 pub view Warning(farewell: Farewell) {
-  live carriers = farewell.leavers.filter(id => {
-    farewell.patches.any(patch => game.boot.pedigree.carries(id, patch))
-  })
-
-  live is_one = @carriers.size == 1
+  live is_one = farewell.carriers.size == 1
 
   <dialog.AlertDialog
     class="farewell"
@@ -17,10 +14,10 @@ pub view Warning(farewell: Farewell) {
     on.close={game.answer_warning(false)}
   >
     <div class="leavers">
-      for id in @carriers { <Face id={id}/> }
+      for id in farewell.carriers { <Face id={id}/> }
     </div>
     <h2 id="warning">
-      "{wording.list(@carriers.map(id => name_of(id)))} "
+      "{wording.list(farewell.carriers.map(id => name_of(id)))} "
       if @is_one { "is the last carrier" } else { "are the last carriers" }
       " of {wording.patches(farewell.patches.size)}"
     </h2>
@@ -29,8 +26,7 @@ pub view Warning(farewell: Farewell) {
     </p>
     <PatchList patches={farewell.patches}>
       view note(family) {
-        if farewell.patches.count(patch => patch.family == family)
-            == game.patchwork.patches_kept_of(family) {
+        if farewell.dying_out.has(family) {
           <strong class="danger">" That’s all that is left of the family."</strong>
         }
       }
