@@ -3,14 +3,26 @@ import widgets/dialog
 import widgets/toasts
 import widgets/tooltips
 import ./autumn { Autumn, Farewells }
+import ./boot { warnings_in }
 import ./card { Card }
 import ./finale { Finale }
 import ./game
 import ./masthead { FamilyTapes, Masthead }
 import ./patchwork { Patchwork }
+import ./playthrough { Playthrough }
 import ./scene { Scene }
 import ./spring { Matchmaking, Spring }
 import ./warning { Warning }
+
+// The boot loses no patch unless the move names it. The page plays a move that names any only from
+// the warning's dialog, and then it's the very farewell that was waiting there.
+claim before game.play(move) {
+  warnings_in(move).is_empty()
+    or any game.take_warning() returned some(farewell) { move == farewell.move() }
+}
+
+claim never uses game.take_warning except [Warning]
+claim never uses Playthrough.play except [game.play, Playthrough.undo, Playthrough.from_stand_in]
 
 view Page() {
   <div class="page">

@@ -214,7 +214,7 @@ pub fn Boot.play(edit self, move: Move) {
   }
 }
 
-spec fn warnings_in(move: Move) -> [Patch] {
+pub spec fn warnings_in(move: Move) -> [Patch] {
   match move {
     :move_away(_, warned) | :end_generation(warned) => warned
     else => []

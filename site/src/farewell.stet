@@ -77,7 +77,12 @@ pub fn Farewell.move(self) -> Move {
 // The harm, said without the rule: whatever is missing once a farewell's move has been made, the
 // farewell told of it.
 pub fn nothing_goes_untold(before: Boot, leavers: [Id], ends_generation: Bool) -> ProofOnly<Bool> {
-  spec is_allowed = if ends_generation { stayers(before).size <= 16 } else { leavers.all(id => stayers(before).has(id)) }
+  spec is_allowed = if ends_generation {
+    stayers(before).size <= 16
+  } else {
+    leavers.all(id => stayers(before).has(id))
+  }
+
   claim succeeds == (before.season == :autumn and is_allowed)
   claim if succeeds { result }
 

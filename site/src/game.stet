@@ -86,10 +86,14 @@ fn begin_farewell(farewell: Farewell) {
   if farewell.patches.is_empty() { finish_farewell(farewell) } else { @warning = farewell }
 }
 
-pub fn answer_warning(goes_ahead: Bool) {
-  farewell = @warning.take() else return
-  if goes_ahead { finish_farewell(farewell) }
+pub fn decline_warning() { @warning = none }
+
+pub fn accept_warning() {
+  if take_warning() is some(farewell) { finish_farewell(farewell) }
 }
+
+// This is a function of its own so that app.stet's claims can name it.
+fn take_warning() -> Farewell? { @warning.take() }
 
 fn finish_farewell(farewell: Farewell) {
   if farewell.ends_generation {

@@ -8,11 +8,7 @@ import ./wording
 pub view Warning(farewell: Farewell) {
   live is_one = farewell.carriers.size == 1
 
-  <dialog.AlertDialog
-    class="farewell"
-    aria-labelledby="warning"
-    on.close={game.answer_warning(false)}
-  >
+  <dialog.AlertDialog class="farewell" aria-labelledby="warning" on.close={game.decline_warning()}>
     <div class="leavers">
       for id in farewell.carriers { <Face id={id}/> }
     </div>
@@ -32,8 +28,8 @@ pub view Warning(farewell: Farewell) {
       }
     </PatchList>
     <footer>
-      <button autofocus on.click={game.answer_warning(false)}>"Not yet"</button>
-      <button class="danger" on.click={game.answer_warning(true)}>"Say goodbye"</button>
+      <button autofocus on.click={game.decline_warning()}>"Not yet"</button>
+      <button class="danger" on.click={game.accept_warning()}>"Say goodbye"</button>
     </footer>
   </dialog.AlertDialog>
 }
