@@ -7,9 +7,9 @@ import ./food { Nest }
 import ./pedigree { Id, Mouse, Pair, Pedigree }
 import ./ribbon { Patch, all_patches }
 import ./rulebook {
-  crumbs_for, goes_with, has_no_mouse_twice, is_fair, is_fair_plan, houses_pups, keeps_accounts,
-  keeps_house, keeps_time, sees_off, is_in_boot, names_all_that_goes, retirees, stayers,
-  is_retiring, is_well_bred, parents_in, may_be_matched,
+  crumbs_for, goes_with, has_no_mouse_twice, houses_pups, is_fair, is_fair_plan, is_in_boot,
+  is_retiring, is_well_bred, keeps_accounts, keeps_house, keeps_time, lives_among, may_be_matched,
+  names_all_that_goes, parents_in, retirees, sees_off, stayers,
 }
 
 pub const bed_count = 16
@@ -49,6 +49,11 @@ pub type Boot {
 }
   claim every resident in @residents { resident.id < @pedigree.mice.size }
   claim @residents.all_distinct(resident => resident.id)
+  // Every mouse that was ever born is in the boot, or else is recorded as having left.
+  claim every left in @departures { left.id < @pedigree.mice.size }
+  claim every id in 0..@pedigree.mice.size {
+    lives_among(@residents, id) != (any left in @departures { left.id == id })
+  }
   claim every nest in @nests { may_be_matched(@pedigree.mice, @residents, nest.pair) }
   claim has_no_mouse_twice(@nests)
   // No pup that was ever born had parents who are siblings, or in one line.

@@ -42,6 +42,12 @@ pub fn frailty(kinship: Kinship, has_cheese: Bool) -> Int {
 pub proof fn closer_kin_have_frailer_litters(far: Kinship, close: Kinship, has_cheese: Bool) {
   claim if far <= close { frailty(far, has_cheese) <= frailty(close, has_cheese) }
   claim frailty(close, true) <= frailty(close, false)
+
+  // Unrelated mice run no risk, and up to a kinship of 30%, each further 1% raises it.
+  claim frailty(0, has_cheese) == 0
+  claim if far + certain / 100 <= close <= certain * 3 / 10 {
+    frailty(far, has_cheese) < frailty(close, has_cheese)
+  }
 }
 
 expect frailty(0, false) == 0

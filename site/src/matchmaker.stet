@@ -2,7 +2,7 @@
 import ./boot { Boot, nest_count }
 import ./food { Nest }
 import ./pedigree { Id, Kinship, Pair }
-import ./rulebook { is_fair_plan, stayers, kinship_of, may_be_suggested }
+import ./rulebook { is_fair_plan, kinship_of, may_be_suggested, stayers }
 
 const usual_litter = 2
 

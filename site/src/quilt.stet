@@ -1,8 +1,9 @@
 // What has become of each founder's stretches.
 import ./boot { Boot, Departure }
 import ./family { Family }
-import ./pedigree { Id, Pedigree }
+import ./pedigree { Id, Mouse, Pedigree }
 import ./ribbon { Patch, all_patches }
+import ./rulebook { has_patch, is_in_boot, retirees, stayers }
 
 // A patch is slipping away if the only mice who carry it are packing. A lost patch remembers when
 // its last carrier left.
@@ -14,7 +15,17 @@ pub data Quilt { squares: List<Square> }
 pub fn of(boot: Boot) -> Quilt {
   claim every patch: Patch { result.squares.any(square => square.patch == patch) }
   claim result.squares.all_distinct(square => square.patch)
-  claim every square in result.squares { square.survives() == boot.is_alive(square.patch) }
+  claim every square in result.squares { square.survives() == is_in_boot(boot, square.patch) }
+  claim every square in result.squares {
+    is_its_fate(
+      square.fate,
+      square.patch,
+      boot.pedigree.mice,
+      stayers(boot),
+      retirees(boot),
+      boot.departures,
+    )
+  }
 
   claim every square in result.squares {
     (square.fate is :last(_))
@@ -35,6 +46,37 @@ pub fn of(boot: Boot) -> Quilt {
   }
 
   sew(boot.pedigree, boot.staying(), boot.packing(), boot.departures)
+}
+
+// A square names all the mice who keep its patch, or else all who are retiring with it, or else the
+// last of its carriers to have left.
+spec fn is_its_fate(
+  fate: Fate,
+  patch: Patch,
+  mice: [Mouse],
+  staying: [Id],
+  packing: [Id],
+  gone: [Departure],
+) -> Bool {
+  keepers = staying.filter(id => id < mice.size and has_patch(mice[id], patch))
+  leavers = packing.filter(id => id < mice.size and has_patch(mice[id], patch))
+  match fate {
+    :shared(ids) => ids == keepers and ids.size >= 2
+    :last(id) => keepers == [id]
+    :slipping(ids) => keepers.is_empty() and ids == leavers and ids.size >= 1
+    :lost(left) => keepers.is_empty()
+      and leavers.is_empty()
+      and gone.last_where(other => other.id < mice.size and has_patch(mice[other.id], patch))
+        == left
+  }
+}
+
+// A founder has each of its own patches, so every square has a mouse to name.
+pub proof fn every_patch_has_had_a_carrier(boot: Boot, patch: Patch) {
+  claim is_in_boot(boot, patch)
+    or any left in boot.departures { has_patch(boot.pedigree.mice[left.id], patch) }
+
+  prove has_patch(boot.pedigree.mice[Int(patch.family)], patch)
 }
 
 // The quilt as it was at the end of a generation that's over. The founders are generation 0.
@@ -63,6 +105,7 @@ fn fate_of(
   claim (result is :lost(_))
     == not (staying.any(id => pedigree.carries(id, patch))
       or packing.any(id => pedigree.carries(id, patch)))
+  claim is_its_fate(result, patch, pedigree.mice, staying, packing, gone)
 
   keepers = staying.filter(id => pedigree.carries(id, patch))
   if keepers is [only] { return :last(only) }

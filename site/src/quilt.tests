@@ -1,3 +1,4 @@
+import ./helpers { careless_moves }
 import ./matchmaker
 
 test "at first each founder is the last carrier of a whole row" {
@@ -53,4 +54,19 @@ test "no carrier of a lost patch left after the one who's named as its last" {
       expect not later.any(departure => boot.pedigree.carries(departure.id, square.patch))
     }
   }
+}
+
+test "looking back is right in a careless game too, with its suppers and lost families" (
+  seed: u16,
+) {
+  var boot = Boot(seed), quilts: List<Quilt> = [of(boot)]
+  for move in careless_moves(seed) {
+    boot.play(move)
+    if move is :end_generation(_) { quilts.push(of(boot)) }
+  }
+
+  for generation, quilt in quilts { expect after(boot, generation) == quilt }
+  alive = all_patches().filter(patch => boot.is_alive(patch))
+  expect of(boot).patches_kept() == alive.size
+  expect of(boot).families_kept() == Set.of(alive.map(patch => patch.family)).size
 }
