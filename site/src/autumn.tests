@@ -1,6 +1,6 @@
 import test_tabs { BrowserTab, css, open_tab, role }
 import ./boot { Move }
-import ./helpers { her_moves, open_game }
+import ./helpers { boot_after, careless_moves, gold_number, her_moves, open_game }
 
 with test_tabs
 
@@ -80,4 +80,25 @@ test "a double click sends one mouse away, and doesn't answer a warning" {
   expect tab.count(css(".mouse")) == 18
   tab.double_click("Move away: Clover")
   expect tab.count(css(".mouse")) == 18 and tab.count(css("dialog")) == 1
+}
+
+test "each mouse's gold number is right, in the boot and in autumn's lists" {
+  set_time_limit(2m)
+  moves = careless_moves(1)[..23]
+  boot = boot_after(1, moves)
+  tab = open_game(1, moves)
+  for resident in boot.residents {
+    count = gold_number(boot, resident.id)
+    expect tab.texts(css("#mouse-{resident.id} .treasures"))
+      == if count == 0 { [] } else { ["{count}"] }
+  }
+
+  for (list, ids) in [(".retiring", boot.packing()), ("ol.rows", boot.staying())] {
+    golden = ids.filter(id => gold_number(boot, id) > 0)
+    names = tab.texts(css("{list} li:has(.gold) strong"))
+    counts = tab.texts(css("{list} .gold"))
+    expect counts.has("1")
+    expect List.filled_by(names.size, at => "{names[at]} {counts[at]}").sorted()
+      == golden.map(id => "{boot.mouse(id).name} {gold_number(boot, id)}").sorted()
+  }
 }

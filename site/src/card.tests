@@ -1,7 +1,7 @@
 import test_tabs { BrowserTab, css, role }
 import ./boot { Boot }
 import ./family { Family }
-import ./helpers { boot_after, her_moves, open_game }
+import ./helpers { boot_after, careless_moves, gold_number, her_moves, open_game }
 
 with test_tabs
 
@@ -109,4 +109,25 @@ test "last carriers are pointed out in their last spring, and not before" {
   expect tab.count(css(".elders button")) == 11
   tab.click("Last spring for Sloe")
   expect tab.is_visible("Founder · buck, 1 spring left")
+}
+
+test "late in a game, each last carrier in its last spring is pointed out with its number" {
+  moves = careless_moves(1)[..28]
+  boot = boot_after(1, moves)
+  elders = boot.residents
+    .filter(resident => resident.last_generation == boot.generation)
+    .map(resident => "{boot.mouse(resident.id).name} {gold_number(boot, resident.id)}")
+  expect elders == ["Tuck 1", "Ned 0", "Cobb 0", "Bea 2", "Wilf 1", "Jem 0"]
+  expect open_game(1, moves).texts(css(".elders button"))
+    == elders.filter(elder => not elder.ends_with(" 0"))
+}
+
+test "a frail pup's card says so, and gives it one spring" {
+  moves = careless_moves(1)[..55]
+  boot = boot_after(1, moves)
+  id = boot.staying().last_where(id => boot.mouse(id).is_frail) else panic("nobody is frail")
+  tab = open_game(1, moves)
+  tab.click(css("#mouse-{id}"))
+  expect tab.texts(css(".mouse-card header small"))
+    == ["Generation 12 · frail {boot.mouse(id).sex.name}, 1 spring left"]
 }

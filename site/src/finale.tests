@@ -1,6 +1,6 @@
 import test_tabs { css }
 import ./boot { Move }
-import ./helpers { boot_after, her_moves, open_game }
+import ./helpers { boot_after, careless_moves, carriers, gold_number, her_moves, open_game }
 
 with test_tabs
 
@@ -49,4 +49,19 @@ test "a boot that empties ends early, and can be tried again" {
 test "a player who outdoes the matchmaker is told by how much" {
   expect verdict(120, 101, 20)
     .ends_with("That’s 19 more than the matchmaker would have kept alone.")
+}
+
+test "a careless game ends with the families that are left, and what each mouse carries" {
+  set_time_limit(2m)
+  moves = careless_moves(1)
+  boot = boot_after(1, moves)
+  tab = open_game(1, moves)
+  expect tab.texts(css(".finale h2")) == ["8 of the eleven families live on"]
+
+  names = tab.texts(css(".keeper"))
+  ids = names.filter_map(name => boot.staying().first_where(id => boot.mouse(id).name == name))
+  expect ids.sorted() == boot.staying()
+  expect tab.texts(css("tbody td:nth-last-child(2)"))
+    == ids.map(id => "{all_patches().count(patch => carriers(boot, patch).has(id))}")
+  expect tab.texts(css("tbody td:last-child")) == ids.map(id => "{gold_number(boot, id)}")
 }

@@ -5,7 +5,9 @@ import test_tabs { BrowserTab, open_blank_tab }
 import ./boot { Boot, Move }
 import ./food { Nest }
 import ./matchmaker
+import ./pedigree { Id }
 import ./playthrough { Diary }
+import ./ribbon { Patch, all_patches }
 
 // Opens the page on a saved game.
 pub fn open_game(seed: Int, moves: List<Move> = []) -> BrowserTab {
@@ -76,4 +78,19 @@ pub fn boot_after(seed: Int, moves: [Move]) -> Boot {
   var boot = Boot(seed)
   for move in moves { boot.play(move) }
   boot
+}
+
+// These two read the ribbons for themselves, so that they can judge what the page shows.
+pub fn carriers(boot: Boot, patch: Patch) -> List<Id> {
+  boot.residents.map(resident => resident.id).filter(id => {
+    ribbon = boot.mouse(id).ribbon
+    [ribbon.from_mother[patch.position], ribbon.from_father[patch.position]].has(patch.family)
+  })
+}
+
+// How many patches the mouse has that no other mouse who's staying has.
+pub fn gold_number(boot: Boot, id: Id) -> Int {
+  all_patches().map(patch => carriers(boot, patch)).count(ids => {
+    ids.has(id) and ids.all(other => other == id or boot.packing().has(other))
+  })
 }

@@ -1,5 +1,5 @@
 import test_tabs { css }
-import ./helpers { open_game }
+import ./helpers { boot_after, careless_moves, carriers, open_game }
 import ./ribbon { patches_of }
 
 with test_tabs
@@ -36,4 +36,20 @@ test "the rules open and close" {
   expect tab.has_text(css("dialog"), "a frail mouse has 1 spring where a hardy one has 3")
   tab.click("Back to the boot")
   expect tab.count(css("dialog")) == 0
+}
+
+test "a family that's down to one patch still counts, and its tape shows which" {
+  moves = careless_moves(1)[..55]
+  boot = boot_after(1, moves)
+  kept = Family.all.map(
+    family => patches_of(family).count(patch => not carriers(boot, patch).is_empty())
+  )
+  gone = kept.count(count => count == 0)
+  tab = open_game(1, moves)
+  expect tab.texts(css(".tape b")) == kept.map(count => "{count}")
+  expect tab.texts(css(".totals dd")) == ["12 of 20", "{11 - gone} of 11", "{kept.sum()} of 198"]
+  expect tab.count(css(".tape.gone")) == gone and tab.count(css(".pennant.faded")) == gone
+
+  // Rowan's last patch is B2, which is the eighth.
+  expect tab.attribute(css(`[aria-label="Rowan: 1 of 18 patches"] rect`), "x") == "7"
 }

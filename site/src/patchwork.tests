@@ -1,17 +1,10 @@
 import test_tabs { css, role, wait }
 import ./boot { Boot, Move }
 import ./family { Family }
-import ./helpers { boot_after, her_moves, open_game }
+import ./helpers { boot_after, careless_moves, carriers, her_moves, open_game }
 import ./ribbon { all_patches, patches_of }
 
 with test_tabs
-
-fn carriers(boot: Boot, patch: Patch) -> List<Id> {
-  boot.residents.map(resident => resident.id).filter(id => {
-    ribbon = boot.mouse(id).ribbon
-    [ribbon.from_mother[patch.position], ribbon.from_father[patch.position]].has(patch.family)
-  })
-}
 
 test "every patch and every row's total agrees with the ribbons in the boot" {
   moves = her_moves(2, 12)
@@ -96,4 +89,46 @@ test "a patch has its family's color, and is in line with its family's name and 
   expect tab.attribute(css(block), "transform") == "translate(492 206)"
   expect tab.texts(css(`.family[transform="translate(94 206)"] text`)) == ["Fern", "18 of 18"]
   expect tab.texts(css(`.column[x="519"]`)) == ["B2"]
+}
+
+// Follows the game move by move, and notes who had each patch when it was last seen.
+fn last_seen_with(seed: Int, moves: [Move]) -> Map<Patch, List<Id>> {
+  var boot = Boot(seed), seen = Map<Patch, List<Id>>()
+  for move in moves {
+    for patch in all_patches() {
+      ids = carriers(boot, patch)
+      if not ids.is_empty() { seen[patch] = ids }
+    }
+
+    boot.play(move)
+  }
+
+  seen
+}
+
+test "a finished quilt names each patch's last carrier, whether it's still in the boot or gone" {
+  set_time_limit(2m)
+  moves = careless_moves(1)
+  (boot, seen) = (boot_after(1, moves), last_seen_with(1, moves))
+  shown = open_game(1, moves).texts(css(".block text"))
+  expect shown.size == 198
+  for at, patch in all_patches() {
+    match carriers(boot, patch) {
+      [] => expect seen[patch].any(id => boot.mouse(id).name == shown[at])
+      [only] => expect shown[at] == boot.mouse(only).name
+      several => expect shown[at] == "{several.size}"
+    }
+  }
+}
+
+test "patches come loose when only retiring mice have them, and then say who retired with them" {
+  set_time_limit(2m)
+  moves = careless_moves(1)[..55]
+  tab = open_game(1, moves)
+  expect tab.texts(css(".block.slipping text")) == ["Acorn", "Acorn", "2", "2", "Midge", "Acorn"]
+  tab.click(css(`[data-patch="Rowan B2"]`))
+  expect tab.texts(css(".fate")) == ["It’s about to retire to the meadow with Acorn."]
+  tab.click("Next spring")
+  tab.click("Say goodbye")
+  expect tab.texts(css(".fate")) == ["It was lost in generation 12, when Acorn retired."]
 }

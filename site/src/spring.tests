@@ -1,6 +1,6 @@
 import test_tabs { BrowserTab, css }
 import ./boot { Move }
-import ./helpers { boot_after, open_game }
+import ./helpers { boot_after, careless_moves, open_game }
 import ./pedigree { Id }
 
 with test_tabs
@@ -97,4 +97,21 @@ test "the harvest that's forecast is the one that comes" {
   expect tab.texts(css(".pantry > *")) == ["16 crumbs", "Next spring: lean, +5"]
   tab.click("Next spring")
   expect tab.texts(css(".pantry strong")) == ["21 crumbs"]
+}
+
+test "late in a game, the list shows the whole ranking in order, and starts with its top six" {
+  set_time_limit(2m)
+  moves = careless_moves(1)[..32]
+  boot = boot_after(1, moves)
+  couples = matchmaker.ranking(boot).map(found => {
+    "{boot.mouse(found.pair.mother).name} & {boot.mouse(found.pair.father).name}"
+  })
+
+  tab = open_game(1, moves)
+  expect tab.texts(css(".ranking strong")) == couples[..6]
+  tab.click("Show all {couples.size} pairs")
+  expect tab.texts(css(".ranking strong")) == couples
+  last = couples[couples.size - 1]
+  tab.click("Match {last}")
+  expect tab.texts(css(".nest strong")) == [last]
 }
