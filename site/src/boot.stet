@@ -316,6 +316,8 @@ fn Boot.end_generation(edit self, warned: [Patch]) {
   if @beds_short() > 0 { fail Refusal.too_few_beds }
   leaving = @packing()
   prove every resident in @residents { leaving.has(resident.id) == is_retiring(self, resident) }
+
+  // Those who are left are the ones whose beds were just counted.
   prove @residents.count(resident => not leaving.has(resident.id)) == stayers(self).size
   @say_goodbye(leaving, warned)
   if @generation == generation_count or @residents.is_empty() {

@@ -104,10 +104,8 @@ pub fn easiest_to_spare(boot: Boot, going: [Id]) -> List<Id> {
   scores = choices.map(
     resident => (boot.at_stake(going + [resident.id]).size, resident.last_generation, resident.id)
   )
-  prove every resident in choices { scores.any(score => score.2 == resident.id) }
-  ranked = scores.sorted()
-  prove every resident in choices { ranked.any(score => score.2 == resident.id) }
-  ids = ranked.map(((_, _, id)) => id)
+
+  ids = scores.sorted().map(((_, _, id)) => id)
   prove every resident in choices { ids.has(resident.id) }
   ids
 }
@@ -140,10 +138,6 @@ pub fn suggested_leavers(boot: Boot) -> List<Id> {
 proof fn one_fewer_stays(ids: [Id], going: [Id], leaver: Id) {
   require ids.all_distinct(id => id) and ids.has(leaver) and not going.has(leaver)
   claim ids.count(id => not (going + [leaver]).has(id)) == ids.count(id => not going.has(id)) - 1
-
-  if ids.find(leaver) is some(at) {
-    count_differs_at(ids, at, id => not (going + [leaver]).has(id), id => not going.has(id))
-  }
 }
 
 // The game as it ends if the matchmaker makes every choice. She never serves cheese or supper.
