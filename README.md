@@ -25,25 +25,52 @@ The game is saved in the browser after every move. It's written in Stet, whose p
 
 ## What's proved
 
-These hold for every seed and every series of moves. They're about calls that return, so they don't rule out a panic.
+These hold for every seed and every series of moves. Most are claimed against rulebook.stet, which states the rules a second time and uses none of the game's functions or limits. Read it to see just what they mean.
 
-- **Every stretch of a pup's ribbon comes from the same position in a parent:** one strand from its mother's ribbon, and the other from its father's. (pedigree.stet)
-- **Kinship follows the textbook recurrence,** in whole parts of 2⁴¹. (pedigree.stet)
-- **The matchmaker lists every eligible pair of single mice and no other, least related first.** (matchmaker.stet)
-- **No pair on her list or in a nest shares a parent, or has one descended from the other,** by a line of any length. (matchmaker.stet, boot.stet, pedigree.stet)
-- **No patch is lost unless the move that loses it names it as warned of,** whether mice move away or retire, alone or together. A lost patch never comes back. That the page shows you the warning is only tested. (boot.stet)
-- **No spring begins with more mice than beds,** the nests never take more food than there is, and a refused move changes nothing. (boot.stet)
-- **Closer kinship never lowers a litter's stated risk, and cheese never raises it.** That pups really are frail that often is only tested. (food.stet)
-- **The present quilt has a square for every patch, which survives just when a mouse in the boot carries it.** Where just one of the mice who are staying carries it, that mouse is named as its last carrier, and otherwise none of them is. (quilt.stet)
+**Ribbons and kinship** (pedigree.stet, boot.stet, food.stet)
+
+- Each founder's ribbon is all of its own color, and every other mouse has parents.
+- Every stretch of a pup's ribbon comes from the same position in a parent: one strand from its mother's ribbon, and the other from its father's.
+- Each nest has just the pups that it was fed for, and their parents are its pair. No mouse's record ever changes.
+- Every pup's parents are a doe and a buck who share no parent, and neither of whom descends from the other, by a line of any length.
+- Kinship follows the textbook recurrence, in whole parts of 2⁴¹. That it never has to round is only tested.
+- The formula for frailty gives unrelated mice no risk. Closer kinship never lowers the risk, each further 1% raises it up to a kinship of 30%, and cheese never raises it. That a litter is given its own parents' risk, and is frail that often, is only tested.
+
+**The matchmaker** (matchmaker.stet)
+
+- She ranks every eligible pair of single mice once, and no other, least related first. So she never suggests siblings or direct ancestors.
+- The nests and the leavers that she suggests are always accepted, and she frees just enough beds. That they're good choices is only tested.
+
+**Moves** (boot.stet, matchmaker.stet)
+
+- A move is accepted just when it's fair, and a refused one changes nothing.
+- A mouse has one nest at most. There are never more than four nests, or more food in them than there is, and no spring begins with more than sixteen mice.
+- Nobody comes but the pups, and nobody goes but those who are sent away or retire. A frail pup gets one spring, a hardy one three, and a supper one more. Food costs what it should, and comes only with a spring.
+- From any state, taking the matchmaker's advice brings the game to its end, which comes after the twentieth autumn or when the boot is empty. No move panics, and nor does that advice, unless the stack or memory runs out.
+
+**The warning** (boot.stet, farewell.stet, app.stet)
+
+- No patch is lost unless the move that loses it names it, whether mice move away or retire, alone or together. A lost patch never comes back.
+- The page plays a new move that names any patch only from the warning's dialog, and then it's the move of the warning that was waiting there. Undo and reading a save play old moves again without asking.
+- A warning holds just the patches that would go, just the leavers who carry any of them, and just the families that have nothing else left.
+- That the dialog draws all of that, and goes ahead only on "Say goodbye", is only tested.
+
+**The present quilt** (quilt.stet)
+
+- It has one square for each patch, which survives just when a mouse in the boot carries it.
+- A square has all its carriers who are staying, and calls one the last carrier just when there's no other. If none is staying, it has those who are retiring, or else the last of its carriers to have left.
+
+Apart from moves and the matchmaker's advice, these are about calls that return, so they don't rule out a panic in the quilt or the page. They take Stet's libraries on trust, and the claim about the dialog rests on its experimental model of a page.
 
 ## What's only tested
 
-- That kinship never has to round, and agrees with a second way of working it out.
-- That nobody is ruled out as a partner without cause, that a mouse has one nest at most, and that fair moves are accepted.
-- That the shuffle is even, and what food, age and frailty do.
-- Who carried a lost patch last, the line that a patch came down, and the quilts of earlier generations.
-- The matchmaker's own plans, saving and undo.
-- All that the page draws. Page tests read back the ribbons, the list, the warnings, the quilt and the totals. They also play a whole game, use two tabs at once, and press things at random.
+Besides what's named above:
+
+- That a game starts as it should, that the shuffle is even, and which harvest comes.
+- How the matchmaker breaks ties, and the gold numbers on her list.
+- The quilt's totals, the line that a patch came down, and the quilts of earlier generations.
+- Saving and undo. A whole saved game is kept in samples/, and has to go on ending the same way.
+- All that the page draws. Page tests read back the ribbons, the list, the warnings, the gold numbers, the quilt and the totals, both early in a game and late in a careless one. The warnings are compared with a plain version that reads the ribbons for itself. The tests also play a whole game, use two tabs at once, and press things at random.
 
 ## The code
 
@@ -51,14 +78,15 @@ It's all in site/src.
 
 | Part | Files |
 |-|-|
-| The rules, which have no vars or views | family, ribbon, names, pedigree, food, boot, matchmaker, quilt, playthrough |
+| The rules, which have no vars or views | family, ribbon, names, pedigree, food, boot, farewell, matchmaker, quilt, playthrough |
+| The same rules, for the claims alone | rulebook |
 | The page's state | game |
 | The picture of the boot | scene, scenery, seating, figures |
 | The panel beside it | panel, spring, autumn, card, warning |
 | The quilt and the ending | patchwork, cloth, finale, chart |
 | The frame and its words | app, masthead, help, wording |
 
-A saved game is its seed and its moves, which are played again when it's read. So a change to the rules, or to the order in which they draw random numbers, changes saved games or makes them unreadable.
+A saved game is its seed and its moves, which are played again when it's read. So a change to the rules, or to the order in which they draw random numbers, changes saved games or makes them unreadable. `stet check` can't tell such a change from a new claim on `Boot`, and asks for `stet accept` with `Playthrough:same` after either. Vouch for that only if the rules are as they were, and see that the sample's test still passes.
 
 The page uses Stet's look, dialogs, toasts, tooltips and icons, extra/zoomable for the quilt, and extra/data_table for the table at the end. Three parts that might have fitted were left:
 
