@@ -1,4 +1,4 @@
-import test_tabs { css }
+import test_tabs { css, role }
 import ./boot { Move }
 import ./helpers { boot_after, careless_moves, carriers, gold_number, her_moves, open_game }
 
@@ -64,4 +64,18 @@ test "a careless game ends with the families that are left, and what each mouse 
   expect tab.texts(css("tbody td:nth-last-child(2)"))
     == ids.map(id => "{all_patches().count(patch => carriers(boot, patch).has(id))}")
   expect tab.texts(css("tbody td:last-child")) == ids.map(id => "{gold_number(boot, id)}")
+}
+
+test "a finished quilt is given up only on purpose" {
+  set_time_limit(2m)
+  tab = open_game(3, her_moves(3, 20))
+  finished = tab.stored(:local, "boot")
+  button = each("Try this boot again", "Find another boot")
+  tab.click(button)
+  expect tab.stored(:local, "boot") == finished
+  tab.click("Cancel")
+  expect tab.stored(:local, "boot") == finished and tab.is_visible("All eleven families live on")
+  tab.click(button)
+  tab.click("Start again")
+  expect tab.is_focused(role(:heading, "Spring of generation 1"))
 }
