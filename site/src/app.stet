@@ -24,6 +24,13 @@ claim before game.play(move) {
 claim never uses game.take_warning except [Warning]
 claim never uses Playthrough.play except [game.play, Playthrough.undo, Playthrough.from_stand_in]
 
+// A saved game is replaced only on a yes, unless no move has been made in it.
+claim before game.start(_) {
+  dialog.confirm returned true or Playthrough.has_begun returned false
+}
+
+claim never uses Storage.set except [game.play, game.undo, game.start]
+
 view Page() {
   <div class="page">
     <Masthead/>

@@ -1,5 +1,6 @@
 // The game that's being played, which is saved in the browser after every move.
 import storage
+import widgets/dialog
 import widgets/toasts
 import ./boot { Move }
 import ./family { Family }
@@ -17,7 +18,6 @@ live saved = storage.slot("boot", Playthrough(@first_seed), on.outside_change: f
 pub live boot = @saved.value.boot
 pub live patchwork = quilt.of(@boot)
 pub live ranking = matchmaker.ranking(@boot)
-pub live has_begun = @saved.value.has_begun()
 pub live can_undo = @saved.value.can_undo()
 
 // The farewell that the player is being warned about.
@@ -65,6 +65,24 @@ pub fn play(move: Move) -> ignorable Bool {
   }
 
   true
+}
+
+// Without a seed, it's a boot that the player hasn't seen before.
+pub action ask_to_start(seed: Int? = none) {
+  skip if running
+
+  if @saved.value.has_begun() {
+    detail = "These mice and their quilt will be forgotten."
+    is_sure = await dialog.confirm(
+      "Start a new boot?",
+      detail: detail,
+      accept: "Start again",
+      is_destructive: true,
+    )
+    if not is_sure { return }
+  }
+
+  start(seed else Random.below(seed_count))
 }
 
 pub fn start(seed: Int) {

@@ -1,6 +1,5 @@
 // The top of the page: how far the game has come, and how each family is doing.
 import icons { Icon }
-import widgets/dialog
 import ./boot { generation_count }
 import ./family { Family }
 import ./game
@@ -28,29 +27,12 @@ pub view Masthead() {
       <button class="ghost" aria-label="How to play" on.click={@shows_help = true}>
         <Icon name={icons.book_open}/><span>"How to play"</span>
       </button>
-      <button class="ghost" aria-label="New boot" on.click={ask_to_start_again()}>
+      <button class="ghost" aria-label="New boot" on.click={game.ask_to_start()}>
         <Icon name={icons.rotate_ccw}/><span>"New boot"</span>
       </button>
     </div>
   </header>
   if @shows_help { <Help on.close={@shows_help = false}/> }
-}
-
-action ask_to_start_again() {
-  skip if running
-
-  if game.has_begun {
-    detail = "These mice and their quilt will be forgotten."
-    is_sure = await dialog.confirm(
-      "Start a new boot?",
-      detail: detail,
-      accept: "Start again",
-      is_destructive: true,
-    )
-    if not is_sure { return }
-  }
-
-  game.start_new_boot()
 }
 
 // Each family's tape has a notch for every stretch that's lost.
