@@ -28,10 +28,10 @@ pub view Finale() {
         </p>
       </div>
       <div class="row">
-        <button on.click={game.start(@seed)} data-tip="The harvests will be the same.">
+        <button on.click={game.ask_to_start(seed: @seed)} data-tip="The harvests will be the same.">
           "Try this boot again"
         </button>
-        <button class="primary" on.click={game.start_new_boot()}>
+        <button class="primary" on.click={game.ask_to_start()}>
           "Find another boot"<Icon name={icons.arrow_right}/>
         </button>
       </div>

@@ -42,6 +42,7 @@ test "a boot that empties ends early, and can be tried again" {
   expect tab.texts(css(".hers text, .yours text")) == ["Matchmaker {hers}", "You 0"]
   expect tab.is_visible("Nobody is left.")
   tab.click("Try this boot again")
+  tab.click("Start again")
   expect tab.is_visible("Spring of generation 1")
     and tab.stored(:local, "boot") == `{"seed":3,"moves":[]}`
 }

@@ -74,7 +74,7 @@ pub action ask_to_start(seed: Int? = none) {
   if @saved.value.has_begun() {
     detail = "These mice and their quilt will be forgotten."
     is_sure = await dialog.confirm(
-      "Start a new boot?",
+      if seed is none { "Start a new boot?" } else { "Try this boot again?" },
       detail: detail,
       accept: "Start again",
       is_destructive: true,
@@ -91,8 +91,6 @@ pub fn start(seed: Int) {
   @spotlight = none
   Window.focus("season")
 }
-
-pub fn start_new_boot() { start(Random.below(seed_count)) }
 
 pub fn undo() { @saved.change(it => it.undo()) }
 
