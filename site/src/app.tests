@@ -80,6 +80,18 @@ test "a question about skipping a spring can't skip a later one" {
   expect first.is_visible("Spring of generation 2")
 }
 
+test "a question about giving up one game can't erase another" {
+  first = open_game(1, [:welcome_litters])
+  first.click("New boot")
+  second = open_tab("/")
+  second.click("New boot")
+  second.click("Start again")
+  second.click("Match for me")
+  newer = second.stored(:local, "boot")
+  first.click("Start again")
+  expect second.stored(:local, "boot") == newer and second.count(css(".nest")) == 4
+}
+
 test "spring, autumn and the end all fit a small phone" {
   set_time_limit(2m)
   tab = open_game(2, her_moves(2, 20)[..each(45, 46, 80)])
