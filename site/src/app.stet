@@ -31,6 +31,9 @@ claim before game.start(_) {
 
 claim never uses Storage.set except [game.play, game.undo, game.start]
 
+// Every question is asked by way of the function that drops an answer once it's out of date.
+claim never uses dialog.confirm except [game.confirm]
+
 view Page() {
   <div class="page">
     <Masthead/>

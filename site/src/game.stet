@@ -56,6 +56,14 @@ fn turn_season(move: Move) {
 
 pub fn welcome_litters() { turn_season(:welcome_litters) }
 
+// Asks the player about the game as it stands. If another tab plays on while the question is open, a
+// yes was about some other game, and doesn't count.
+pub fn confirm(title: Str, detail: Str, accept: Str, is_destructive: Bool = false) -> Bool {
+  asked_about = @boot
+  is_sure = await dialog.confirm(title, detail: detail, accept: accept, is_destructive: is_destructive)
+  is_sure and @boot == asked_about
+}
+
 // Returns false, with a word to the player, if the move is refused. The page only offers moves that
 // are allowed, so that takes another tab getting in first.
 pub fn play(move: Move) -> ignorable Bool {

@@ -1,6 +1,5 @@
 // Spring's panel, where matches are made and food is shared out.
 import icons { Icon }
-import widgets/dialog
 import ./boot { nest_count }
 import ./figures { Face, name_of }
 import ./food { LitterSize, Nest }
@@ -37,11 +36,7 @@ action welcome_litters() {
 
   if game.boot.nests.is_empty() and not game.ranking.is_empty() {
     detail = "You haven’t made any matches, and everyone will still grow older."
-    asked_about = game.boot
-    is_sure = await dialog.confirm("A spring with no pups?", detail: detail, accept: "Skip it")
-
-    // Another tab may have played on while the question was open.
-    if not is_sure or game.boot != asked_about { return }
+    if not await game.confirm("A spring with no pups?", detail, "Skip it") { return }
   }
 
   game.welcome_litters()
