@@ -26,7 +26,7 @@ claim never uses Playthrough.play except [game.play, Playthrough.undo, Playthrou
 
 // A saved game is replaced only on a yes, unless no move has been made in it.
 claim before game.start(_) {
-  dialog.confirm returned true or Playthrough.has_begun returned false
+  game.confirm returned true or Playthrough.has_begun returned false
 }
 
 claim never uses Storage.set except [game.play, game.undo, game.start]

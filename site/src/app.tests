@@ -90,6 +90,7 @@ test "a question about giving up one game can't erase another" {
   newer = second.stored(:local, "boot")
   first.click("Start again")
   expect second.stored(:local, "boot") == newer and second.count(css(".nest")) == 4
+  expect first.is_visible("The boot has changed, so that can’t be done now.")
 }
 
 test "spring, autumn and the end all fit a small phone" {

@@ -56,19 +56,31 @@ fn turn_season(move: Move) {
 
 pub fn welcome_litters() { turn_season(:welcome_litters) }
 
-// Asks the player about the game as it stands. If another tab plays on while the question is open, a
-// yes was about some other game, and doesn't count.
+// Asks the player about the game as it stands. If another tab plays on while the question is open,
+// a yes was about some other game, and doesn't count.
 pub fn confirm(title: Str, detail: Str, accept: Str, is_destructive: Bool = false) -> Bool {
+  claim if result { dialog.confirm returned true }
+
   asked_about = @boot
-  is_sure = await dialog.confirm(title, detail: detail, accept: accept, is_destructive: is_destructive)
-  is_sure and @boot == asked_about
+  is_sure =
+    await dialog.confirm(title, detail: detail, accept: accept, is_destructive: is_destructive)
+  if is_sure and @boot != asked_about {
+    say_too_late()
+    return false
+  }
+
+  is_sure
+}
+
+fn say_too_late() {
+  toasts.show("The boot has changed, so that can’t be done now.", kind: :warning)
 }
 
 // Returns false, with a word to the player, if the move is refused. The page only offers moves that
 // are allowed, so that takes another tab getting in first.
 pub fn play(move: Move) -> ignorable Bool {
   @saved.change(it => it.play(move)) catch _ {
-    toasts.show("The boot has changed, so that can’t be done now.", kind: :warning)
+    say_too_late()
     return false
   }
 
@@ -80,14 +92,9 @@ pub action ask_to_start(seed: Int? = none) {
   skip if running
 
   if @saved.value.has_begun() {
+    title = if seed is none { "Start a new boot?" } else { "Try this boot again?" }
     detail = "These mice and their quilt will be forgotten."
-    is_sure = await dialog.confirm(
-      if seed is none { "Start a new boot?" } else { "Try this boot again?" },
-      detail: detail,
-      accept: "Start again",
-      is_destructive: true,
-    )
-    if not is_sure { return }
+    if not await confirm(title, detail, "Start again", is_destructive: true) { return }
   }
 
   start(seed else Random.below(seed_count))
