@@ -1,5 +1,5 @@
 import test_tabs { BrowserTab, css }
-import ./boot { Boot }
+import ./boot { Boot, Move }
 import ./family { Family }
 import ./helpers { boot_after, careless_moves, her_moves, open_game }
 import ./pedigree { Id }
@@ -124,4 +124,19 @@ test "the matchmaker's choice of leavers is warned of too" {
   tab.click("Choose for me")
   tab.click("Say goodbye")
   expect tab.is_visible("Everyone has a bed.")
+}
+
+// Whether the dialog's title is inside the part of the dialog that shows.
+fn shows_its_title(tab: BrowserTab) -> Bool {
+  (title, frame) = (tab.bounding_box(css("dialog h2")), tab.bounding_box(css("dialog")))
+  frame.y <= title.y and title.y + title.height <= frame.y + frame.height
+}
+
+test "on a phone, a long warning opens at the names of those who are leaving" {
+  set_time_limit(2m)
+  quiet: List<Move> = [:welcome_litters, :end_generation([])]
+  tab = open_game(1, quiet + quiet + [:welcome_litters])
+  tab.resize(360, 640)
+  tab.click("Next spring")
+  expect shows_its_title(tab)
 }
