@@ -140,3 +140,27 @@ test "on a phone, a long warning opens at the names of those who are leaving" {
   tab.click("Next spring")
   expect shows_its_title(tab)
 }
+
+test "in any window, a warning opens at its title, and Enter sends nobody away" {
+  set_time_limit(5m)
+  moves = careless_moves(1)
+  var warnings = 0
+  for at, move in moves {
+    if move is not :end_generation([_, ..]) { continue }
+    warnings += 1
+    tab = open_game(1, moves[..at])
+    saved = tab.stored(:local, "boot")
+    for (width, height) in [(320, 480), (740, 360), (1280, 800)] {
+      tab.resize(width, height)
+      tab.click(css(".panel-foot .primary"))
+      expect shows_its_title(tab)
+      tab.press("enter")
+      tab.press("escape")
+      expect tab.stored(:local, "boot") == saved
+    }
+
+    tab.close()
+  }
+
+  expect warnings >= 10
+}
