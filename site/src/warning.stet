@@ -12,7 +12,8 @@ pub view Warning(farewell: Farewell) {
     <div class="leavers">
       for id in farewell.carriers { <Face id={id}/> }
     </div>
-    <h2 id="warning">
+    // The focus starts here, since on a button it would scroll a long warning past its names.
+    <h2 id="warning" tabindex="-1" autofocus>
       "{wording.list(farewell.carriers.map(id => name_of(id)))} "
       if @is_one { "is the last carrier" } else { "are the last carriers" }
       " of {wording.patches(farewell.patches.size)}"
@@ -28,7 +29,7 @@ pub view Warning(farewell: Farewell) {
       }
     </PatchList>
     <footer>
-      <button autofocus on.click={game.decline_warning()}>"Not yet"</button>
+      <button on.click={game.decline_warning()}>"Not yet"</button>
       <button class="danger" on.click={game.accept_warning()}>"Say goodbye"</button>
     </footer>
   </dialog.AlertDialog>
