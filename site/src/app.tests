@@ -1,4 +1,4 @@
-import test_tabs { BrowserTab, css, open_blank_tab, open_tab }
+import test_tabs { BrowserTab, css, open_blank_tab, open_tab, role }
 import ./helpers { boot_after, her_moves, open_game }
 import ./ribbon { all_patches }
 
@@ -45,11 +45,17 @@ test "a whole game can be played, and each generation loses just what its warnin
   expect tab.is_visible("All eleven families live on")
 }
 
-test "a saved game that can't be read gives way to a new one" {
+fn says_the_save_is_unreadable(tab: BrowserTab) -> Bool {
+  tab.texts(role(:alert)).any(text => text.starts_with("Your saved game couldn’t be read"))
+}
+
+test "a saved game that can't be read gives way to a new one, and the player is told" {
   tab = open_blank_tab()
   tab.store(:local, "boot", `{"seed":1,"moves":[{"serve_supper":900}]}`)
   tab.visit("/")
+  expect says_the_save_is_unreadable(tab)
   tab.click("Match for me")
+  expect not says_the_save_is_unreadable(tab)
   expect tab.is_visible("Spring of generation 1") and tab.count(css(".nest")) == 4
 }
 
