@@ -1,5 +1,7 @@
+import json
 import test_tabs { BrowserTab, css, open_blank_tab, open_tab, role }
 import ./helpers { boot_after, her_moves, open_game }
+import ./playthrough { Diary }
 import ./ribbon { all_patches }
 
 with test_tabs
@@ -57,6 +59,24 @@ test "a saved game that can't be read gives way to a new one, and the player is 
   tab.click("Match for me")
   expect not says_the_save_is_unreadable(tab)
   expect tab.is_visible("Spring of generation 1") and tab.count(css(".nest")) == 4
+}
+
+test "whatever is cut from a save, it's either read or reported, and then its text is kept" (
+  from: u16,
+  length: u8,
+) {
+  whole = json.encode(Diary { seed: 1, moves: her_moves(1, 2) })
+  start = from % whole.size
+  damaged = "{whole[..start]}{whole[min(start + length, whole.size)..]}"
+  is_readable = json.try_decode<Playthrough>(damaged) is not none
+  tab = open_blank_tab()
+  tab.store(:local, "boot", damaged)
+  tab.visit("/")
+  expect says_the_save_is_unreadable(tab) == not is_readable
+  if not is_readable {
+    tab.click("Match for me")
+    expect tab.stored(:local, "boot.unread") == damaged
+  }
 }
 
 test "two tabs share one game, even when one of them starts again" {
