@@ -38,6 +38,11 @@ view Page() {
   <div class="page">
     <Masthead/>
     <main>
+      if game.is_save_unreadable {
+        <p class="alert warning" role="alert">
+          "Your saved game couldn’t be read, so this is a new boot."
+        </p>
+      }
       <FamilyTapes/>
       if game.boot.season == :over { <Finale/> } else { <Play key={game.boot.seed}/> }
     </main>

@@ -61,12 +61,10 @@ test "a saved game that can't be read gives way to a new one, and the player is 
   expect tab.is_visible("Spring of generation 1") and tab.count(css(".nest")) == 4
 }
 
-test "whatever is cut from a save, it's either read or reported, and then its text is kept" (
-  from: u16,
-  length: u8,
-) {
+test "whatever is cut from a save, it's either read or reported, and then its text is kept" {
   whole = json.encode(Diary { seed: 1, moves: her_moves(1, 2) })
-  start = from % whole.size
+  start = whole.size * each(0..10) / 10
+  length = each(0, 1, 59, whole.size)
   damaged = "{whole[..start]}{whole[min(start + length, whole.size)..]}"
   is_readable = json.try_decode<Playthrough>(damaged) is not none
   tab = open_blank_tab()

@@ -19,6 +19,7 @@ pub live boot = @saved.value.boot
 pub live patchwork = quilt.of(@boot)
 pub live ranking = matchmaker.ranking(@boot)
 pub live can_undo = @saved.value.can_undo()
+pub live is_save_unreadable = @saved.is_unreadable
 
 // The farewell that the player is being warned about.
 pub var warning: Farewell? = none
