@@ -1,7 +1,9 @@
 import test_tabs { css, role, wait }
 import ./boot { Boot, Move }
 import ./family { Family }
+import ./food { Nest }
 import ./helpers { boot_after, careless_moves, carriers, her_moves, open_game }
+import ./pedigree { Pair }
 import ./ribbon { all_patches, patches_of }
 
 with test_tabs
@@ -131,4 +133,18 @@ test "patches come loose when only retiring mice have them, and then say who ret
   tab.click("Next spring")
   tab.click("Say goodbye")
   expect tab.texts(css(".fate")) == ["It was lost in generation 12, when Acorn retired."]
+}
+
+test "in autumn, the quilt owns up to the retiring mice that it doesn't count" {
+  // Poppy is about to retire, and Pip is her only pup.
+  nest = Nest { pair: Pair { mother: 0, father: 1 }, pups: 1, has_cheese: false }
+  quiet: List<Move> = [:welcome_litters, :end_generation([])]
+  tab = open_game(1, [Move.plan([nest])] + quiet + quiet + [:welcome_litters])
+  note = "Retiring mice aren’t counted, unless nobody else has the patch."
+  expect tab.texts(css(".story > p")).has(note)
+  tab.click(css(`[data-patch="Poppy B2"]`))
+  expect tab.texts(css(".story > p"))
+    == ["Pip is its last carrier.", "Poppy has it too, but is retiring."]
+  tab.click("Supper for Poppy")
+  expect tab.texts(css(".story > p")) == ["Poppy and Pip carry it."]
 }
