@@ -1,4 +1,4 @@
-import test_tabs { css, role, wait }
+import test_tabs { BrowserTab, css, role, wait }
 import ./boot { Boot, Move }
 import ./family { Family }
 import ./food { Nest }
@@ -147,4 +147,35 @@ test "in autumn, the quilt owns up to the retiring mice that it doesn't count" {
     == ["Pip is its last carrier.", "Poppy has it too, but is retiring."]
   tab.click("Supper for Poppy")
   expect tab.texts(css(".story > p")) == ["Poppy and Pip carry it."]
+}
+
+// The names of the mice that a patch's story speaks of.
+fn named_in_story(tab: BrowserTab, boot: Boot) -> List<Text> {
+  story = tab.texts(css(".story > p")).join(" ").replace(",", "").replace(".", "")
+  words = story.words().list()
+  boot.pedigree.mice.map(mouse => mouse.name).filter(name => words.has(name))
+}
+
+test "in any season, a living patch's story names just the mice in the boot who carry it" {
+  set_time_limit(3m)
+  moves = careless_moves(1)[..each(23, 32, 55)]
+  boot = boot_after(1, moves)
+  tab = open_game(1, moves)
+  for patch in all_patches().filter(patch => patch.position is 7 | 14) {
+    names = carriers(boot, patch).map(id => boot.mouse(id).name)
+    if names.is_empty() { continue }
+    tab.click(css("[data-patch=\"{patch.label()}\"]"))
+    expect named_in_story(tab, boot) == names
+  }
+}
+
+test "a story of an earlier quilt names the mice who carried the patch then" {
+  moves = her_moves(2, 12)
+  (now, then) = (boot_after(2, moves[..46]), boot_after(2, moves[..32]))
+  patch = all_patches().max_by(patch => carriers(now, patch).count(id => now.packing().has(id)))
+    else panic("there are no patches")
+  tab = open_game(2, moves[..46])
+  tab.click(css("[data-patch=\"{patch.label()}\"]"))
+  tab.type("Look back", "8")
+  expect named_in_story(tab, now) == carriers(then, patch).map(id => then.mouse(id).name)
 }
