@@ -20,6 +20,9 @@ pub view Patchwork() {
     game.patchwork
   }
 
+  // Nobody is retiring in an earlier quilt, which shows the end of its generation.
+  live retiring: List<Id> = if @past is none { game.boot.packing() } else { [] }
+
   <div class="patchwork">
     <div>
       <Zoomable label="Zoom in on the quilt" most={4.0} class="frame">
@@ -28,7 +31,11 @@ pub view Patchwork() {
       <LookBack past={edit @past}/>
     </div>
     <aside class="story" aria-live="polite">
-      if @chosen is some(patch) { <Story square={@shown.square(patch)}/> } else { <Key/> }
+      if @chosen is some(patch) {
+        <Story square={@shown.square(patch)} retiring={@retiring}/>
+      } else {
+        <Key retiring={@retiring}/>
+      }
     </aside>
   </div>
 }
@@ -85,7 +92,7 @@ view LookBack(edit past: Int?) {
   </div>
 }
 
-view Key() {
+view Key(retiring: [Id]) {
   <h3>"Reading the quilt"</h3>
   <p>"Each row is one founder’s ribbon, and each patch is one stretch of it."</p>
   <dl class="key">
@@ -100,12 +107,18 @@ view Key() {
     <dt>"Bare linen"</dt>
     <dd>"It’s lost. The name is the last mouse who had it."</dd>
   </dl>
+  if not retiring.is_empty() {
+    <p>"Retiring mice aren’t counted, unless nobody else has the patch."</p>
+  }
   <p class="hint">"Pick a patch to see how it was handed down."</p>
 }
 
-view Story(square: Square) {
+view Story(square: Square, retiring: [Id]) {
   live carriers = square.carriers()
   live names = wording.list(@carriers.map(id => name_of(id)))
+  live uncounted = retiring
+    .filter(id => game.boot.pedigree.carries(id, square.patch) and not @carriers.has(id))
+    .map(id => name_of(id))
 
   <h3><Swatch family={square.patch.family}/>" {square.patch.label()}"</h3>
   <p class="fate">
@@ -118,6 +131,13 @@ view Story(square: Square) {
       ) => "It was lost in generation {departure.generation}, when {@names} {if departure.is_retired { "retired" } else { "moved away" }}."
     }
   </p>
+  if not @uncounted.is_empty() {
+    <p>
+      "{wording.list(@uncounted)} "
+      if @uncounted.size == 1 { "has it too, but is" } else { "have it too, but are" }
+      " retiring."
+    </p>
+  }
   if @carriers.last() is some(youngest) { <Line patch={square.patch} carrier={youngest}/> }
 }
 
