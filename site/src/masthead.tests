@@ -53,3 +53,10 @@ test "a family that's down to one patch still counts, and its tape shows which" 
   // Rowan's last patch is B2, which is the eighth.
   expect tab.attribute(css(`[aria-label="Rowan: 1 of 18 patches"] rect`), "x") == "7"
 }
+
+test "the rules say that crumbs keep, and that a retiring mouse keeps no patch safe" {
+  tab = open_game(1)
+  tab.press_in("How to play", "enter")
+  expect tab.has_text(css("dialog"), "Crumbs that you don’t use will keep.")
+  expect tab.has_text(css("dialog"), "only the mice who are staying keep a patch safe")
+}
