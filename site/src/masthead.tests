@@ -60,3 +60,25 @@ test "the rules say that crumbs keep, and that a retiring mouse keeps no patch s
   expect tab.has_text(css("dialog"), "Crumbs that you don’t use will keep.")
   expect tab.has_text(css("dialog"), "only the mice who are staying keep a patch safe")
 }
+
+// What has a tip and may not take the focus, with the words in "How to play" that say as much.
+const tips_in_the_rules: List<(Text, Text)> = [
+  (".pantry", "Crumbs that you don’t use will keep."),
+  (".stepper", "Each pup takes a crumb"),
+  (".nest [aria-pressed]", "Cheese costs 2 crumbs, and halves the risk."),
+  (".ranking .gold", "it’s the last carrier of three patches"),
+  ("li:has(> .strands) .gold, .retiring .gold", "only the mice who are staying keep a patch safe"),
+  ("[aria-label^=Supper]", "a supper of 2 crumbs will keep one for another generation, once."),
+  ("[aria-label=Undo]", "can be undone until the autumn ends"),
+]
+
+test "in any season, each tip is on something that takes the focus, or else is in the rules" {
+  set_time_limit(2m)
+  moves = careless_moves(1)
+  tab = open_game(1, moves[..each(0, 1, 2, 23, 55, moves.size)])
+  covered = tips_in_the_rules.map(((selector, _)) => selector).join(", ")
+  expect tab.count(css("[data-tip]")) > 0
+  expect tab.texts(css("[data-tip]:not(button:enabled, {covered})")) == []
+  tab.click("How to play")
+  for (_, words) in tips_in_the_rules { expect tab.has_text(css("dialog"), words) }
+}
