@@ -29,13 +29,15 @@ pub view Help(on.close) {
       "There are {nest_count} nests. A doe wears a bow and a buck a bow tie, and siblings or direct ancestors can’t be matched. "
       "Each pup takes a crumb, up to {largest_litter} to a litter. "
       "The closer the kinship, the more pups are frail, and a frail mouse has {frail_springs} spring where a hardy one has {hardy_springs}. "
-      "Cheese costs {cheese_cost} crumbs, and halves the risk."
+      "Cheese costs {cheese_cost} crumbs, and halves the risk. "
+      "Crumbs that you don’t use will keep."
     </p>
     <h3>"In autumn, find the beds"</h3>
     <p>
       "Help grown children move away until the rest have a bed. "
       "Mice in spectacles retire to the meadow, though a supper of {supper_cost} crumbs will keep one for another generation, once. "
-      "You’re always warned before a last carrier leaves."
+      "In autumn, only the mice who are staying keep a patch safe, so gold numbers can rise. "
+      "You’re always warned before a last carrier leaves, and suppers and moves can be undone until the autumn ends."
     </p>
     <h3>"Outdo the matchmaker"</h3>
     <p>
