@@ -1,6 +1,6 @@
 import test_tabs { BrowserTab, css }
 import ./boot { Move }
-import ./helpers { boot_after, careless_moves, open_game }
+import ./helpers { boot_after, careless_moves, gold_number, open_game }
 import ./pedigree { Id }
 
 with test_tabs
@@ -114,4 +114,31 @@ test "late in a game, the list shows the whole ranking in order, and starts with
   last = couples[couples.size - 1]
   tab.click("Match {last}")
   expect tab.texts(css(".nest strong")) == [last]
+}
+
+test "a pair's gold number is the two mice's own, added up" {
+  set_time_limit(2m)
+  moves = careless_moves(1)[..32]
+  boot = boot_after(1, moves)
+  sums = matchmaker.ranking(boot).map(found => {
+    gold_number(boot, found.pair.mother) + gold_number(boot, found.pair.father)
+  })
+
+  tab = open_game(1, moves)
+  tab.click("Show all {sums.size} pairs")
+  expect sums.has(0) and sums.has(1)
+  expect tab.texts(css(".ranking .gold")) == sums.filter(sum => sum > 0).map(sum => "{sum}")
+}
+
+test "a nest's buttons change that nest, and no other" {
+  tab = third_spring()
+  tab.click(css(".ranking + button"))
+  for couple in ["Fern & Sloe", "Mabel & Bram", "Violet & Teasel"] { tab.click("Match {couple}") }
+  tab.click("Cheese for Mabel & Bram")
+  tab.click("More pups for Mabel & Bram")
+  tab.click("Fewer pups for Violet & Teasel")
+  expect tab.texts(css(".nest output")) == ["2 pups", "3 pups", "1 pup"]
+  expect tab.texts(css(".nest:has([aria-pressed=true]) strong")) == ["Mabel & Bram"]
+  tab.click("Part Mabel & Bram")
+  expect tab.texts(css(".nest strong")) == ["Fern & Sloe", "Violet & Teasel"]
 }
