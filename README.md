@@ -13,6 +13,14 @@ The game is saved in the browser after every move. It's written in Stet, whose p
     stet prove          # proves the claims
     stet release        # writes the site to site/dist
 
+## Questions for the owner
+
+1. **Should spring point out a patch that only retiring mice share?** Its gold numbers and "Their last spring" count only patches with one carrier. If two old mice share one, the player first hears of it in autumn, when it's too late for pups. That's about a fifth of what the matchmaker loses alone. Spring could count as autumn does.
+2. **Is a mouse a "last carrier" while a retiring one has the patch too?** Today it is, so the warning comes early. It says that the patch will be gone for good, though a supper for the other mouse would keep it. The warning could name that mouse.
+3. **Whom should the quilt name when a patch's last carriers leave together?** Today it's the youngest, though the warning named them all. The patch's story could name them all too.
+4. **May founders move away?** The brief speaks of grown children. Today they may, and "Choose for me" often sends them in the first autumn.
+5. **Should "Choose for me" search for the best leavers?** She picks one at a time, so in about one crowded autumn in a thousand she loses a patch that another choice would have kept. The player is warned. A search would also change the score that she gets alone.
+
 ## Where the brief was silent
 
 - A family starts from one founder. There are six does and five bucks, who are unrelated.
@@ -22,6 +30,8 @@ The game is saved in the browser after every move. It's written in Stet, whose p
 - A patch is lost when its last carrier leaves the boot. In autumn, a mouse who's retiring no longer counts as keeping a patch safe, so you're also warned about a mouse who shares one only with them.
 - Any mouse who isn't retiring can move away, even a founder. Suppers and moves can be undone until the autumn ends, but births can't.
 - The game ends early if the boot is empty.
+- One game is kept, and starting another asks first, even once it's finished. If another tab plays on while a question is open, a yes to it does nothing, and the player is told.
+- If the save can't be read, the page says so and starts a new boot. The old text is kept in the browser's storage, under "boot.unread". A browser that's killed can lose its last minute of moves.
 
 ## What's proved
 
@@ -55,12 +65,17 @@ These hold for every seed and every series of moves. Most are claimed against ru
 - A warning holds just the patches that would go, just the leavers who carry any of them, and just the families that have nothing else left.
 - That the dialog draws all of that, and goes ahead only on "Say goodbye", is only tested.
 
+**Starting again** (app.stet, game.stet)
+
+- The save is written only by a move, an undo or a new start. A new start comes only after a yes in a dialog, unless the game is found to have no moves.
+- Every yes-or-no question goes through the one function that drops an answer that's out of date. That it does drop it, that the question is the right one, and finding that a game has no moves, are only tested.
+
 **The present quilt** (quilt.stet)
 
 - It has one square for each patch, which survives just when a mouse in the boot carries it.
 - A square has all its carriers who are staying, and calls one the last carrier just when there's no other. If none is staying, it has those who are retiring, or else the last of its carriers to have left.
 
-Apart from moves and the matchmaker's advice, these are about calls that return, so they don't rule out a panic in the quilt or the page. They take Stet's libraries on trust, and the claim about the dialog rests on its experimental model of a page.
+Apart from moves and the matchmaker's advice, these are about calls that return, so they don't rule out a panic in the quilt or the page. They take Stet's libraries on trust, and the claims about dialogs rest on its experimental model of a page.
 
 ## What's only tested
 
@@ -69,8 +84,8 @@ Besides what's named above:
 - That a game starts as it should, that the shuffle is even, and which harvest comes.
 - How the matchmaker breaks ties, and the gold numbers on her list.
 - The quilt's totals, the line that a patch came down, and the quilts of earlier generations.
-- Saving and undo. A whole saved game is kept in samples/, and has to go on ending the same way.
-- All that the page draws. Page tests read back the ribbons, the list, the warnings, the gold numbers, the quilt and the totals, both early in a game and late in a careless one. The warnings are compared with a plain version that reads the ribbons for itself. The tests also play a whole game, use two tabs at once, and press things at random.
+- Saving, undo and damaged saves. A whole saved game is kept in samples/, and has to go on ending the same way.
+- All that the page draws. Page tests read back the ribbons, the list, the warnings, the gold numbers, the quilt and the totals, both early in a game and late in a careless one. The warnings are compared with a plain version that reads the ribbons for itself. The tests also check that a warning opens at its title in a small window, and that each tip can be focused or is in "How to play". They play a whole game, use two tabs at once, and press things at random.
 
 ## The code
 
