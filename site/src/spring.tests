@@ -1,6 +1,6 @@
 import test_tabs { BrowserTab, css }
 import ./boot { Move }
-import ./helpers { boot_after, careless_moves, gold_number, open_game }
+import ./helpers { boot_after, careless_moves, gold_number, her_moves, open_game }
 import ./pedigree { Id }
 
 with test_tabs
@@ -141,4 +141,51 @@ test "a nest's buttons change that nest, and no other" {
   expect tab.texts(css(".nest:has([aria-pressed=true]) strong")) == ["Mabel & Bram"]
   tab.click("Part Mabel & Bram")
   expect tab.texts(css(".nest strong")) == ["Fern & Sloe", "Violet & Teasel"]
+}
+
+test "spring points out two families that only Alfie and Wren have, before they both retire" {
+  tab = open_game(3, her_moves(3, 3))
+  expect tab.texts(css(".elders button")) == ["Pip 1", "Alfie 36 shared", "Wren 36 shared"]
+  expect tab.texts(css(".elders .gold")) == ["1"]
+  expect tab.texts(css(".last-chances p")) == [
+    "37 patches are on their last chance, with no carrier staying past this autumn.",
+    "That includes all that is left of the Bluebell and Sloe families.",
+  ]
+
+  tab.click("Last spring for Alfie")
+  expect not tab.has_text(css(".mouse-card"), "also carried by another mouse")
+  expect tab.texts(css(".shares :is(h3, p, li)")) == [
+    "Last chance for 36 shared patches",
+    "Shared only with Wren, who also retires this autumn:",
+    "Bluebell from end to end",
+    "Sloe from end to end",
+  ]
+}
+
+test "a mouse's shared patches are shown beside its gold number, and each is counted once" {
+  tab = open_game(1, her_moves(1, 5))
+  expect tab.texts(css(".elders button")) == ["Bea 8 8 shared", "Fitz 7 8 shared", "Nettle 4"]
+  expect tab.texts(css(".elders .gold")) == ["8", "7", "4"]
+  expect tab.texts(css(".last-chances p"))
+    == ["27 patches are on their last chance, with no carrier staying past this autumn."]
+
+  tab.click("Last spring for Bea")
+  expect tab.is_visible("Last carrier of 8 patches")
+  expect tab.texts(css(".shares :is(h3, p, li)")) == [
+    "Last chance for 8 shared patches",
+    "Shared only with Fitz, who also retires this autumn:",
+    "Poppy C6",
+    "Primrose A2, A3, A4, B3, C4, C5, C6",
+  ]
+}
+
+test "a retiring mouse isn't pointed out if younger mice have all of its patches" {
+  tab = open_game(1, her_moves(1, 3))
+  expect tab.texts(css(".elders button")) == ["Bram 2"]
+  for name in ["Wren", "Alfie"] {
+    tab.click(css(".mouse[aria-label={name}]"))
+    expect tab.has_text(css(".mouse-card header"), "1 spring left")
+    expect tab.has_text(css(".mouse-card"), "also carried by another mouse")
+    expect tab.count(css(".shares")) == 0
+  }
 }
