@@ -5,6 +5,7 @@ import widgets/toasts
 import ./boot { Move }
 import ./family { Family }
 import ./farewell { Farewell }
+import ./last_chance
 import ./matchmaker
 import ./pedigree { Id }
 import ./playthrough { Playthrough }
@@ -18,6 +19,7 @@ live saved = storage.slot("boot", Playthrough(@first_seed), on.outside_change: f
 pub live boot = @saved.value.boot
 pub live patchwork = quilt.of(@boot)
 pub live ranking = matchmaker.ranking(@boot)
+pub live last_chances = last_chance.of(@boot)
 pub live can_undo = @saved.value.can_undo()
 pub live is_save_unreadable = @saved.is_unreadable
 

@@ -65,18 +65,16 @@ pub view Matchmaking() {
 
 // The last carriers who retire this autumn are the ones whom a player most needs to know about.
 view LastChances() {
-  live elders = game.boot.residents
-    .filter(resident => resident.last_generation == game.boot.generation)
-    .map(resident => (resident.id, game.boot.at_stake([resident.id]).size))
-    .filter(((_, treasures)) => treasures > 0)
+  live elders = game.last_chances.elders
 
   if not @elders.is_empty() {
     <section aria-label="Last chances">
       <h3>"Their last spring " <small>"last carriers who retire this autumn"</small></h3>
       <div class="elders">
-        for (id, treasures) in @elders key id {
+        for elder in @elders {
+          id = elder.id
           <button class="small" aria-label="Last spring for {name_of(id)}" on.click={game.pick(id)}>
-            <Face id={id}/>{name_of(id)}<span class="gold">"{treasures}"</span>
+            <Face id={id}/>{name_of(id)}<span class="gold">"{elder.own.size}"</span>
             if game.boot.is_matched(id) { <Icon name={icons.heart} class="matched"/> }
           </button>
         }
