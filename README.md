@@ -15,7 +15,6 @@ The game is saved in the browser after every move. It's written in Stet, whose p
 
 ## Questions for the owner
 
-1. **Should spring point out a patch that only retiring mice share?** Its gold numbers and "Their last spring" count only patches with one carrier. If two old mice share one, the player first hears of it in autumn, when it's too late for pups. That's about a fifth of what the matchmaker loses alone. Spring could count as autumn does.
 2. **Is a mouse a "last carrier" while a retiring one has the patch too?** Today it is, so the warning comes early. It says that the patch will be gone for good, though a supper for the other mouse would keep it. The warning could name that mouse.
 3. **Whom should the quilt name when a patch's last carriers leave together?** Today it's the youngest, though the warning named them all. The patch's story could name them all too.
 4. **May founders move away?** The brief speaks of grown children. Today they may, and "Choose for me" often sends them in the first autumn.
@@ -27,6 +26,7 @@ The game is saved in the browser after every move. It's written in Stet, whose p
 - A ribbon has two strands of three chromosomes, each of six stretches. A chromosome crosses over at most once on its way to a pup. Sex and fur have nothing to do with the ribbon.
 - Half siblings count as siblings. The player can't match siblings or direct ancestors either, but cousins, aunts and uncles are allowed.
 - A pup's chance of being frail is three times its parents' kinship, up to 90%. A frail mouse has one spring, and a hardy one three.
+- In spring, a patch is on its last chance when every mouse who carries it retires that autumn, even if they have nests. "Their last spring" counts those patches, shows just the mice who carry any, and names each family that has nothing else left. Beside its gold number, each mouse there shows how many more it shares only with other retiring mice, and its card says which and with whom.
 - A patch is lost when its last carrier leaves the boot. In autumn, a mouse who's retiring no longer counts as keeping a patch safe, so you're also warned about a mouse who shares one only with them.
 - Any mouse who isn't retiring can move away, even a founder. Suppers and moves can be undone until the autumn ends, but births can't.
 - The game ends early if the boot is empty.
@@ -57,6 +57,12 @@ These hold for every seed and every series of moves. Most are claimed against ru
 - A mouse has one nest at most. There are never more than four nests, or more food in them than there is, and no spring begins with more than sixteen mice.
 - Nobody comes but the pups, and nobody goes but those who are sent away or retire. A frail pup gets one spring, a hardy one three, and a supper one more. Food costs what it should, and comes only with a spring.
 - From any state, taking the matchmaker's advice brings the game to its end, which comes after the twentieth autumn or when the boot is empty. No move panics, and nor does that advice, unless the stack or memory runs out.
+
+**Last chances** (last_chance.stet)
+
+- Any patch that would be lost by skipping a spring, serving no supper and moving nobody is among that spring's last chances, and is listed for each mouse who has it.
+- The last chances hold just the patches whose carriers all retire that autumn, each once, just the mice who carry any, and just the families that have nothing else left. Each mouse's patches are split into those that no other mouse has, and the rest.
+- That the page draws all of that, and whom a card says a patch is shared with, are only tested.
 
 **The warning** (boot.stet, farewell.stet, app.stet)
 
@@ -93,7 +99,7 @@ It's all in site/src.
 
 | Part | Files |
 |-|-|
-| The rules, which have no vars or views | family, ribbon, names, pedigree, food, boot, farewell, matchmaker, quilt, playthrough |
+| The rules, which have no vars or views | family, ribbon, names, pedigree, food, boot, last_chance, farewell, matchmaker, quilt, playthrough |
 | The same rules, for the claims alone | rulebook |
 | The page's state | game |
 | The picture of the boot | scene, scenery, seating, figures |

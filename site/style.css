@@ -65,6 +65,15 @@ h1, h2, h3, p { margin-block: 0 }
   text-align: center;
 }
 
+.shared {
+  padding: 0 0.45em;
+  border: 1.5px dashed;
+  border-radius: 1em;
+  font-size: 0.78rem;
+  font-weight: 600;
+  white-space: nowrap;
+}
+
 .so-far { margin-top: 2rem }
 .so-far h2 { margin-bottom: 0.6rem; font-size: 1.5rem }
 

@@ -9,3 +9,5 @@ header { --face-size: 4.2rem; display: flex; align-items: center; gap: 0.5rem }
 .gift :global(.ribbon) { height: 1.9rem }
 .ruler { width: 100% }
 .ruler text { fill: var(--muted-foreground); font-size: 5px; text-anchor: middle }
+
+.shares p { margin-block: 0.4rem 0.2rem }

@@ -4,8 +4,9 @@ import ./autumn { MoveButton, SupperButton }
 import ./boot { Resident }
 import ./figures { Face, PatchList, Strands, name_of, stretch_x }
 import ./game
+import ./last_chance
 import ./pedigree { Id }
-import ./ribbon { Strand, position_label, stretch_count }
+import ./ribbon { Patch, Strand, position_label, stretch_count }
 import ./spring { Ranking }
 import ./wording
 
@@ -13,6 +14,8 @@ pub view Card(resident: Resident) {
   live id = resident.id
   live mouse = game.boot.mouse(@id)
   live treasures = game.boot.at_stake([@id])
+  live shared: List<Patch> =
+    game.last_chances.elders.first_where(elder => elder.id == @id)?.shared else []
 
   <article class="mouse-card" aria-labelledby="picked">
     <header>
@@ -45,14 +48,16 @@ pub view Card(resident: Resident) {
       <span></span>
       <Ruler/>
     </div>
-    <section aria-label="Last carrier of">
-      if @treasures.is_empty() {
-        <p class="hint">"Everything in this ribbon is also carried by another mouse."</p>
-      } else {
+    if not @treasures.is_empty() {
+      <section aria-label="Last carrier of">
         <h3>"Last carrier of {wording.patches(@treasures.size)}"</h3>
         <PatchList patches={@treasures}/>
-      }
-    </section>
+      </section>
+    }
+    if not @shared.is_empty() { <Shares id={@id} patches={@shared}/> }
+    if @treasures.is_empty() and @shared.is_empty() {
+      <p class="hint">"Everything in this ribbon is also carried by another mouse."</p>
+    }
     if game.boot.season == :spring { <Partners id={@id}/> }
   </article>
 }
@@ -71,6 +76,23 @@ view Ruler() {
       <text x={stretch_x(position) + 5} y="5.5">{position_label(position)}</text>
     }
   </svg>
+}
+
+// The patches that a mouse shares only with others who are retiring, grouped by who those are.
+view Shares(id: Id, patches: [Patch]) {
+  live groups = patches.group_by(patch => last_chance.sharers(game.boot, id, patch))
+
+  <section class="shares" aria-label="Shared with retiring mice">
+    <h3>"Last chance for {patches.size.with_noun("shared patch", "shared patches")}"</h3>
+    for others, group in @groups key others {
+      <p class="hint">
+        "Shared only with {wording.list(others.map(other => name_of(other)))}, who also "
+        if others.size == 1 { "retires" } else { "retire" }
+        " this autumn:"
+      </p>
+      <PatchList patches={group}/>
+    }
+  </section>
 }
 
 view Partners(id: Id) {

@@ -118,8 +118,10 @@ test "late in a game, each last carrier in its last spring is pointed out with i
     .filter(resident => resident.last_generation == boot.generation)
     .map(resident => "{boot.mouse(resident.id).name} {gold_number(boot, resident.id)}")
   expect elders == ["Tuck 1", "Ned 0", "Cobb 0", "Bea 2", "Wilf 1", "Jem 0"]
-  expect open_game(1, moves).texts(css(".elders button"))
-    == elders.filter(elder => not elder.ends_with(" 0"))
+  tab = open_game(1, moves)
+  expect tab.texts(css(".elders button"))
+    == ["Tuck 1 1 shared", "Cobb 2 shared", "Bea 2 2 shared", "Wilf 1 1 shared"]
+  expect tab.texts(css(".elders .gold")) == ["1", "2", "1"]
 }
 
 test "a frail pup's card says so, and gives it one spring" {

@@ -47,7 +47,7 @@ spec fn tells_all(boot: Boot, farewell: Farewell) -> Bool {
     and has_every_family
 }
 
-spec fn is_all_that_is_left(boot: Boot, going: [Patch], family: Family) -> Bool {
+pub spec fn is_all_that_is_left(boot: Boot, going: [Patch], family: Family) -> Bool {
   (any patch in going { patch.family == family }) and every patch: Patch {
     if patch.family == family and is_in_boot(boot, patch) { going.has(patch) }
   }
@@ -63,7 +63,7 @@ fn farewell_to(boot: Boot, leavers: [Id], ends_generation: Bool) -> Farewell {
   Farewell { leavers, ends_generation, patches, carriers, dying_out }
 }
 
-fn is_dying_out(boot: Boot, going: [Patch], family: Family) -> Bool {
+pub fn is_dying_out(boot: Boot, going: [Patch], family: Family) -> Bool {
   claim result == is_all_that_is_left(boot, going, family)
 
   going.any(patch => patch.family == family)

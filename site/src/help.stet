@@ -32,6 +32,11 @@ pub view Help(on.close) {
       "Cheese costs {cheese_cost} crumbs, and halves the risk. "
       "Crumbs that you don’t use will keep."
     </p>
+    <p>
+      "A patch is on its last chance when every mouse who carries it retires this autumn. “Their last spring” shows those mice, while there’s still time for pups. There, "
+      <span class="shared">"2 shared"</span>
+      " means that a mouse has two more patches, beyond any gold number, that it shares only with other retiring mice. Its card says with whom."
+    </p>
     <h3>"In autumn, find the beds"</h3>
     <p>
       "Help grown children move away until the rest have a bed. "

@@ -130,6 +130,15 @@ pub spec fn goes_with(boot: Boot, leavers: [Size], patch: Patch) -> Bool {
     }
 }
 
+// It's spring, and every mouse who has the patch retires this autumn.
+pub spec fn is_on_last_chance(boot: Boot, patch: Patch) -> Bool {
+  boot.season == :spring and is_in_boot(boot, patch) and every resident in boot.residents {
+    if has_patch(boot.pedigree.mice[resident.id], patch) {
+      boot.generation >= resident.last_generation
+    }
+  }
+}
+
 pub spec fn retirees(boot: Boot) -> [Size] {
   boot.residents.filter(resident => is_retiring(boot, resident)).map(resident => resident.id)
 }

@@ -2,6 +2,7 @@
 .stepper { display: flex; align-items: center }
 .stepper output { width: 3.1rem; font-size: 0.875rem; font-weight: 600; text-align: center }
 
+.last-chances p { margin-bottom: 0.4rem; font-size: 0.9rem }
 .elders { --face-size: 1.7rem; display: flex; flex-wrap: wrap; gap: 0.3rem }
 .matched { fill: #e0566a; color: #a3293c }
 

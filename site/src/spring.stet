@@ -5,6 +5,7 @@ import ./figures { Face, name_of }
 import ./food { LitterSize, Nest }
 import ./game
 import ./help { Welcome }
+import ./last_chance { Elder }
 import ./matchmaker { Match }
 import ./panel { SeasonHeading }
 import ./pedigree { Pair }
@@ -63,24 +64,42 @@ pub view Matchmaking() {
   </section>
 }
 
-// The last carriers who retire this autumn are the ones whom a player most needs to know about.
+// The patches that will retire this autumn are the ones that a player most needs to know about.
 view LastChances() {
-  live elders = game.last_chances.elders
+  live count = game.last_chances.patches.size
+  live families = game.last_chances.dying_out.map(family => "{family.label}")
 
-  if not @elders.is_empty() {
-    <section aria-label="Last chances">
-      <h3>"Their last spring " <small>"last carriers who retire this autumn"</small></h3>
+  if @count > 0 {
+    <section class="last-chances" aria-label="Last chances">
+      <h3>"Their last spring"</h3>
+      <p class="hint">
+        if @count == 1 { "1 patch is on its" } else { "{@count} patches are on their" }
+        " last chance, with no carrier staying past this autumn."
+      </p>
+      if not @families.is_empty() {
+        <p>
+          <strong class="danger">
+            "That includes all that is left of the {wording.list(@families)} "
+            if @families.size == 1 { "family." } else { "families." }
+          </strong>
+        </p>
+      }
       <div class="elders">
-        for elder in @elders {
-          id = elder.id
-          <button class="small" aria-label="Last spring for {name_of(id)}" on.click={game.pick(id)}>
-            <Face id={id}/>{name_of(id)}<span class="gold">"{elder.own.size}"</span>
-            if game.boot.is_matched(id) { <Icon name={icons.heart} class="matched"/> }
-          </button>
-        }
+        for elder in game.last_chances.elders { <ElderButton elder={elder}/> }
       </div>
     </section>
   }
+}
+
+view ElderButton(elder: Elder) {
+  live id = elder.id
+
+  <button class="small" aria-label="Last spring for {name_of(@id)}" on.click={game.pick(@id)}>
+    <Face id={@id}/>{name_of(@id)}
+    if not elder.own.is_empty() { <span class="gold">"{elder.own.size}"</span> }
+    if not elder.shared.is_empty() { <span class="shared">"{elder.shared.size} shared"</span> }
+    if game.boot.is_matched(@id) { <Icon name={icons.heart} class="matched"/> }
+  </button>
 }
 
 view NestRow(at: Size, nest: Nest) {
