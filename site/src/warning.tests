@@ -164,3 +164,51 @@ test "in any window, a warning opens at its title, and Enter sends nobody away" 
 
   expect warnings >= 10
 }
+
+// The matchmaker's game from seed 1, just after this generation's pups have come.
+fn open_her_autumn(generation: Int) -> BrowserTab {
+  open_game(1, her_moves(1, generation)[..4 * generation - 2])
+}
+
+const certain_loss = "No mouse who’s staying has what’s listed here. Once this generation ends, it’s gone from the quilt for good."
+const avoidable_loss = "No mouse who’s staying has what’s listed here. Once this generation ends, whatever a supper hasn’t kept is lost."
+const supper_terms = "A supper costs 2 crumbs, and you have 3. A mouse who’s served one needs a bed. Choose “Not yet” to go back and serve it."
+
+test "a warning about Perkin says that a supper for Bea would keep his patch, and it does" {
+  tab = open_her_autumn(6)
+  tab.click("Move away: Perkin")
+  expect warning_on(tab) == ["Perkin is the last carrier of 1 patch", "Rowan B5"]
+  expect tab.texts(css("dialog p")) == [
+    avoidable_loss,
+    "Bea has it too, but is retiring.",
+    "A supper for Bea would keep 1 patch.",
+    supper_terms,
+  ]
+
+  expect tab.texts(css("dialog button")) == ["Not yet", "Say goodbye"]
+  tab.click("Not yet")
+  tab.click("Supper for Bea")
+  tab.click("Move away: Perkin")
+  expect tab.count(css("dialog")) == 0 and not tab.texts(css(".mouse .name")).has("Perkin")
+}
+
+test "with no crumbs, a warning names the retiring mouse who has the patch, and offers no supper" {
+  tab = open_her_autumn(4)
+  tab.click("Move away: Tilly")
+  expect warning_on(tab) == ["Tilly is the last carrier of 1 patch", "Rowan C5"]
+  expect tab.texts(css("dialog p")) == [certain_loss, "Bram has it too, but is retiring."]
+}
+
+test "the warning that ends a generation says what each supper would keep" {
+  tab = open_her_autumn(6)
+  tab.click("Choose for me")
+  tab.click("Next spring")
+  expect warning_on(tab)[0] == "Bea, Fitz and Nettle are the last carriers of 12 patches"
+  expect tab.texts(css("dialog p")) == [
+    avoidable_loss,
+    "A supper for Bea would keep 11 patches.",
+    "A supper for Fitz would keep 3 patches.",
+    "A supper for Nettle would keep 1 patch.",
+    supper_terms,
+  ]
+}
