@@ -212,3 +212,74 @@ test "the warning that ends a generation says what each supper would keep" {
     supper_terms,
   ]
 }
+
+// Tries a supper for every mouse in the boot, and sees how much less the leavers would then take.
+fn suppers_that_help(boot: Boot, leavers: [Id]) -> List<Text> {
+  var lines = List<Text>()
+  for resident in boot.residents {
+    var fed = copy boot
+    fed.play(:serve_supper(resident.id)) catch _ { continue }
+    kept = boot.at_stake(leavers).size - fed.at_stake(leavers.filter(id => id != resident.id)).size
+    name = boot.mouse(resident.id).name
+    if kept > 0 {
+      lines.push("A supper for {name} would keep {wording.patches(kept)}.")
+    }
+  }
+
+  lines
+}
+
+fn retiring_with(boot: Boot, leavers: [Id]) -> List<Text> {
+  going = boot.at_stake(leavers)
+  boot.packing().filter(id => not leavers.has(id)).filter_map(id => {
+    count = going.count(patch => has_stretch(boot, id, patch.family, patch.position))
+    what = if going.size == 1 { "it" } else { "{count} of them" }
+    if count == 0 {
+      none
+    } else {
+      some("{boot.mouse(id).name} has {what} too, but is retiring.")
+    }
+  })
+}
+
+test "in careless games, a warning offers just the suppers that help, or else is certain" {
+  set_time_limit(5m)
+
+  // Some kinds are rare, so this goes through many games, and opens the first four of each kind.
+  var kinds = Map<(Bool, Bool, Bool), Int>()
+  for seed in 1..16 {
+    moves = careless_moves(seed)
+    for at, move in moves {
+      if move is not :move_away([_], [_, ..]) | :end_generation([_, ..]) { continue }
+      boot = boot_after(seed, moves[..at])
+      leavers = if move is :move_away(ids, _) { ids } else { boot.packing() }
+      (others, suppers) = (retiring_with(boot, leavers), suppers_that_help(boot, leavers))
+      ends_generation = move is :end_generation(_)
+      if not ends_generation and others.is_empty() { continue }
+      edit seen = kinds.get_or_insert((ends_generation, boot.pantry >= 2, suppers.is_empty()), 0)
+      seen += 1
+      if seen > 4 { continue }
+
+      tab = open_game(seed, moves[..at])
+      if ends_generation {
+        tab.click(css(".panel-foot .primary"))
+      } else {
+        tab.click(css("#mouse-{leavers[0]}"))
+        tab.click("Move away: {boot.mouse(leavers[0]).name}")
+      }
+
+      expected: List<Text> = if suppers.is_empty() {
+        ["{certain_loss}"] + others
+      } else {
+        terms = supper_terms.replace("have 3", "have {boot.pantry}")
+        ["{avoidable_loss}"] + others + suppers + [terms]
+      }
+
+      expect tab.texts(css("dialog p")) == expected
+      tab.close()
+    }
+  }
+
+  // Both warnings came with an offer, with no crumbs, and with only mice who'd had their supper.
+  expect kinds.size == 6
+}
