@@ -15,7 +15,6 @@ The game is saved in the browser after every move. It's written in Stet, whose p
 
 ## Questions for the owner
 
-2. **Is a mouse a "last carrier" while a retiring one has the patch too?** Today it is, so the warning comes early. It says that the patch will be gone for good, though a supper for the other mouse would keep it. The warning could name that mouse.
 3. **Whom should the quilt name when a patch's last carriers leave together?** Today it's the youngest, though the warning named them all. The patch's story could name them all too.
 4. **May founders move away?** The brief speaks of grown children. Today they may, and "Choose for me" often sends them in the first autumn.
 5. **Should "Choose for me" search for the best leavers?** She picks one at a time, so in about one crowded autumn in a thousand she loses a patch that another choice would have kept. The player is warned. A search would also change the score that she gets alone.
@@ -27,7 +26,8 @@ The game is saved in the browser after every move. It's written in Stet, whose p
 - Half siblings count as siblings. The player can't match siblings or direct ancestors either, but cousins, aunts and uncles are allowed.
 - A pup's chance of being frail is three times its parents' kinship, up to 90%. A frail mouse has one spring, and a hardy one three.
 - In spring, a patch is on its last chance when every mouse who carries it retires that autumn, even if they have nests. "Their last spring" counts those patches, shows just the mice who carry any, and names each family that has nothing else left. Beside its gold number, each mouse there shows how many more it shares only with other retiring mice, and its card says which and with whom.
-- A patch is lost when its last carrier leaves the boot. In autumn, a mouse who's retiring no longer counts as keeping a patch safe, so you're also warned about a mouse who shares one only with them.
+- A patch is lost when its last carrier leaves the boot. In autumn, a mouse who's retiring no longer counts as keeping a patch safe, so you're also warned about a mouse who shares one only with them. That warning names them.
+- Any warning names each retiring mouse who has some of its patches and could be served a supper now, with how many that supper alone would keep, and says that the mouse would need a bed. It calls its patches gone for good only if there's no such mouse.
 - Any mouse who isn't retiring can move away, even a founder. Suppers and moves can be undone until the autumn ends, but births can't.
 - The game ends early if the boot is empty.
 - One game is kept, and starting another asks first, even once it's finished. If another tab plays on while a question is open, a yes to it does nothing, and the player is told.
@@ -69,6 +69,7 @@ These hold for every seed and every series of moves. Most are claimed against ru
 - No patch is lost unless the move that loses it names it, whether mice move away or retire, alone or together. A lost patch never comes back.
 - The page plays a new move that names any patch only from the warning's dialog, and then it's the move of the warning that was waiting there. Undo and reading a save play old moves again without asking.
 - A warning holds just the patches that would go, just the leavers who carry any of them, and just the families that have nothing else left.
+- It also holds just the retiring mice who have any of its patches, and offers each a supper just when that can be served. Once it's served, just as many of the warning's patches as it said would no longer go with those leavers.
 - That the dialog draws all of that, and goes ahead only on "Say goodbye", is only tested.
 
 **Starting again** (app.stet, game.stet)

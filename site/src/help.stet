@@ -42,7 +42,8 @@ pub view Help(on.close) {
       "Help grown children move away until the rest have a bed. "
       "Mice in spectacles retire to the meadow, though a supper of {supper_cost} crumbs will keep one for another generation, once. "
       "In autumn, only the mice who are staying keep a patch safe, so gold numbers can rise. "
-      "You’re always warned before a last carrier leaves, and suppers and moves can be undone until the autumn ends."
+      "You’re always warned before a last carrier leaves, and told if a supper would keep any of those patches. "
+      "A mouse who’s served one needs a bed. Suppers and moves can be undone until the autumn ends."
     </p>
     <h3>"Outdo the matchmaker"</h3>
     <p>
