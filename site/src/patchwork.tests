@@ -179,3 +179,32 @@ test "a story of an earlier quilt names the mice who carried the patch then" {
   tab.type("Look back", "8")
   expect named_in_story(tab, now) == carriers(then, patch).map(id => then.mouse(id).name)
 }
+
+// The name on a patch's square, what became of the patch, and the title of the line it came down.
+fn story_of(tab: BrowserTab, label: Str) -> List<Text> {
+  block = "[data-patch=\"{label}\"]"
+  tab.click(css(block))
+  tab.texts(css("{block} text, .fate, .story h4"))
+}
+
+test "a patch that two mice retired with names them both, though its square has room for one" {
+  tab = open_game(1, her_moves(1, 6))
+  expect story_of(tab, "Primrose A2")
+    == ["Fitz", "It was lost in generation 6, when Bea and Fitz retired.", "How it came to Fitz"]
+  expect story_of(tab, "Yew B1")
+    == ["Bea", "It was lost in generation 6, when Bea retired.", "How it came to Bea"]
+}
+
+test "a patch's story names a mouse who moved away with it earlier in the same autumn" {
+  tab = open_game(1, her_moves(1, 6)[..22])
+  for button in ["Move away: Perkin", "Choose for me", "Next spring"] {
+    tab.click(button)
+    if tab.is_visible("Say goodbye") { tab.click("Say goodbye") }
+  }
+
+  expect story_of(tab, "Rowan B5") == [
+    "Bea",
+    "It was lost in generation 6, when Perkin moved away and Bea retired.",
+    "How it came to Bea",
+  ]
+}
