@@ -208,3 +208,44 @@ test "a patch's story names a mouse who moved away with it earlier in the same a
     "How it came to Bea",
   ]
 }
+
+// Follows the game, and says of each lost patch what became of all who had it as that autumn began.
+fn losses_in(seed: Int, moves: [Move]) -> Map<Patch, (Int, Text)> {
+  var boot = Boot(seed), autumn = Boot(seed), losses = Map<Patch, (Int, Text)>()
+  for move in moves {
+    boot.play(move)
+    if move is :welcome_litters { autumn = boot }
+    if move is not :end_generation(_) { continue }
+    for patch in all_patches() {
+      if boot.is_alive(patch) or not autumn.is_alive(patch) { continue }
+      var ways = List<Text>()
+      for (is_retiring, verb) in [(false, "moved away"), (true, "retired")] {
+        names = carriers(autumn, patch)
+          .filter(id => autumn.packing().has(id) == is_retiring)
+          .map(id => autumn.mouse(id).name)
+        if not names.is_empty() { ways.push("{wording.list(names)} {verb}") }
+      }
+
+      losses[patch] = (autumn.generation, ways.join(" and "))
+    }
+  }
+
+  losses
+}
+
+test "at the end or looking back, a lost patch's story names all who left with it that autumn" {
+  set_time_limit(5m)
+  moves = careless_moves(1)
+  shown = each(9, 20)
+  tab = open_game(1, moves)
+  tab.type("Look back", "{shown}")
+  var told = List<Text>()
+  for patch, (generation, leavers) in losses_in(1, moves) {
+    if generation > shown or told.has(leavers) { continue }
+    told.push(leavers)
+    expect story_of(tab, patch.label())[1]
+      == "It was lost in generation {generation}, when {leavers}."
+  }
+
+  expect told.any(leavers => leavers.contains("moved away and "))
+}
