@@ -15,7 +15,6 @@ The game is saved in the browser after every move. It's written in Stet, whose p
 
 ## Questions for the owner
 
-3. **Whom should the quilt name when a patch's last carriers leave together?** Today it's the youngest, though the warning named them all. The patch's story could name them all too.
 4. **May founders move away?** The brief speaks of grown children. Today they may, and "Choose for me" often sends them in the first autumn.
 5. **Should "Choose for me" search for the best leavers?** She picks one at a time, so in about one crowded autumn in a thousand she loses a patch that another choice would have kept. The player is warned. A search would also change the score that she gets alone.
 
@@ -28,6 +27,7 @@ The game is saved in the browser after every move. It's written in Stet, whose p
 - In spring, a patch is on its last chance when every mouse who carries it retires that autumn, even if they have nests. "Their last spring" counts those patches, shows just the mice who carry any, and names each family that has nothing else left. Beside its gold number, each mouse there shows how many more it shares only with other retiring mice, and its card says which and with whom.
 - A patch is lost when its last carrier leaves the boot. In autumn, a mouse who's retiring no longer counts as keeping a patch safe, so you're also warned about a mouse who shares one only with them. That warning names them.
 - Any warning names each retiring mouse who has some of its patches and could be served a supper now, with how many that supper alone would keep, and says that the mouse would need a bed. It calls its patches gone for good only if there's no such mouse.
+- A lost patch's story names every carrier who left in the autumn when it was lost, and whether each retired or moved away, in earlier quilts and at the end too. Its square, and the line that it came down, show the last to leave, or the youngest of those who left last together.
 - Any mouse who isn't retiring can move away, even a founder. Suppers and moves can be undone until the autumn ends, but births can't.
 - The game ends early if the boot is empty.
 - One game is kept, and starting another asks first, even once it's finished. If another tab plays on while a question is open, a yes to it does nothing, and the player is told.

@@ -22,7 +22,8 @@ pub view Help(on.close) {
       "A ribbon has two strands of {stretch_count} stretches: the top one from the mother, and the bottom one from the father. "
       "Each stretch of each founder is a patch of the quilt, and lasts while a mouse in the boot carries it. "
       <span class="gold">"3"</span>
-      " on a mouse means that it’s the last carrier of three patches, which are dotted on its ribbon."
+      " on a mouse means that it’s the last carrier of three patches, which are dotted on its ribbon. "
+      "Pick a patch on the quilt to see who carries it, or who left with it in the autumn when it was lost."
     </p>
     <h3>"In spring, make matches"</h3>
     <p>

@@ -126,9 +126,7 @@ view Story(square: Square, retiring: [Id]) {
       :shared(_) => "{@names} carry it."
       :last(_) => "{@names} is its last carrier."
       :slipping(_) => "It’s about to retire to the meadow with {@names}."
-      :lost(
-        departure
-      ) => "It was lost in generation {departure.generation}, when {@names} {if departure.is_retired { "retired" } else { "moved away" }}."
+      :lost(last) => "{story_of_loss(square.patch, last.generation)}"
     }
   </p>
   if not @uncounted.is_empty() {
@@ -139,6 +137,17 @@ view Story(square: Square, retiring: [Id]) {
     </p>
   }
   if @carriers.last() is some(youngest) { <Line patch={square.patch} carrier={youngest}/> }
+}
+
+fn story_of_loss(patch: Patch, generation: Int) -> Text {
+  leavers = quilt.left_with(game.boot, patch, generation)
+  var ways = List<Text>()
+  for (is_retired, verb) in [(false, "moved away"), (true, "retired")] {
+    names = leavers.filter(left => left.is_retired == is_retired).map(left => name_of(left.id))
+    if not names.is_empty() { ways.push("{wording.list(names)} {verb}") }
+  }
+
+  "It was lost in generation {generation}, when {ways.join(" and ")}."
 }
 
 view Line(patch: Patch, carrier: Id) {

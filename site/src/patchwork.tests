@@ -40,7 +40,7 @@ test "a patch's story follows it from its founder to its last carrier, and then 
   tab.click(role(:button, "Pip"))
   tab.click("Move away: Pip")
   tab.click("Say goodbye")
-  expect tab.texts(css(".fate")) == ["It was lost in generation 1, when Pip moved away."]
+  expect tab.texts(css(".fate")) == ["It was lost in generation 1, when Poppy and Pip moved away."]
   expect tab.texts(css(".block.lost text")) == List.filled(18, "Pip")
 }
 

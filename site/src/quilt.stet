@@ -141,6 +141,13 @@ pub fn Quilt.patches_kept_of(self, family: Family) -> Int {
 
 pub fn Quilt.families_kept(self) -> Int { Family.all.count(family => @patches_kept_of(family) > 0) }
 
+// The carriers of the patch who left in this generation's autumn, from the oldest to the youngest.
+pub fn left_with(boot: Boot, patch: Patch, generation: Int) -> List<Departure> {
+  boot.departures
+    .filter(left => left.generation == generation and boot.pedigree.carries(left.id, patch))
+    .sorted_by(left => left.id)
+}
+
 // A line of parents and children by which the patch came from its founder to this carrier.
 pub fn handed_down(pedigree: Pedigree, patch: Patch, carrier: Id) -> List<Id> {
   var line: List<Id> = [carrier], id = carrier
