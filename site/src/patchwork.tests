@@ -1,4 +1,4 @@
-import test_tabs { BrowserTab, css, role, wait }
+import test_tabs { BoundingBox, BrowserTab, css, role, wait }
 import ./boot { Boot, Move }
 import ./family { Family }
 import ./food { Nest }
@@ -248,4 +248,31 @@ test "at the end or looking back, a lost patch's story names all who left with i
   }
 
   expect told.any(leavers => leavers.contains("moved away and "))
+}
+
+fn is_inside(inner: BoundingBox, outer: BoundingBox) -> Bool {
+  outer.x <= inner.x
+    and outer.y <= inner.y
+    and inner.x + inner.width <= outer.x + outer.width
+    and inner.y + inner.height <= outer.y + outer.height
+}
+
+test "on a phone, a zoomed quilt follows the right arrow to the end of the row" {
+  set_time_limit(2m)
+  tab = open_game(1)
+  tab.resize(390, 844)
+  tab.click(css(`[data-patch="Teasel B3"]`))
+  for _ in 0..2 { tab.click("Zoom in") }
+  tab.focus(css(".cloth"))
+  for _ in 0..9 {
+    tab.press("right")
+    expect is_inside(
+      tab.bounding_box(css(".cloth .chosen")),
+      tab.bounding_box(css(".zoomable-frame")),
+    )
+  }
+
+  expect tab.texts(css(".story h3")) == ["Teasel C6"]
+  expect tab.bounding_box(css(".cloth")).width
+    == 4.0 * tab.bounding_box(css(".zoomable-frame")).width
 }
