@@ -276,3 +276,49 @@ test "on a phone, a zoomed quilt follows the right arrow to the end of the row" 
   expect tab.bounding_box(css(".cloth")).width
     == 4.0 * tab.bounding_box(css(".zoomable-frame")).width
 }
+
+// Whether the chosen patch is wholly in the frame, and has no control on top of it.
+fn shows_its_choice(tab: BrowserTab) -> Bool {
+  chosen = tab.bounding_box(css(".cloth .chosen"))
+  is_inside(chosen, tab.bounding_box(css(".zoomable-frame")))
+    and not tab.bounding_boxes(css(".look-back, .frame button")).any(box => box.overlaps(chosen))
+}
+
+test "in a narrow window or a wide one, each arrow key's patch is in full view, at the same zoom" {
+  set_time_limit(5m)
+  tab = open_game(1)
+  (window, zooms) = each((320, 1), (320, 2), (1280, 2))
+  tab.resize(window, 900)
+  for _ in 0..zooms { tab.click("Zoom in") }
+  width = tab.bounding_box(css(".cloth")).width.round()
+  tab.focus(css(".cloth"))
+
+  // The first press jumps to a corner, and the rest go right round the edge.
+  for (key, presses) in [("right", 18), ("down", 10), ("left", 17), ("up", 10)] {
+    for _ in 0..presses {
+      tab.press(key)
+      expect shows_its_choice(tab)
+    }
+  }
+
+  // A key that can go no further still brings its patch back, once the frame has been panned away.
+  for key in ["right", "right", "down", "down"] { tab.press_in(css(".zoomable-frame"), key) }
+  expect shows_its_choice(tab) == tab.is_disabled("Zoom out")
+  tab.press_in(css(".cloth"), "up")
+  expect shows_its_choice(tab) and tab.texts(css(".story h3")) == ["Poppy A1"]
+  expect tab.bounding_box(css(".cloth")).width.round() == width
+}
+
+test "a zoomed quilt stays still for a click, and for an arrow key whose patch is in view" {
+  set_time_limit(2m)
+  tab = open_game(1)
+  tab.resize(390, 844)
+  for _ in 0..2 { tab.click("Zoom in") }
+  left = tab.bounding_box(css(".cloth")).x
+  tab.point_at(css(".zoomable-frame"), 4.0, 110.0)
+  tab.pointer_down()
+  tab.pointer_up()
+  expect not shows_its_choice(tab) and tab.bounding_box(css(".cloth")).x == left
+  tab.press_in(css(".cloth"), "right")
+  expect shows_its_choice(tab) and tab.bounding_box(css(".cloth")).x == left
+}
