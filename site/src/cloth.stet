@@ -1,4 +1,5 @@
 // The drawing of the quilt, with a row for each family and a column for each position.
+import extra/zoomable { Zoom }
 import ./family { Family }
 import ./figures { fur_of, name_of }
 import ./pedigree { Id }
@@ -18,7 +19,29 @@ fn column_x(position: Position) -> Int {
 
 fn row_y(family: Family) -> Int { top + Int(family) * side }
 
-pub view Cloth(quilt: Quilt, chosen: Patch?, on.choose: Patch) {
+// The nearest view at the same scale that has all of the patch in it, and its outline. The frame
+// has to be just the size of the cloth.
+pub fn panned_to(patch: Patch, zoom: Zoom) -> Zoom {
+  Zoom.new(
+    scale: zoom.scale,
+    x: middle_showing(column_x(patch.position), width, zoom.x, zoom.scale),
+    y: middle_showing(row_y(patch.family), height, zoom.y, zoom.scale),
+  )
+}
+
+// Along one side of the cloth. `middle` and the result are shares of that side's length.
+fn middle_showing(start: Int, length: Int, middle: F64, scale: F64) -> F64 {
+  center = F64(start + side / 2) / F64(length)
+  slack = 0.5 / scale - F64(side / 2 + sash) / F64(length)
+  middle.clamp(center - slack, center + slack)
+}
+
+test "a quilt that isn't zoomed never moves" (patch: Patch) {
+  expect panned_to(patch, Zoom.new()) == Zoom.new()
+}
+
+// `on.choose` hears of a click on a patch, and `on.step` of an arrow key that leads to one.
+pub view Cloth(quilt: Quilt, chosen: Patch?, on.choose: Patch, on.step: Patch) {
   <svg
     class="cloth"
     viewBox="0 0 {width} {height}"
@@ -29,7 +52,7 @@ pub view Cloth(quilt: Quilt, chosen: Patch?, on.choose: Patch) {
       patch = step(chosen, event.key) else return
       event.prevent_default()
       event.stop_propagation()
-      on.choose(patch)
+      on.step(patch)
     }
   >
     <Fabrics/>

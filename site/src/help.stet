@@ -23,7 +23,8 @@ pub view Help(on.close) {
       "Each stretch of each founder is a patch of the quilt, and lasts while a mouse in the boot carries it. "
       <span class="gold">"3"</span>
       " on a mouse means that it’s the last carrier of three patches, which are dotted on its ribbon. "
-      "Pick a patch on the quilt to see who carries it, or who left with it in the autumn when it was lost."
+      "Pick a patch on the quilt to see who carries it, or who left with it in the autumn when it was lost. "
+      "The arrow keys go from patch to patch, and a zoomed quilt follows them."
     </p>
     <h3>"In spring, make matches"</h3>
     <p>

@@ -1,7 +1,6 @@
 .patchwork { display: grid; grid-template-columns: minmax(0, 1fr) 16rem; gap: 1.25rem }
-/* The zoom buttons share a strip under the quilt with the slider. */
-.frame { background: none }
-.frame :global(.cloth) { margin-bottom: 3rem }
+/* The zoom buttons share a strip under the quilt with the slider, where they can cover no patch. */
+.frame { padding-bottom: 3rem; background: none }
 
 .look-back {
   position: relative;

@@ -1,7 +1,7 @@
 // The quilt's part of the page, with the story of whichever patch is chosen.
 import icons { Icon }
-import extra/zoomable { Zoomable }
-import ./cloth { Cloth }
+import extra/zoomable { Zoom, Zoomable }
+import ./cloth { Cloth, panned_to }
 import ./figures { Face, Swatch, name_of }
 import ./game
 import ./pedigree { Id }
@@ -11,6 +11,7 @@ import ./wording
 
 pub view Patchwork() {
   var chosen: Patch? = none
+  var zoom = Zoom.new()
 
   // The generation that's being looked back at, or none for the quilt as it is now.
   var past: Int? = none
@@ -25,8 +26,13 @@ pub view Patchwork() {
 
   <div class="patchwork">
     <div>
-      <Zoomable label="Zoom in on the quilt" most={4.0} class="frame">
-        <Cloth quilt={@shown} chosen={@chosen} on.choose={@chosen = value}/>
+      <Zoomable label="Zoom in on the quilt" zoom={edit @zoom} most={4.0} class="frame">
+        <Cloth
+          quilt={@shown}
+          chosen={@chosen}
+          on.choose={@chosen = value}
+          on.step={(@chosen, @zoom) = (value, panned_to(value, @zoom))}
+        />
       </Zoomable>
       <LookBack past={edit @past}/>
     </div>
