@@ -2,7 +2,7 @@
 
 A game for the browser. The last mice of their kind live in a giant's boot with sixteen beds. Each of the eleven founders has a ribbon of one color, and every pup gets a shuffle of its parents' ribbons. You have twenty generations to keep as much of each founder alive as you can.
 
-- **In spring,** make up to four matches, from the matchmaker's list or by picking a mouse, and share out the crumbs. A crumb feeds one pup, and cheese halves a litter's chance of frailty.
+- **In spring,** make up to four matches, from the matchmaker's list or by picking a mouse, and share out the crumbs. A crumb feeds one pup, and cheese halves a litter's chance of frailty. "Their last spring" shows the mice whose patches will retire with them.
 - **In autumn,** help grown mice move away until the rest have a bed. Old mice retire, though a supper keeps one for another generation. A gold number counts the patches that a mouse is the last carrier of.
 - **At the end,** a quilt shows which of the founders' 198 stretches survive and who carries each, and you're told how the matchmaker would have done alone. Pick a patch to see the line that it came down, or replay the quilt from the start.
 
@@ -12,11 +12,6 @@ The game is saved in the browser after every move. It's written in Stet, whose p
     stet test           # runs the tests, some of them in Chromium
     stet prove          # proves the claims
     stet release        # writes the site to site/dist
-
-## Questions for the owner
-
-4. **May founders move away?** The brief speaks of grown children. Today they may, and "Choose for me" often sends them in the first autumn.
-5. **Should "Choose for me" search for the best leavers?** She picks one at a time, so in about one crowded autumn in a thousand she loses a patch that another choice would have kept. The player is warned. A search would also change the score that she gets alone.
 
 ## Where the brief was silent
 
@@ -29,6 +24,7 @@ The game is saved in the browser after every move. It's written in Stet, whose p
 - Any warning names each retiring mouse who has some of its patches and could be served a supper now, with how many that supper alone would keep, and says that the mouse would need a bed. It calls its patches gone for good only if there's no such mouse.
 - A lost patch's story names every carrier who left in the autumn when it was lost, and whether each retired or moved away, in earlier quilts and at the end too. Its square, and the line that it came down, show the last to leave, or the youngest of those who left last together.
 - Any mouse who isn't retiring can move away, even a founder. Suppers and moves can be undone until the autumn ends, but births can't.
+- "Choose for me" picks one mouse at a time, so she can rarely lose a patch that another choice would have kept. The player is warned, as for any other move.
 - A zoomed quilt follows the arrow keys at the same zoom, moving just enough to show all of the chosen patch. A click doesn't move it.
 - The game ends early if the boot is empty.
 - One game is kept, and starting another asks first, even once it's finished. If another tab plays on while a question is open, a yes to it does nothing, and the player is told.
@@ -91,9 +87,10 @@ Besides what's named above:
 
 - That a game starts as it should, that the shuffle is even, and which harvest comes.
 - How the matchmaker breaks ties, and the gold numbers on her list.
-- The quilt's totals, the line that a patch came down, and the quilts of earlier generations.
+- The quilt's totals, the line that a patch came down, who left with a lost patch, and the quilts of earlier generations.
+- That a zoomed quilt follows the arrow keys.
 - Saving, undo and damaged saves. A whole saved game is kept in samples/, and has to go on ending the same way.
-- All that the page draws. Page tests read back the ribbons, the list, the warnings, the gold numbers, the quilt and the totals, both early in a game and late in a careless one. The warnings are compared with a plain version that reads the ribbons for itself. The tests also check that a warning opens at its title in a small window, and that each tip can be focused or is in "How to play". They play a whole game, use two tabs at once, and press things at random.
+- All that the page draws. Page tests read back the ribbons, the list, the last chances, the warnings, the gold numbers, the quilt and the totals, both early in a game and late in a careless one. The warnings are compared with a plain version that reads the ribbons for itself, and their offers with what each supper really keeps. The tests also check that a warning opens at its title in a small window, and that each tip can be focused or is in "How to play". They play a whole game, use two tabs at once, and press things at random.
 
 ## The code
 

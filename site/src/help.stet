@@ -41,7 +41,7 @@ pub view Help(on.close) {
     </p>
     <h3>"In autumn, find the beds"</h3>
     <p>
-      "Help grown children move away until the rest have a bed. "
+      "Help grown children or founders move away until the rest have a bed. "
       "Mice in spectacles retire to the meadow, though a supper of {supper_cost} crumbs will keep one for another generation, once. "
       "In autumn, only the mice who are staying keep a patch safe, so gold numbers can rise. "
       "You’re always warned before a last carrier leaves, and told if a supper would keep any of those patches. "
@@ -50,6 +50,7 @@ pub view Help(on.close) {
     <h3>"Outdo the matchmaker"</h3>
     <p>
       "She’ll choose for you whenever you ask, but she puts kinship first and never saves for a supper. "
+      "She picks who moves away one at a time, so once in a while she loses a patch that another choice would have kept. "
       "Give last carriers big litters before they retire, and your quilt should be fuller than hers."
     </p>
     <footer><button class="primary" on.click={on.close()}>"Back to the boot"</button></footer>

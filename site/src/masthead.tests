@@ -61,6 +61,21 @@ test "the rules say that crumbs keep, and that a retiring mouse keeps no patch s
   expect tab.has_text(css("dialog"), "only the mice who are staying keep a patch safe")
 }
 
+test "the rules tell of last chances, suppers in warnings, founders and the matchmaker's limit" {
+  tab = open_game(1)
+  tab.click("How to play")
+  for words in [
+    "on its last chance when every mouse who carries it retires this autumn",
+    "shares only with other retiring mice",
+    "told if a supper would keep any of those patches",
+    "who left with it in the autumn when it was lost",
+    "founders move away",
+    "She picks who moves away one at a time",
+  ] {
+    expect tab.has_text(css("dialog"), words)
+  }
+}
+
 // What has a tip and may not take the focus, with the words in "How to play" that say as much.
 const tips_in_the_rules: List<(Text, Text)> = [
   (".pantry", "Crumbs that you don’t use will keep."),
