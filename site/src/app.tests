@@ -124,6 +124,16 @@ test "spring, autumn and the end all fit a small phone" {
   expect not tab.overflows_horizontally(css("html"))
 }
 
+test "a last chance for every patch, and a supper for every founder, fit a small phone" {
+  set_time_limit(2m)
+  tab = open_game(1, [:welcome_litters, :end_generation([]), :welcome_litters, :end_generation([])])
+  tab.resize(320, 600)
+  expect tab.has_text(css(".last-chances"), "198 patches")
+    and not tab.overflows_horizontally(css("html"))
+  for button in ["Skip this spring", "Skip it", "Next spring"] { tab.click(button) }
+  expect tab.count(css(".suppers b")) == 11 and not tab.overflows_horizontally(css("dialog"))
+}
+
 test "pressing things at random never breaks the page" {
   set_time_limit(5m)
   open_game(4, her_moves(4, 20)[..each(0, 38, 78)]).run_random_steps(40)
