@@ -120,7 +120,7 @@ test "a question about giving up one game can't erase another" {
 test "spring, autumn and the end all fit a small phone" {
   set_time_limit(2m)
   tab = open_game(2, her_moves(2, 20)[..each(45, 46, 80)])
-  tab.resize(340, 700)
+  tab.resize(each(320, 340), 700)
   expect not tab.overflows_horizontally(css("html"))
 }
 
