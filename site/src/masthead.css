@@ -20,7 +20,7 @@ dd b { color: var(--foreground); font: 700 1.3rem var(--font-heading) }
 @media (max-width: 62rem) {
   .masthead { column-gap: 0.25rem }
   h1 { font-size: clamp(1rem, 5vw, 1.7rem) }
-  .totals { order: 1; justify-content: space-between; gap: 0.4rem; width: 100% }
+  .totals { order: 1; flex-wrap: wrap; justify-content: space-between; gap: 0 0.4rem; width: 100% }
   dt, dd { font-size: 0.75rem }
   dd b { font-size: 1.05rem }
   .tapes { grid-template-columns: repeat(6, minmax(0, 1fr)); gap: 0 }
