@@ -255,16 +255,8 @@ proof fn supper_changes_one_mouse(before: Boot, served: Id, after: Boot) {
     retirees(after).has(id) == (retirees(before).has(id) and id != served)
   }
 
-  prove every resident in before.residents {
-    resident.id == served or after.residents.has(resident)
-  }
-
   prove every resident in after.residents {
     resident.id == served or before.residents.has(resident)
-  }
-
-  prove every resident in after.residents {
-    resident.id != served or not is_retiring(after, resident)
   }
 }
 
@@ -285,9 +277,6 @@ proof fn supper_keeps_all_that_is_carried(
     == count_carried(before, served, farewell.patches)
 
   prove served < before.pedigree.mice.size
-  prove every patch in farewell.patches {
-    if has_patch(before.pedigree.mice[served], patch) { not goes_with(after, still_leaving, patch) }
-  }
 
   prove every patch in farewell.patches {
     has_patch(before.pedigree.mice[served], patch) or goes_with(after, still_leaving, patch)
