@@ -2,7 +2,7 @@
 
 A game for the browser. The last mice of their kind live in a giant's boot with sixteen beds. Each of the eleven founders has a ribbon of one color, and every pup gets a shuffle of its parents' ribbons. You have twenty generations to keep as much of each founder alive as you can.
 
-- **In spring,** make up to four matches, from the matchmaker's list or by picking a mouse, and share out the crumbs. A crumb feeds one pup, and cheese halves a litter's chance of frailty. "Their last spring" shows the mice whose patches will retire with them.
+- **In spring,** make up to four matches, from the matchmaker's list or by picking a mouse, and share out the crumbs. A crumb feeds one pup, and cheese halves a litter's chance of frailty. "Their last spring" shows the mice whose patches will retire with them, and a forecast says how many of those patches the nests should save.
 - **In autumn,** help grown mice move away until the rest have a bed. Old mice retire, though a supper keeps one for another generation. A gold number counts the patches that a mouse is the last carrier of.
 - **At the end,** a quilt shows which of the founders' 198 stretches survive and who carries each, and you're told how the matchmaker would have done alone. Pick a patch to see the line that it came down, or replay the quilt from the start.
 
@@ -20,6 +20,8 @@ The game is saved in the browser after every move. It's written in Stet, whose p
 - Half siblings count as siblings. The player can't match siblings or direct ancestors either, but cousins, aunts and uncles are allowed.
 - A pup's chance of being frail is three times its parents' kinship, up to 90%. A frail mouse has one spring, and a hardy one three.
 - In spring, a patch is on its last chance when every mouse who carries it retires that autumn, even if they have nests. "Their last spring" counts those patches, shows just the mice who carry any, and names each family that has nothing else left. Beside its gold number, each mouse there shows how many more it shares only with other retiring mice, and its card says which and with whom.
+- A screen reader hears each mouse's numbers in "Their last spring", and whether it has a nest.
+- On a phone, each of autumn's rows has its ribbon on a line of its own, and so does a retiring mouse's.
 - A patch is lost when its last carrier leaves the boot. In autumn, a mouse who's retiring no longer counts as keeping a patch safe, so you're also warned about a mouse who shares one only with them. That warning names them.
 - Any warning names each retiring mouse who has some of its patches and could be served a supper now, with how many that supper alone would keep, and says that the mouse would need a bed. It calls its patches gone for good only if there's no such mouse.
 - A lost patch's story names every carrier who left in the autumn when it was lost, and whether each retired or moved away, in earlier quilts and at the end too. Its square, and the line that it came down, show the last to leave, or the youngest of those who left last together.
@@ -29,6 +31,18 @@ The game is saved in the browser after every move. It's written in Stet, whose p
 - The game ends early if the boot is empty.
 - One game is kept, and starting another asks first, even once it's finished. If another tab plays on while a question is open, a yes to it does nothing, and the player is told.
 - If the save can't be read, the page says so and starts a new boot. The old text is kept in the browser's storage, under "boot.unread". A browser that's killed can lose its last minute of moves.
+
+## The forecast
+
+A last-chance patch is saved if any pup born that spring gets it. Its chance is the true probability of that, given the nests as they stand, and the forecast is the sum of those chances. Cheese, frailty, suppers and beds don't change it, and it neither reads nor changes the game's luck. A spring with no last chances shows none of this, and nor does its autumn.
+
+- The forecast, and how many last chances have no chance, stay in view beside spring's buttons. "Their last spring" can list every patch by its chance, lowest first. All those that read "over 99%" are one group.
+- A nest shows the forecast less the forecast without it, so nests that could save the same patch don't add up to the whole. It shows what another pup would add if it can be given one now, and a pair shows what "Match" would add, with the litter that it would get. An amount of exactly nothing isn't shown.
+- Each family that "Their last spring" names shows the chance that any pup gets any of its patches, allowing for stretches that travel together.
+- If such a family has no chance, welcoming the pups or skipping the spring asks first, even if no match could be made. The question names just those families and the crumbs that will be left, and takes the place of "A spring with no pups?".
+- In spring, a last-chance patch's story gives its chance. Earlier quilts give none.
+- Autumn says how many of the last chances the pups got, and what was forecast. A pup who has since moved away still counts, and a supper doesn't.
+- Chances are in whole percents and amounts in tenths of a patch, rounded half up, and only for showing. Only a certainty reads 100%, and anything else that would is "over 99%". An amount above nothing that would read 0.0 is "under 0.1".
 
 ## What's proved
 
