@@ -5,6 +5,7 @@ import widgets/toasts
 import ./boot { Move }
 import ./family { Family }
 import ./farewell { Farewell }
+import ./forecast as forecasts
 import ./last_chance
 import ./matchmaker
 import ./pedigree { Id }
@@ -20,6 +21,7 @@ pub live boot = @saved.value.boot
 pub live patchwork = quilt.of(@boot)
 pub live ranking = matchmaker.ranking(@boot)
 pub live last_chances = last_chance.of(@boot)
+pub live forecast = forecasts.of(@boot)
 pub live can_undo = @saved.value.can_undo()
 pub live is_save_unreadable = @saved.is_unreadable
 

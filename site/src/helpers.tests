@@ -31,6 +31,13 @@ pub fn her_moves(seed: Int, generations: Int) -> List<Move> {
   moves
 }
 
+// The tickets' cases mostly start here, in the spring of generation 6, with 27 last chances.
+pub fn sixth_spring() -> BrowserTab { open_game(1, her_moves(1, 5)) }
+
+// No founder has had a pup, so in this third spring all 198 patches are on their last chance.
+pub const two_quiet_years: List<Move> =
+  [:welcome_litters, :end_generation([]), :welcome_litters, :end_generation([])]
+
 // A whole game by a player who chooses at random among fair moves. Unlike the matchmaker, this one
 // matches cousins, serves cheese and suppers, and sends last carriers away, so families die out.
 pub fn careless_moves(seed: Int) -> List<Move> {
@@ -67,6 +74,17 @@ fn careless_nests(boot: Boot, edit rng: Rng) -> List<Nest> {
   }
 
   nests
+}
+
+// Each spring of a careless game, once its nests have been planned.
+pub fn careless_springs(seed: Int) -> List<Boot> {
+  var boot = Boot(seed), springs = List<Boot>()
+  for move in careless_moves(seed) {
+    if move is :welcome_litters { springs.push(boot) }
+    boot.play(move)
+  }
+
+  springs
 }
 
 fn record(edit boot: Boot, edit moves: List<Move>, take move: Move) {

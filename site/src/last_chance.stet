@@ -29,7 +29,7 @@ pub fn of(boot: Boot) -> LastChances {
     result.dying_out.has(family) == is_all_that_is_left(boot, result.patches, family)
   }
 
-  patches = all_patches().filter(patch => is_last_chance_for(boot, patch))
+  patches = patches_in(boot)
   carriers = boot.residents.filter(resident => {
     patches.any(patch => boot.pedigree.carries(resident.id, patch))
   })
@@ -41,6 +41,13 @@ pub fn of(boot: Boot) -> LastChances {
 
   dying_out = Family.all.filter(family => is_dying_out(boot, patches, family))
   LastChances { patches, elders, dying_out }
+}
+
+pub fn patches_in(boot: Boot) -> List<Patch> {
+  claim every patch: Patch { result.has(patch) == is_on_last_chance(boot, patch) }
+  claim result.all_distinct(patch => patch)
+
+  all_patches().filter(patch => is_last_chance_for(boot, patch))
 }
 
 fn is_last_chance_for(boot: Boot, patch: Patch) -> Bool {

@@ -28,6 +28,10 @@ pub fn Ribbon.carries(self, patch: Patch) -> Bool {
   @from_mother[patch.position] == patch.family or @from_father[patch.position] == patch.family
 }
 
+pub fn Ribbon.carries_twice(self, patch: Patch) -> Bool {
+  @from_mother[patch.position] == patch.family and @from_father[patch.position] == patch.family
+}
+
 // Whether every stretch of the strand is at the same position in the parent's ribbon.
 pub spec fn comes_from(strand: Strand, parent: Ribbon) -> Bool {
   every at in 0..stretch_count {

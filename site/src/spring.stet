@@ -9,6 +9,7 @@ import ./last_chance { Elder }
 import ./matchmaker { Match }
 import ./panel { SeasonHeading }
 import ./pedigree { Pair }
+import ./prospects { ForecastLine }
 import ./wording
 
 pub view Spring(children: view()) {
@@ -19,6 +20,7 @@ pub view Spring(children: view()) {
   <SeasonHeading season="Spring"/>
   <div class="panel-body">children()</div>
   <footer class="panel-foot">
+    <ForecastLine/>
     <button
       disabled={not @can_match}
       on.click={game.play(:plan(matchmaker.suggested_nests(game.boot)))}

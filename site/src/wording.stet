@@ -1,5 +1,6 @@
 // How the page puts numbers and lists into words.
 import ./boot { Boot, Resident }
+import ./odds { whole }
 import ./pedigree { Kinship, certain }
 
 // Rounded to a tenth of a percent.
@@ -7,6 +8,12 @@ pub fn kinship(amount: Kinship) -> Text {
   if amount == 0 { return "0%" }
   tenths = (amount * 1000 + certain / 2) / certain
   if tenths == 0 { "under 0.1%" } else { "{tenths / 10}.{tenths % 10}%" }
+}
+
+// So many parts of a patch, rounded half up to a tenth.
+pub fn amount(parts: Int) -> Text {
+  tenths = (parts * 10 + whole / 2) / whole
+  if tenths == 0 and parts > 0 { "under 0.1" } else { "{tenths / 10}.{tenths % 10}" }
 }
 
 pub fn patches(count: Int) -> Text { count.with_noun("patch", "patches") }
@@ -28,5 +35,7 @@ pub fn outlook(boot: Boot, resident: Resident) -> Text {
 }
 
 expect [0, 1, certain / 16, certain / 4].map(kinship) == ["0%", "under 0.1%", "6.3%", "25.0%"]
+expect [0, 1, whole / 20, whole / 20 + 1].map(amount) == ["0.0", "under 0.1", "under 0.1", "0.1"]
+expect [whole / 4 - 1, whole / 4, 198 * whole - 1].map(amount) == ["0.2", "0.3", "198.0"]
 expect list(["Pip"]) == "Pip"
 expect list(["Pip", "Bram", "Dot"]) == "Pip, Bram and Dot"
