@@ -9,6 +9,7 @@
   --sheet: light-dark(#fffbf2, #2d241d);
   --stitch: light-dark(#dccaa6, #54443a);
   --gold: #ffd45e;
+  --leaf: light-dark(#2f6a2c, #a5d68f);
 }
 
 html, body { background: var(--paper) }

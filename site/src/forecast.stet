@@ -1,5 +1,6 @@
 // What this spring's nests should save of the patches that are on their last chance.
 import ./boot { Boot }
+import ./food { Nest }
 import ./last_chance
 import ./odds { Chance }
 import ./ribbon { Patch }
@@ -20,3 +21,8 @@ pub fn of(boot: Boot) -> Forecast {
 pub fn Forecast.total(self) -> Int { @prospects.sum(prospect => prospect.chance) }
 
 pub fn Forecast.hopeless_count(self) -> Int { @prospects.count(prospect => prospect.chance == 0) }
+
+// How much the total would rise if these were the nests instead. It's negative for a fall.
+pub fn Forecast.rise_with(self, boot: Boot, nests: [Nest]) -> Int {
+  @prospects.sum(prospect => odds.of_patch(boot.pedigree, nests, prospect.patch)) - @total()
+}

@@ -1,3 +1,6 @@
 .forecast { display: flex; flex: 0 0 100%; flex-wrap: wrap; align-items: baseline; justify-content: space-between; gap: 0 0.6rem; font-size: 0.9rem; line-height: 1.25 }
 .forecast b { font: 700 1.15rem var(--font-heading) }
 .forecast small { font-size: 0.85rem }
+
+/* Amounts are green words, so that they don't look like gold numbers. */
+.amounts { display: flex; flex: 0 0 100%; flex-wrap: wrap; gap: 0 0.9rem; color: var(--leaf); font-size: 0.83rem; line-height: 1.25 }

@@ -1,4 +1,5 @@
 // The forecast, as the panel shows it.
+import ./food { Nest }
 import ./game
 import ./wording
 
@@ -19,4 +20,36 @@ pub view ForecastLine() {
       </small>
     </p>
   }
+}
+
+// What a nest adds, given the plan without it, and the plan with another pup if it can have one.
+pub view NestAmounts(without: [Nest], with_another: List<Nest>?) {
+  live adds = -game.forecast.rise_with(game.boot, without)
+  live another_adds = rise_with(with_another)
+
+  // Another pup can only add to patches that the nest already gives a chance.
+  if @adds > 0 {
+    <p class="amounts">
+      <span>"Adds " <b>{wording.amount(@adds)}</b> " to the forecast"</span>
+      if @another_adds > 0 {
+        <span>"Another pup would add " <b>{wording.amount(@another_adds)}</b></span>
+      }
+    </p>
+  }
+}
+
+// What a match would add, given the plan that its button would make.
+pub view MatchAmount(nests: List<Nest>?) {
+  live adds = rise_with(nests)
+
+  if @adds > 0 {
+    <p class="amounts">
+      <span>"Would add " <b>{wording.amount(@adds)}</b> " to the forecast"</span>
+    </p>
+  }
+}
+
+// A plan that can't be made adds nothing.
+fn rise_with(nests: List<Nest>?) -> Int {
+  if nests is some(plan) { game.forecast.rise_with(game.boot, plan) } else { 0 }
 }

@@ -1,5 +1,5 @@
 import test_tabs { BrowserTab, css }
-import ./helpers { her_moves, open_game, sixth_spring, two_quiet_years }
+import ./helpers { open_game, sixth_spring, two_quiet_years }
 
 with test_tabs
 
@@ -19,7 +19,7 @@ test "the forecast follows the nests, and cheese doesn't change it" {
 test "a spring with no last chances has no forecast" {
   tab = open_game(1, two_quiet_years[..each(0, 2)])
   tab.click("Match for me")
-  expect tab.count(css(".nest")) == 4 and tab.count(css(".forecast")) == 0
+  expect tab.count(css(".nest")) == 4 and tab.count(css(".forecast, .amounts")) == 0
 }
 
 test "the forecast is the same whatever the luck to come" {
@@ -47,4 +47,81 @@ test "the forecast stays in view while nests change, on a phone or in a low wind
   expect is_forecast_in_view(tab, height)
   tab.click("Last spring for Bea")
   expect is_forecast_in_view(tab, height)
+}
+
+// The amounts in the row of a nest or of a pair, which has to be there.
+fn amounts_of(tab: BrowserTab, verb: Str, couple: Str) -> List<Text> {
+  row = "li:has([aria-label='{verb} {couple}'])"
+  expect tab.count(css(row)) == 1
+  tab.texts(css("{row} .amounts span"))
+}
+
+fn nest_amounts(tab: BrowserTab, couple: Str) -> List<Text> { amounts_of(tab, "Part", couple) }
+
+fn pair_amounts(tab: BrowserTab, couple: Str) -> List<Text> { amounts_of(tab, "Match", couple) }
+
+fn make_match(tab: BrowserTab, couple: Str, pups: Int) {
+  if tab.count(css("[aria-label='Match {couple}']")) == 0 { tab.click(css(".ranking + button")) }
+  tab.click("Match {couple}")
+  if pups == 1 { tab.click("Fewer pups for {couple}") }
+  for _ in 2..pups { tab.click("More pups for {couple}") }
+}
+
+test "a pair shows what it would add, on the list and on a card, unless that's nothing" {
+  tab = sixth_spring()
+  expect pair_amounts(tab, "Nettle & Fitz") == ["Would add 14.3 to the forecast"]
+  expect pair_amounts(tab, "Tilly & Jem") == []
+  tab.click("Last spring for Bea")
+  expect pair_amounts(tab, "Bea & Monty") == ["Would add 12.0 to the forecast"]
+}
+
+test "of the matchmaker's four nests only one adds anything, with cheese or without" {
+  tab = sixth_spring()
+  tab.click("Match for me")
+  if each(false, true) { tab.click("Cheese for Sorrel & Perkin") }
+  expect nest_amounts(tab, "Nettle & Fitz")
+    == ["Adds 14.3 to the forecast", "Another pup would add 2.4"]
+  expect tab.count(css(".nest")) == 4 and tab.count(css(".amounts")) == 1
+}
+
+test "two nests that could save the same patches each add less" {
+  tab = sixth_spring()
+  make_match(tab, "Nettle & Fitz", 2)
+  tab.click("Last spring for Bea")
+  expect pair_amounts(tab, "Bea & Monty") == ["Would add 7.5 to the forecast"]
+  tab.click("Match Bea & Monty")
+  expect forecast_on(tab) == "Forecast: 21.8 of 27 last chances saved, 0 have no chance"
+  expect nest_amounts(tab, "Nettle & Fitz")
+    == ["Adds 9.8 to the forecast", "Another pup would add 1.6"]
+  expect nest_amounts(tab, "Bea & Monty")
+    == ["Adds 7.5 to the forecast", "Another pup would add 1.3"]
+
+  for _ in 0..2 {
+    tab.click("More pups for Nettle & Fitz")
+    tab.click("More pups for Bea & Monty")
+  }
+
+  expect forecast_on(tab) == "Forecast: 25.8 of 27 last chances saved, 0 have no chance"
+  expect tab.texts(css(".nest .amounts"))
+    == ["Adds 10.8 to the forecast", "Adds 8.0 to the forecast"]
+}
+
+test "with one crumb left a match adds what one pup would, and with none no pup is offered" {
+  tab = sixth_spring()
+  make_match(tab, "Nettle & Fitz", 4)
+  make_match(tab, "Tilly & Jem", 4)
+  make_match(tab, "Sorrel & Perkin", 2)
+  expect tab.texts(css(".pantry strong")) == ["1 crumb"]
+  tab.click("Last spring for Bea")
+  expect pair_amounts(tab, "Bea & Monty") == ["Would add 4.3 to the forecast"]
+  tab.click("Match Bea & Monty")
+  expect tab.texts(css(".nest output")).last() == "1 pup"
+  expect nest_amounts(tab, "Bea & Monty") == ["Adds 4.3 to the forecast"]
+}
+
+test "a nest whose patches are certain offers nothing for another pup" {
+  tab = open_game(1, two_quiet_years)
+  tab.click("Match Poppy & Rowan")
+  expect tab.is_enabled("More pups for Poppy & Rowan")
+  expect nest_amounts(tab, "Poppy & Rowan") == ["Adds 36.0 to the forecast"]
 }

@@ -1,4 +1,4 @@
-.nest { background: color-mix(in srgb, var(--gold) 16%, transparent) }
+.nest { flex-wrap: wrap; row-gap: 0.1rem; background: color-mix(in srgb, var(--gold) 16%, transparent) }
 .stepper { display: flex; align-items: center }
 .stepper output { width: 3.1rem; font-size: 0.875rem; font-weight: 600; text-align: center }
 
@@ -10,6 +10,6 @@
 :global([aria-pressed=true]) .cheese { fill: var(--gold); stroke: #8a5a12 }
 
 @media (max-width: 30rem) {
-  .nest { flex-wrap: wrap; justify-content: end }
+  .nest { justify-content: end }
   .nest .words { flex-basis: 60% }
 }

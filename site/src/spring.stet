@@ -9,7 +9,7 @@ import ./last_chance { Elder }
 import ./matchmaker { Match }
 import ./panel { SeasonHeading }
 import ./pedigree { Pair }
-import ./prospects { ForecastLine }
+import ./prospects { ForecastLine, MatchAmount, NestAmounts }
 import ./wording
 
 pub view Spring(children: view()) {
@@ -108,6 +108,7 @@ view NestRow(at: Size, nest: Nest) {
   live couple = couple_name(nest.pair)
   live fewer = with_pups(at, nest.pups - 1)
   live more = with_pups(at, nest.pups + 1)
+  live parted = game.boot.nests.filter(other => other != nest)
   live toggled = replacing(at, Nest { ..nest, has_cheese: not nest.has_cheese })
   live needs_no_cheese = not nest.has_cheese and game.boot.frailty(nest.pair, false) == 0
 
@@ -130,9 +131,10 @@ view NestRow(at: Size, nest: Nest) {
     >
       <Cheese/>
     </PlanButton>
-    <PlanButton nests={game.boot.nests.filter(other => other != nest)} aria-label="Part {@couple}">
+    <PlanButton nests={@parted} aria-label="Part {@couple}">
       <Icon name={icons.x}/>
     </PlanButton>
+    <NestAmounts without={@parted} with_another={@more}/>
   </li>
 }
 
@@ -187,7 +189,9 @@ pub view Ranking(matches: [Match], on.pair_up) {
         ..if @shows_all { matches.size } else { min(matches.size, short_list) }
       ] {
         <li>
-          <Couple pair={found.pair}/>
+          <Couple pair={found.pair}>
+            <MatchAmount nests={matchmaker.nests_with(game.boot, found.pair)}/>
+          </Couple>
           if found.treasures > 0 {
             <span
               class="gold"
@@ -219,7 +223,7 @@ pub view Ranking(matches: [Match], on.pair_up) {
   }
 }
 
-view Couple(pair: Pair, has_cheese: Bool = false) {
+view Couple(pair: Pair, has_cheese: Bool = false, children: view()) {
   live kinship = game.boot.pedigree.kinship(pair.mother, pair.father)
   live frailty = game.boot.frailty(pair, has_cheese)
 
@@ -230,6 +234,7 @@ view Couple(pair: Pair, has_cheese: Bool = false) {
       "Kinship {wording.kinship(@kinship)} · "
       <span class.danger={@frailty >= 40}>"{@frailty}% frail"</span>
     </small>
+    children()
   </div>
 }
 
