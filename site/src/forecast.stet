@@ -22,6 +22,11 @@ pub fn Forecast.total(self) -> Int { @prospects.sum(prospect => prospect.chance)
 
 pub fn Forecast.hopeless_count(self) -> Int { @prospects.count(prospect => prospect.chance == 0) }
 
+// None if the patch isn't on its last chance.
+pub fn Forecast.chance_of(self, patch: Patch) -> Chance? {
+  (try @prospects.first_where(prospect => prospect.patch == patch)).chance
+}
+
 // How much the total would rise if these were the nests instead. It's negative for a fall.
 pub fn Forecast.rise_with(self, boot: Boot, nests: [Nest]) -> Int {
   @prospects.sum(prospect => odds.of_patch(boot.pedigree, nests, prospect.patch)) - @total()

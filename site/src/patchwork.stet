@@ -4,6 +4,7 @@ import extra/zoomable { Zoom, Zoomable }
 import ./cloth { Cloth, panned_to }
 import ./figures { Face, Swatch, name_of }
 import ./game
+import ./odds { Chance }
 import ./pedigree { Id }
 import ./quilt { Square }
 import ./ribbon { Patch }
@@ -38,7 +39,8 @@ pub view Patchwork() {
     </div>
     <aside class="story" aria-live="polite">
       if @chosen is some(patch) {
-        <Story square={@shown.square(patch)} retiring={@retiring}/>
+        chance = if @past is none { game.forecast.chance_of(patch) } else { none }
+        <Story square={@shown.square(patch)} retiring={@retiring} chance={chance}/>
       } else {
         <Key retiring={@retiring}/>
       }
@@ -119,7 +121,7 @@ view Key(retiring: [Id]) {
   <p class="hint">"Pick a patch to see how it was handed down."</p>
 }
 
-view Story(square: Square, retiring: [Id]) {
+view Story(square: Square, retiring: [Id], chance: Chance?) {
   live carriers = square.carriers()
   live names = wording.list(@carriers.map(id => name_of(id)))
   live uncounted = retiring
@@ -135,6 +137,13 @@ view Story(square: Square, retiring: [Id]) {
       :lost(last) => "{story_of_loss(square.patch, last.generation)}"
     }
   </p>
+  if chance is some(parts) {
+    <p class="chance">
+      "It’s on its last chance. The chance that a pup gets it this spring is "
+      <b>{wording.chance(parts)}</b>
+      "."
+    </p>
+  }
   if not @uncounted.is_empty() {
     <p>
       "{wording.list(@uncounted)} "

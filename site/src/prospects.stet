@@ -1,4 +1,5 @@
 // The forecast, as the panel shows it.
+import ./figures { PatchList }
 import ./food { Nest }
 import ./game
 import ./wording
@@ -20,6 +21,23 @@ pub view ForecastLine() {
       </small>
     </p>
   }
+}
+
+// Chances that read the same are one group, so that there's only one "over 99%".
+pub view PatchChances() {
+  live groups = game.forecast.prospects
+    .sorted_by(prospect => prospect.chance)
+    .group_by(prospect => wording.chance(prospect.chance))
+
+  <details class="patch-chances">
+    <summary>"Each patch’s chance"</summary>
+    for chance, group in @groups key chance {
+      <h4>"{chance} " <small>{wording.patches(group.size)}</small></h4>
+      <PatchList
+        patches={group.map(prospect => prospect.patch).sorted_by(patch => patch.position)}
+      />
+    }
+  </details>
 }
 
 // What a nest adds, given the plan without it, and the plan with another pup if it can have one.

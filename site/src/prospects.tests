@@ -19,7 +19,7 @@ test "the forecast follows the nests, and cheese doesn't change it" {
 test "a spring with no last chances has no forecast" {
   tab = open_game(1, two_quiet_years[..each(0, 2)])
   tab.click("Match for me")
-  expect tab.count(css(".nest")) == 4 and tab.count(css(".forecast, .amounts")) == 0
+  expect tab.count(css(".nest")) == 4 and tab.count(css(".forecast, .amounts, .patch-chances")) == 0
 }
 
 test "the forecast is the same whatever the luck to come" {
@@ -124,4 +124,52 @@ test "a nest whose patches are certain offers nothing for another pup" {
   tab.click("Match Poppy & Rowan")
   expect tab.is_enabled("More pups for Poppy & Rowan")
   expect nest_amounts(tab, "Poppy & Rowan") == ["Adds 36.0 to the forecast"]
+}
+
+fn groups_on(tab: BrowserTab) -> List<Text> { tab.texts(css(".patch-chances h4")) }
+
+test "the last chances can be listed by chance, lowest first" {
+  tab = sixth_spring()
+  expect not tab.is_visible("0% 27 patches")
+  tab.click("Each patch’s chance")
+  expect tab.is_visible("0% 27 patches")
+  tab.click("Match for me")
+  expect groups_on(tab) == ["0% 8 patches", "75% 19 patches"]
+  expect tab.texts(css(".patch-chances ul:first-of-type li"))
+    == ["Primrose A1, B4, B5, B6, C1, C2, C3", "Yew B1"]
+}
+
+test "the patches that two nests could save are listed after the rest" {
+  tab = sixth_spring()
+  make_match(tab, "Nettle & Fitz", 2)
+  make_match(tab, "Bea & Monty", 2)
+  tab.click("Each patch’s chance")
+  expect groups_on(tab) == ["75% 19 patches", "94% 8 patches"]
+  expect tab.texts(css(".patch-chances ul:last-of-type li"))
+    == ["Poppy C6", "Primrose A2, A3, A4, B3, C4, C5, C6"]
+}
+
+fn chance_in_story(tab: BrowserTab, patch: Str) -> List<Text> {
+  tab.click(css("[data-patch='{patch}']"))
+  expect tab.texts(css(".story h3")) == [patch]
+  tab.texts(css(".story .chance b"))
+}
+
+test "a last-chance patch's story gives its chance, in that spring's quilt alone" {
+  set_time_limit(2m)
+  tab = sixth_spring()
+  expect chance_in_story(tab, "Yew B1") == ["0%"]
+  make_match(tab, "Nettle & Fitz", 4)
+  make_match(tab, "Bea & Monty", 4)
+  expect tab.texts(css(".story .chance"))
+    == ["It’s on its last chance. The chance that a pup gets it this spring is 94%."]
+  expect chance_in_story(tab, "Violet A1") == []
+  expect chance_in_story(tab, "Primrose A2") == ["over 99%"]
+
+  tab.type("Look back", "5")
+  expect chance_in_story(tab, "Yew B1") == []
+  tab.type("Look back", "6")
+  expect chance_in_story(tab, "Yew B1") == ["94%"]
+  tab.click("Welcome 8 pups")
+  expect chance_in_story(tab, "Yew B1") == []
 }

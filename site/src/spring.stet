@@ -9,7 +9,7 @@ import ./last_chance { Elder }
 import ./matchmaker { Match }
 import ./panel { SeasonHeading }
 import ./pedigree { Pair }
-import ./prospects { ForecastLine, MatchAmount, NestAmounts }
+import ./prospects { ForecastLine, MatchAmount, NestAmounts, PatchChances }
 import ./wording
 
 pub view Spring(children: view()) {
@@ -89,6 +89,7 @@ view LastChances() {
       <div class="elders">
         for elder in game.last_chances.elders { <ElderButton elder={elder}/> }
       </div>
+      <PatchChances/>
     </section>
   }
 }

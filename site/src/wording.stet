@@ -1,6 +1,6 @@
 // How the page puts numbers and lists into words.
 import ./boot { Boot, Resident }
-import ./odds { whole }
+import ./odds { Chance, whole }
 import ./pedigree { Kinship, certain }
 
 // Rounded to a tenth of a percent.
@@ -14,6 +14,12 @@ pub fn kinship(amount: Kinship) -> Text {
 pub fn amount(parts: Int) -> Text {
   tenths = (parts * 10 + whole / 2) / whole
   if tenths == 0 and parts > 0 { "under 0.1" } else { "{tenths / 10}.{tenths % 10}" }
+}
+
+// Rounded half up to a whole percent, except that only a certainty reads 100%.
+pub fn chance(parts: Chance) -> Text {
+  rounded = (parts * 100 + whole / 2) / whole
+  if rounded == 100 and parts < whole { "over 99%" } else { "{rounded}%" }
 }
 
 pub fn patches(count: Int) -> Text { count.with_noun("patch", "patches") }
@@ -37,5 +43,12 @@ pub fn outlook(boot: Boot, resident: Resident) -> Text {
 expect [0, 1, certain / 16, certain / 4].map(kinship) == ["0%", "under 0.1%", "6.3%", "25.0%"]
 expect [0, 1, whole / 20, whole / 20 + 1].map(amount) == ["0.0", "under 0.1", "under 0.1", "0.1"]
 expect [whole / 4 - 1, whole / 4, 198 * whole - 1].map(amount) == ["0.2", "0.3", "198.0"]
+
+expect [0, whole / 2, whole / 8 * 7, whole].map(parts => chance(parts))
+  == ["0%", "50%", "88%", "100%"]
+
+expect [whole / 128, whole / 256, 1].map(missing => chance(whole - missing))
+  == ["99%", "over 99%", "over 99%"]
+
 expect list(["Pip"]) == "Pip"
 expect list(["Pip", "Bram", "Dot"]) == "Pip, Bram and Dot"
