@@ -1,20 +1,28 @@
 // What this spring's nests should save of the patches that are on their last chance.
 import ./boot { Boot }
+import ./family { Family }
+import ./farewell { is_dying_out }
 import ./food { Nest }
 import ./last_chance
-import ./odds { Chance }
+import ./odds { Chance, FamilyOdds }
 import ./ribbon { Patch }
 
 pub data Prospect { patch: Patch, chance: Chance }
 
-pub data Forecast { prospects: List<Prospect> }
+// `families` has those with nothing left but last chances.
+pub data Forecast { prospects: List<Prospect>, families: List<FamilyOdds> }
 
 pub fn of(boot: Boot) -> Forecast {
-  prospects = last_chance.patches_in(boot).map(patch => {
+  patches = last_chance.patches_in(boot)
+  prospects = patches.map(patch => {
     Prospect { patch, chance: odds.of_patch(boot.pedigree, boot.nests, patch) }
   })
 
-  Forecast { prospects }
+  families = Family.all
+    .filter(family => is_dying_out(boot, patches, family))
+    .map(family => odds.of_family(boot.pedigree, boot.nests, family))
+
+  Forecast { prospects, families }
 }
 
 // How many patches the pups will save on average, in parts of `odds.whole`.

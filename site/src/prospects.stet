@@ -1,5 +1,5 @@
 // The forecast, as the panel shows it.
-import ./figures { PatchList }
+import ./figures { PatchList, Swatch }
 import ./food { Nest }
 import ./game
 import ./wording
@@ -21,6 +21,18 @@ pub view ForecastLine() {
       </small>
     </p>
   }
+}
+
+pub view FamilyChances() {
+  <ul class="family-chances">
+    for odds in game.forecast.families {
+      <li>
+        <Swatch family={odds.family}/>
+        " {odds.family.label}’s chance of living on is "
+        <b class.danger={odds.is_hopeless()}>{wording.percent(odds.chance())}</b>
+      </li>
+    }
+  </ul>
 }
 
 // Chances that read the same are one group, so that there's only one "over 99%".

@@ -1,5 +1,5 @@
 import test_tabs { BrowserTab, css }
-import ./helpers { open_game, sixth_spring, two_quiet_years }
+import ./helpers { boot_after, her_moves, open_game, sixth_spring, two_quiet_years }
 
 with test_tabs
 
@@ -172,4 +172,42 @@ test "a last-chance patch's story gives its chance, in that spring's quilt alone
   expect chance_in_story(tab, "Yew B1") == ["94%"]
   tab.click("Welcome 8 pups")
   expect chance_in_story(tab, "Yew B1") == []
+}
+
+// Her way for three generations, and then two springs skipped.
+fn neglected_spring() -> BrowserTab {
+  var moves = her_moves(1, 3)
+  for _ in 0..2 {
+    moves.push(:welcome_litters)
+    boot = boot_after(1, moves)
+    moves.push(:end_generation(boot.at_stake(boot.packing())))
+  }
+
+  open_game(1, moves)
+}
+
+fn family_chances_on(tab: BrowserTab) -> List<Text> {
+  tab.texts(css(".family-chances li")).map(line => line.replace("’s chance of living on is", ""))
+}
+
+test "a family's chance allows for neighboring stretches traveling together" {
+  tab = neglected_spring()
+  make_match(tab, "Nettle & Wilf", 1)
+  expect forecast_on(tab) == "Forecast: 36.0 of 106 last chances saved, 34 have no chance"
+  tab.click("Each patch’s chance")
+  expect groups_on(tab)[1].starts_with("50% ")
+  expect tab.texts(css(".patch-chances li")).filter(line => line.starts_with("Bluebell"))
+    == ["Bluebell A1, A2, B1"]
+  expect tab.texts(css(".patch-chances ul:nth-of-type(2) li")).has("Bluebell A1, A2, B1")
+  expect family_chances_on(tab) == [
+    "Poppy 99%", "Rowan 93%", "Primrose 90%", "Fern 98%", "Yew 99%", "Teasel 97%", "Bluebell 79%",
+    "Sloe over 99%",
+  ]
+}
+
+test "two founders' families are certain to live on in their pups, and the other nine can't" {
+  tab = open_game(1, two_quiet_years)
+  tab.click("Match Poppy & Rowan")
+  expect family_chances_on(tab)[..2] == ["Poppy 100%", "Rowan 100%"]
+  expect tab.texts(css(".family-chances b"))[2..] == List.filled(9, "0%")
 }

@@ -39,18 +39,33 @@ pub spec fn comes_from(strand: Strand, parent: Ribbon) -> Bool {
   }
 }
 
-// Makes the strand that a parent gives to one pup. Each chromosome starts on either of the parent's
-// strands, and may cross over to the other once.
+// A chromosome starts on either of the parent's strands, and crosses over to the other at one of
+// its stretches. If that's the first, it all comes from one strand. Each way is as likely as any
+// other.
+pub type Crossing = Int where 0 <= it < chromosome_size
+pub data Way { starts_on_father: Bool, crossing: Crossing }
+pub const way_count = 2 * chromosome_size
+
+pub fn all_ways() -> List<Way> {
+  List.filled_by(way_count, at => {
+    Way { starts_on_father: at < chromosome_size, crossing: at % chromosome_size }
+  })
+}
+
+// The stretch that a pup gets at a position, if its chromosome is shuffled in that way.
+pub fn Ribbon.hands_down(self, way: Way, at: Position) -> Family {
+  has_crossed = at % chromosome_size >= way.crossing
+  if way.starts_on_father == has_crossed { @from_mother[at] } else { @from_father[at] }
+}
+
+// Makes the strand that a parent gives to one pup.
 pub fn Ribbon.shuffle(self, edit rng: Rng) -> Strand {
   claim comes_from(result, self)
 
   starts = List.filled_by(chromosome_count, _ => rng.below(2) == 0)
-  crossings = List.filled_by(chromosome_count, _ => rng.below(chromosome_size))
-  List.filled_by(stretch_count, at => {
-    chromosome = at / chromosome_size
-    has_crossed = at % chromosome_size >= crossings[chromosome]
-    if starts[chromosome] == has_crossed { @from_mother[at] } else { @from_father[at] }
-  })
+  ways =
+    starts.map(starts_on_father => Way { starts_on_father, crossing: rng.below(chromosome_size) })
+  List.filled_by(stretch_count, at => @hands_down(ways[at / chromosome_size], at))
 }
 
 // Every patch of the quilt, family by family.

@@ -9,7 +9,7 @@ import ./last_chance { Elder }
 import ./matchmaker { Match }
 import ./panel { SeasonHeading }
 import ./pedigree { Pair }
-import ./prospects { ForecastLine, MatchAmount, NestAmounts, PatchChances }
+import ./prospects { FamilyChances, ForecastLine, MatchAmount, NestAmounts, PatchChances }
 import ./wording
 
 pub view Spring(children: view()) {
@@ -85,6 +85,7 @@ view LastChances() {
             if @families.size == 1 { "family." } else { "families." }
           </strong>
         </p>
+        <FamilyChances/>
       }
       <div class="elders">
         for elder in game.last_chances.elders { <ElderButton elder={elder}/> }

@@ -1,6 +1,7 @@
 // How the page puts numbers and lists into words.
+import big { Integer }
 import ./boot { Boot, Resident }
-import ./odds { Chance, whole }
+import ./odds { Chance, Fraction, whole }
 import ./pedigree { Kinship, certain }
 
 // Rounded to a tenth of a percent.
@@ -17,9 +18,14 @@ pub fn amount(parts: Int) -> Text {
 }
 
 // Rounded half up to a whole percent, except that only a certainty reads 100%.
+pub fn percent(fraction: Fraction) -> Text {
+  rounded = fraction.hits.mul_int(100).div_rounded(fraction.ways, :half_up)
+    else panic("a chance is out of no ways at all")
+  if rounded.to_int() == 100 and fraction.hits != fraction.ways { "over 99%" } else { "{rounded}%" }
+}
+
 pub fn chance(parts: Chance) -> Text {
-  rounded = (parts * 100 + whole / 2) / whole
-  if rounded == 100 and parts < whole { "over 99%" } else { "{rounded}%" }
+  percent(Fraction { hits: Integer.from_int(parts), ways: Integer.from_int(whole) })
 }
 
 pub fn patches(count: Int) -> Text { count.with_noun("patch", "patches") }
@@ -50,5 +56,6 @@ expect [0, whole / 2, whole / 8 * 7, whole].map(parts => chance(parts))
 expect [whole / 128, whole / 256, 1].map(missing => chance(whole - missing))
   == ["99%", "over 99%", "over 99%"]
 
+expect chance(whole / 8 * 5) == "63%"
 expect list(["Pip"]) == "Pip"
 expect list(["Pip", "Bram", "Dot"]) == "Pip, Bram and Dot"
