@@ -30,6 +30,11 @@ pub fn Forecast.total(self) -> Int { @prospects.sum(prospect => prospect.chance)
 
 pub fn Forecast.hopeless_count(self) -> Int { @prospects.count(prospect => prospect.chance == 0) }
 
+// The families that have nothing left but last chances, none of which a pup can get.
+pub fn Forecast.hopeless_families(self) -> List<Family> {
+  @families.filter(chances => chances.is_hopeless()).map(chances => chances.family)
+}
+
 // None if the patch isn't on its last chance.
 pub fn Forecast.chance_of(self, patch: Patch) -> Chance? {
   (try @prospects.first_where(prospect => prospect.patch == patch)).chance

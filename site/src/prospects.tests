@@ -1,5 +1,7 @@
-import test_tabs { BrowserTab, css }
+import test_tabs { BrowserTab, css, open_tab }
+import ./boot { Move }
 import ./helpers { boot_after, her_moves, open_game, sixth_spring, two_quiet_years }
+import ./ribbon { all_patches }
 
 with test_tabs
 
@@ -210,4 +212,80 @@ test "two founders' families are certain to live on in their pups, and the other
   tab.click("Match Poppy & Rowan")
   expect family_chances_on(tab)[..2] == ["Poppy 100%", "Rowan 100%"]
   expect tab.texts(css(".family-chances b"))[2..] == List.filled(9, "0%")
+}
+
+fn question_on(tab: BrowserTab) -> List<Text> { tab.texts(css("dialog :is(h2, p)")) }
+
+test "welcoming the pups asks first if a family has no chance, and a no changes nothing" {
+  tab = open_game(1, two_quiet_years)
+  tab.click("Match Poppy & Rowan")
+  saved = tab.stored(:local, "boot")
+  tab.click("Welcome 2 pups")
+  expect question_on(tab) == [
+    "Leave 9 families with no chance?",
+    "All that is left of the Primrose, Fern, Yew, Teasel, Bluebell, Sloe, Violet, Clover and Burdock families retires this autumn, and no pup will get any of it. You’ll have 19 crumbs left for suppers, which cost 2 each.",
+  ]
+
+  tab.click("Cancel")
+  expect tab.is_visible("Spring of generation 3") and tab.stored(:local, "boot") == saved
+  expect tab.texts(css(".nest strong")) == ["Poppy & Rowan"]
+  tab.click("Welcome 2 pups")
+  tab.click("Welcome the pups")
+  expect tab.is_visible("Autumn of generation 3")
+  expect tab.texts(css(".pantry strong")) == ["19 crumbs"]
+}
+
+test "skipping a spring asks once, about the families if any has no chance" {
+  tab = open_game(1)
+  for _ in 0..2 {
+    tab.click("Skip this spring")
+    expect question_on(tab)[0] == "A spring with no pups?"
+    tab.click("Skip it")
+    tab.click("Next spring")
+  }
+
+  tab.click("Skip this spring")
+  expect question_on(tab) == [
+    "Leave 11 families with no chance?",
+    "All that is left of the Poppy, Rowan, Primrose, Fern, Yew, Teasel, Bluebell, Sloe, Violet, Clover and Burdock families retires this autumn, and no pup will get any of it. You’ll have 21 crumbs left for suppers, which cost 2 each.",
+  ]
+
+  tab.click("Skip it")
+  expect tab.is_visible("Autumn of generation 3") and tab.count(css("dialog")) == 0
+  tab.click("Next spring")
+  expect tab.has_text(css("dialog h2"), "are the last carriers of 198 patches")
+}
+
+test "patches with no chance bring no question, and nor do families that have some" {
+  tab = sixth_spring()
+  tab.click("Skip this spring")
+  expect question_on(tab)[0] == "A spring with no pups?"
+  tab.click("Cancel")
+  tab.click("Match for me")
+  tab.click("Welcome 8 pups")
+  expect tab.is_visible("Autumn of generation 6")
+
+  neglected = neglected_spring()
+  make_match(neglected, "Nettle & Wilf", 1)
+  neglected.click("Welcome 1 pup")
+  expect neglected.is_visible("Autumn of generation 6")
+}
+
+test "the question comes even when there's no match to make" {
+  supper: List<Move> = [:welcome_litters, :serve_supper(4), :end_generation(all_patches())]
+  tab = open_game(1, two_quiet_years + supper)
+  expect tab.is_disabled("Match for me")
+  tab.click("Skip this spring")
+  expect question_on(tab)[0] == "Leave 1 family with no chance?"
+  expect question_on(tab)[1].starts_with("All that is left of the Yew family retires")
+}
+
+test "a question about some families goes stale if another tab changes the nests" {
+  first = open_game(1, two_quiet_years)
+  first.click("Match Poppy & Rowan")
+  first.click("Welcome 2 pups")
+  open_tab("/").click("Part Poppy & Rowan")
+  first.click("Welcome the pups")
+  expect first.is_visible("Spring of generation 3") and first.count(css(".nest")) == 0
+  expect first.is_visible("The boot has changed, so that can’t be done now.")
 }

@@ -1,6 +1,7 @@
 // Spring's panel, where matches are made and food is shared out.
 import icons { Icon }
 import ./boot { nest_count }
+import ./family { Family }
 import ./figures { Face, name_of }
 import ./food { LitterSize, Nest }
 import ./game
@@ -37,12 +38,26 @@ pub view Spring(children: view()) {
 action welcome_litters() {
   skip if running
 
-  if game.boot.nests.is_empty() and not game.ranking.is_empty() {
+  hopeless = game.forecast.hopeless_families()
+  if not hopeless.is_empty() {
+    if not await confirm_no_chance(hopeless) { return }
+  } else if game.boot.nests.is_empty() and not game.ranking.is_empty() {
     detail = "You haven’t made any matches, and everyone will still grow older."
     if not await game.confirm("A spring with no pups?", detail, "Skip it") { return }
   }
 
   game.welcome_litters()
+}
+
+fn confirm_no_chance(families: [Family]) -> Bool {
+  names = wording.list(families.map(family => "{family.label}"))
+  noun = if families.size == 1 { "family" } else { "families" }
+  crumbs = game.boot.spare_crumbs().with_noun("crumb", "crumbs")
+  await game.confirm(
+    "Leave {families.size} {noun} with no chance?",
+    "All that is left of the {names} {noun} retires this autumn, and no pup will get any of it. You’ll have {crumbs} left for suppers, which cost {food.supper_cost} each.",
+    if game.boot.nests.is_empty() { "Skip it" } else { "Welcome the pups" },
+  )
 }
 
 pub view Matchmaking() {
