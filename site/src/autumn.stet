@@ -7,11 +7,12 @@ import ./game
 import ./matchmaker
 import ./panel { SeasonHeading }
 import ./pedigree { Id }
+import ./prospects { OutcomeLine }
 import ./wording
 
 pub view Autumn(children: view()) {
   <SeasonHeading season="Autumn"/>
-  <div class="panel-body">children()</div>
+  <div class="panel-body"><OutcomeLine/>children()</div>
   <footer class="panel-foot">
     <div class="row">
       <button

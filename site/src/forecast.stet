@@ -44,3 +44,21 @@ pub fn Forecast.chance_of(self, patch: Patch) -> Chance? {
 pub fn Forecast.rise_with(self, boot: Boot, nests: [Nest]) -> Int {
   @prospects.sum(prospect => odds.of_patch(boot.pedigree, nests, prospect.patch)) - @total()
 }
+
+// How a spring turned out: the pups got `saved` of its last chances, where `expected` was forecast.
+pub data Outcome { last_chances: Int, saved: Int, expected: Int }
+
+// None if there were no last chances. The pups are read from the record, so those who have since
+// moved away still count.
+pub fn outcome(spring: Boot, autumn: Boot) -> Outcome? {
+  forecast = of(spring)
+  if forecast.prospects.is_empty() { return none }
+  pups = autumn.pedigree.mice[spring.pedigree.mice.size..]
+  Outcome {
+    last_chances: forecast.prospects.size,
+    saved: forecast.prospects.count(
+      prospect => pups.any(pup => pup.ribbon.carries(prospect.patch))
+    ),
+    expected: forecast.total(),
+  }
+}

@@ -22,6 +22,7 @@ pub live patchwork = quilt.of(@boot)
 pub live ranking = matchmaker.ranking(@boot)
 pub live last_chances = last_chance.of(@boot)
 pub live forecast = forecasts.of(@boot)
+pub live outcome = forecasts.outcome(try @saved.value.last_spring(), @boot)
 pub live can_undo = @saved.value.can_undo()
 pub live is_save_unreadable = @saved.is_unreadable
 

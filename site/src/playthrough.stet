@@ -43,3 +43,15 @@ pub fn Playthrough.undo(edit self) {
   if not @can_undo() { return }
   self = replay(@boot.seed, @moves[..@moves.size - 1]) catch _ { panic("a move failed on replay") }
 }
+
+// In autumn, the boot as it stood just before the pups were born.
+pub fn Playthrough.last_spring(self) -> Boot? {
+  if @boot.season != :autumn { return none }
+  births = try @moves.find_last_where(move => move is :welcome_litters)
+  var spring = Boot(@boot.seed)
+  for move in @moves[..births] {
+    spring.play(move) catch _ { panic("a move failed on replay") }
+  }
+
+  spring
+}

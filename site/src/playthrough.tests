@@ -1,7 +1,9 @@
 import ./family { Family }
-import ./helpers { careless_moves }
+import ./forecast { Outcome }
+import ./helpers { careless_moves, carriers }
 import ./matchmaker
-import ./ribbon { patches_of }
+import ./odds
+import ./ribbon { all_patches, patches_of }
 
 fn first_autumn() -> Playthrough {
   var playthrough = Playthrough(7)
@@ -74,4 +76,36 @@ test "anywhere in a game, a save comes back, and undo takes back just an autumn'
   var undone = copy after
   undone.undo()
   expect after.can_undo() == is_choice and undone == if is_choice { before } else { after }
+}
+
+test "all through each autumn of the old save, the outcome is that of its own spring" {
+  text = old_save.utf8() else panic("the sample isn't text")
+  diary = json.try_decode<Diary>(text) else panic("the saved game can't be read")
+  var playthrough = Playthrough(diary.seed), spring = Boot(diary.seed), counts = Set<Int>()
+  for move in diary.moves {
+    if move is :welcome_litters { spring = playthrough.boot }
+    playthrough.play(move)
+    is_autumn = playthrough.boot.season == :autumn
+    expect playthrough.last_spring() == if is_autumn { spring } else { none }
+    if not is_autumn { continue }
+
+    lasting = spring.residents.filter(resident => resident.last_generation > spring.generation)
+    at_risk = all_patches().filter(patch => {
+      ids = carriers(spring, patch)
+      not ids.is_empty() and not lasting.any(resident => ids.has(resident.id))
+    })
+
+    pups = playthrough.boot.pedigree.mice.filter(mouse => mouse.born == spring.generation)
+    outcome = Outcome {
+      last_chances: at_risk.size,
+      saved: at_risk.count(patch => pups.any(pup => pup.ribbon.carries(patch))),
+      expected: at_risk.sum(patch => odds.of_patch(spring.pedigree, spring.nests, patch)),
+    }
+
+    expect forecast.outcome(spring, playthrough.boot)
+      == if at_risk.is_empty() { none } else { outcome }
+    counts.add(at_risk.size)
+  }
+
+  expect counts.has(0) and counts.size > 5
 }

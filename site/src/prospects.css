@@ -12,3 +12,5 @@
 
 .family-chances { margin: 0 0 0.5rem; padding: 0; list-style: none; font-size: 0.9rem }
 .family-chances li { margin: 0 }
+
+.outcome { font-size: 0.9rem }

@@ -289,3 +289,51 @@ test "a question about some families goes stale if another tab changes the nests
   expect first.is_visible("Spring of generation 3") and first.count(css(".nest")) == 0
   expect first.is_visible("The boot has changed, so that can’t be done now.")
 }
+
+fn outcome_on(tab: BrowserTab) -> List<Text> { tab.texts(css(".outcome")) }
+
+fn accept_any_warning(tab: BrowserTab) {
+  if tab.is_visible("Say goodbye") { tab.click("Say goodbye") }
+}
+
+test "autumn says what the pups got and what was forecast, whatever is done afterward" {
+  set_time_limit(2m)
+  tab = sixth_spring()
+  expect outcome_on(tab) == []
+  tab.click("Match for me")
+  tab.click("Welcome 8 pups")
+  said: List<Text> = ["The pups got 15 of the 27 last chances. The forecast was 14.3."]
+  expect outcome_on(tab) == said
+  for button in ["Supper for Bea", "Choose for me", "Undo"] {
+    tab.click(button)
+    accept_any_warning(tab)
+    expect outcome_on(tab) == said
+  }
+
+  tab.reload()
+  expect outcome_on(tab) == said
+  tab.click(css(".mouse:last-of-type"))
+  expect tab.count(css(".mouse-card")) == 1 and outcome_on(tab) == said
+}
+
+test "pups who have moved away still count" {
+  tab = open_game(1, two_quiet_years)
+  tab.click("Match Poppy & Rowan")
+  tab.click("Welcome 2 pups")
+  tab.click("Welcome the pups")
+  for id in [11, 12] {
+    expect outcome_on(tab) == ["The pups got 36 of the 198 last chances. The forecast was 36.0."]
+    tab.click(css("#mouse-{id}"))
+    tab.click(css(".mouse-card header .small"))
+    accept_any_warning(tab)
+  }
+
+  expect tab.count(css(".mouse")) == 11
+  expect outcome_on(tab) == ["The pups got 36 of the 198 last chances. The forecast was 36.0."]
+}
+
+test "a skipped spring saves nothing, and one with no last chances has nothing to tell" {
+  expect outcome_on(open_game(1, two_quiet_years[..3])) == []
+  expect outcome_on(open_game(1, two_quiet_years + [:welcome_litters]))
+    == ["With no pups, you saved 0 of the 198 last chances. The forecast was 0.0."]
+}
