@@ -56,7 +56,8 @@ pub view Farewells() {
   }
 }
 
-// These rows are small, so that the list under them stays in sight.
+// These rows are small, so that the list under them stays in sight. Only a phone shows their
+// ribbons.
 view Retiring() {
   live packing = game.boot.residents
     .filter(resident => game.boot.is_packing(resident))
@@ -74,6 +75,7 @@ view Retiring() {
             <Face id={resident.id}/>
             <strong class="words">{name_of(resident.id)}</strong>
             <Treasures id={resident.id}/>
+            <RowRibbon id={resident.id}/>
             <SupperButton resident={resident}/>
           </li>
         }
@@ -147,7 +149,6 @@ view News() {
 
 view MouseRow(resident: Resident, children: view()) {
   live mouse = game.boot.mouse(resident.id)
-  live treasures = game.boot.at_stake([resident.id])
 
   <li>
     <Face id={resident.id}/>
@@ -160,9 +161,15 @@ view MouseRow(resident: Resident, children: view()) {
       <small>{wording.outlook(game.boot, resident)}</small>
     </div>
     <Treasures id={resident.id}/>
-    <span class="strands"><Strands ribbon={@mouse.ribbon} marked={@treasures}/></span>
+    <RowRibbon id={resident.id}/>
     children()
   </li>
+}
+
+view RowRibbon(id: Id) {
+  <span class="strands">
+    <Strands ribbon={game.boot.mouse(id).ribbon} marked={game.boot.at_stake([id])}/>
+  </span>
 }
 
 pub view MoveButton(resident: Resident) {

@@ -102,3 +102,23 @@ test "each mouse's gold number is right, in the boot and in autumn's lists" {
       == golden.map(id => "{boot.mouse(id).name} {gold_number(boot, id)}").sorted()
   }
 }
+
+test "on a phone, every row has its ribbon, lined up with the others and larger than in the boot" {
+  set_time_limit(2m)
+  moves = her_moves(1, 6)[..each(22, 23)]
+  boot = boot_after(1, moves)
+  tab = open_game(1, moves)
+  tab.resize(each(320, 480), 700)
+  first = tab.bounding_box(css(".retiring li:first-child .ribbon"))
+  expect first.width > 260.0 and first.height > 24.0
+  for list in [".retiring", ".rows:not(.retiring)"] {
+    expect tab.count(css("{list} > li")) > 0
+    for row in 1..=tab.count(css("{list} > li")) {
+      box = tab.bounding_box(css("{list} > li:nth-child({row}) .ribbon"))
+      expect box.x == first.x and box.width == first.width
+    }
+  }
+
+  expect tab.count(css(".retiring .ribbon")) == boot.packing().size
+  expect not tab.overflows_horizontally(css("html"))
+}
