@@ -1,7 +1,7 @@
 import test_tabs { BrowserTab, css, role }
 import ./boot { Boot }
 import ./family { Family }
-import ./helpers { boot_after, careless_moves, gold_number, her_moves, open_game }
+import ./helpers { boot_after, careless_moves, gold_number, her_moves, open_game, pick_elder }
 
 with test_tabs
 
@@ -107,7 +107,7 @@ test "last carriers are pointed out in their last spring, and not before" {
   tab.click("Skip it")
   tab.click("Next spring")
   expect tab.count(css(".elders button")) == 11
-  tab.click("Last spring for Sloe")
+  pick_elder(tab, "Sloe")
   expect tab.is_visible("Founder · buck, 1 spring left")
 }
 

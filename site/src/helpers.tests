@@ -1,7 +1,7 @@
 // What the tests share.
 import json
 import random { Rng }
-import test_tabs { BrowserTab, open_blank_tab }
+import test_tabs { BrowserTab, css, open_blank_tab }
 import ./boot { Boot, Move }
 import ./food { Nest }
 import ./matchmaker
@@ -15,6 +15,11 @@ pub fn open_game(seed: Int, moves: List<Move> = []) -> BrowserTab {
   tab.store(:local, "boot", json.encode(Diary { seed, moves }))
   tab.visit("/")
   tab
+}
+
+// Opens a mouse's card from "Their last spring".
+pub fn pick_elder(tab: BrowserTab, name: Str) {
+  tab.click(css(".elders [aria-label^='Last spring for {name},']"))
 }
 
 // The moves that the matchmaker would make in so many whole generations.

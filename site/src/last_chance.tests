@@ -1,6 +1,6 @@
 import test_tabs { BrowserTab, css }
 import ./family { Family }
-import ./helpers { boot_after, careless_moves, carriers, open_game }
+import ./helpers { boot_after, careless_moves, carriers, open_game, pick_elder }
 import ./ribbon { patches_of, position_label }
 import ./wording
 
@@ -58,7 +58,7 @@ test "every spring of a careless game points out just what waiting would lose, a
       if shared.size > 0 { label.add(" {shared.size} shared") }
       expect buttons[place] == label
 
-      tab.click("Last spring for {name}")
+      pick_elder(tab, name)
       expect not tab.has_text(css(".mouse-card"), "also carried by another mouse")
       var shares = List<Text>()
       for patch in shared {

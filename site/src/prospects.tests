@@ -1,6 +1,6 @@
 import test_tabs { BrowserTab, css, open_tab }
 import ./boot { Move }
-import ./helpers { boot_after, her_moves, open_game, sixth_spring, two_quiet_years }
+import ./helpers { boot_after, her_moves, open_game, pick_elder, sixth_spring, two_quiet_years }
 import ./ribbon { all_patches }
 
 with test_tabs
@@ -47,7 +47,7 @@ test "the forecast stays in view while nests change, on a phone or in a low wind
 
   tab.click("Fewer pups for Sorrel & Perkin")
   expect is_forecast_in_view(tab, height)
-  tab.click("Last spring for Bea")
+  pick_elder(tab, "Bea")
   expect is_forecast_in_view(tab, height)
 }
 
@@ -73,7 +73,7 @@ test "a pair shows what it would add, on the list and on a card, unless that's n
   tab = sixth_spring()
   expect pair_amounts(tab, "Nettle & Fitz") == ["Would add 14.3 to the forecast"]
   expect pair_amounts(tab, "Tilly & Jem") == []
-  tab.click("Last spring for Bea")
+  pick_elder(tab, "Bea")
   expect pair_amounts(tab, "Bea & Monty") == ["Would add 12.0 to the forecast"]
 }
 
@@ -89,7 +89,7 @@ test "of the matchmaker's four nests only one adds anything, with cheese or with
 test "two nests that could save the same patches each add less" {
   tab = sixth_spring()
   make_match(tab, "Nettle & Fitz", 2)
-  tab.click("Last spring for Bea")
+  pick_elder(tab, "Bea")
   expect pair_amounts(tab, "Bea & Monty") == ["Would add 7.5 to the forecast"]
   tab.click("Match Bea & Monty")
   expect forecast_on(tab) == "Forecast: 21.8 of 27 last chances saved, 0 have no chance"
@@ -114,7 +114,7 @@ test "with one crumb left a match adds what one pup would, and with none no pup 
   make_match(tab, "Tilly & Jem", 4)
   make_match(tab, "Sorrel & Perkin", 2)
   expect tab.texts(css(".pantry strong")) == ["1 crumb"]
-  tab.click("Last spring for Bea")
+  pick_elder(tab, "Bea")
   expect pair_amounts(tab, "Bea & Monty") == ["Would add 4.3 to the forecast"]
   tab.click("Match Bea & Monty")
   expect tab.texts(css(".nest output")).last() == "1 pup"

@@ -113,12 +113,24 @@ view LastChances() {
 view ElderButton(elder: Elder) {
   live id = elder.id
 
-  <button class="small" aria-label="Last spring for {name_of(@id)}" on.click={game.pick(@id)}>
+  <button class="small" aria-label={spoken(elder)} on.click={game.pick(@id)}>
     <Face id={@id}/>{name_of(@id)}
     if not elder.own.is_empty() { <span class="gold">"{elder.own.size}"</span> }
     if not elder.shared.is_empty() { <span class="shared">"{elder.shared.size} shared"</span> }
     if game.boot.is_matched(@id) { <Icon name={icons.heart} class="matched"/> }
   </button>
+}
+
+// All that the mouse's button shows, for a screen reader.
+fn spoken(elder: Elder) -> Text {
+  var parts: List<Text> = ["Last spring for {name_of(elder.id)}"]
+  if not elder.own.is_empty() {
+    parts.push("last carrier of {wording.patches(elder.own.size)}")
+  }
+
+  if not elder.shared.is_empty() { parts.push("{elder.shared.size} shared") }
+  if game.boot.is_matched(elder.id) { parts.push("has a nest") }
+  parts.join(", ")
 }
 
 view NestRow(at: Size, nest: Nest) {

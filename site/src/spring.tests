@@ -1,6 +1,6 @@
-import test_tabs { BrowserTab, css }
+import test_tabs { BrowserTab, css, role }
 import ./boot { Move }
-import ./helpers { boot_after, careless_moves, gold_number, her_moves, open_game }
+import ./helpers { boot_after, careless_moves, gold_number, her_moves, open_game, pick_elder }
 import ./pedigree { Id }
 
 with test_tabs
@@ -152,7 +152,7 @@ test "spring points out two families that only Alfie and Wren have, before they 
     "That includes all that is left of the Bluebell and Sloe families.",
   ]
 
-  tab.click("Last spring for Alfie")
+  pick_elder(tab, "Alfie")
   expect not tab.has_text(css(".mouse-card"), "also carried by another mouse")
   expect tab.texts(css(".shares :is(h3, p, li)")) == [
     "Last chance for 36 shared patches",
@@ -169,7 +169,7 @@ test "a mouse's shared patches are shown beside its gold number, and each is cou
   expect tab.texts(css(".last-chances p"))
     == ["27 patches are on their last chance, with no carrier staying past this autumn."]
 
-  tab.click("Last spring for Bea")
+  pick_elder(tab, "Bea")
   expect tab.is_visible("Last carrier of 8 patches")
   expect tab.texts(css(".shares :is(h3, p, li)")) == [
     "Last chance for 8 shared patches",
@@ -188,4 +188,20 @@ test "a retiring mouse isn't pointed out if younger mice have all of its patches
     expect tab.has_text(css(".mouse-card"), "also carried by another mouse")
     expect tab.count(css(".shares")) == 0
   }
+}
+
+test "a screen reader hears each mouse's numbers in its last spring" {
+  tab = open_game(1, her_moves(1, 5))
+  tab.click("Match Nettle & Fitz")
+  for label in [
+    "Last spring for Bea, last carrier of 8 patches, 8 shared",
+    "Last spring for Fitz, last carrier of 7 patches, 8 shared, has a nest",
+    "Last spring for Nettle, last carrier of 4 patches, has a nest",
+  ] {
+    expect tab.is_visible(role(:button, label))
+  }
+
+  other = open_game(3, her_moves(3, 3))
+  expect other.is_visible(role(:button, "Last spring for Pip, last carrier of 1 patch"))
+  expect other.is_visible(role(:button, "Last spring for Alfie, 36 shared"))
 }
