@@ -39,6 +39,17 @@ pub view Help(on.close) {
       <span class="shared">"2 shared"</span>
       " means that a mouse has two more patches, beyond any gold number, that it shares only with other retiring mice. Its card says with whom."
     </p>
+    <h3>"Read the forecast"</h3>
+    <p>
+      "A last-chance patch is saved if any pup born this spring gets it. The forecast adds up the chances of that, so two patches at 75% make 1.5. "
+      "Only pups count, and not cheese, frailty, suppers or beds. These are true odds, which know nothing of your luck. "
+      "“Their last spring” lists each patch’s chance, and so does its story on the quilt. Only a certainty reads 100%."
+    </p>
+    <p>
+      "A nest says how much lower the forecast would be without it, and what another pup would add. A pair says what matching them would add. Where that’s nothing, no amount is shown. "
+      "A family with only last chances left shows its chance of living on, which is that any pup gets any of its patches. Neighboring stretches tend to travel together, and it allows for that. "
+      "If a family has no chance, you’re asked before the spring ends. Autumn tells you how many the pups really got."
+    </p>
     <h3>"In autumn, find the beds"</h3>
     <p>
       "Help grown children or founders move away until the rest have a bed. "
