@@ -39,6 +39,7 @@ h1, h2, h3, p { margin-block: 0 }
 .panel-top h2 { font-size: 1.35rem; outline: none }
 .panel-foot { border-top: 2px dashed var(--stitch); border-radius: 0 0 1.1rem 1.1rem; background: var(--sheet) }
 .panel-foot:has(.forecast) { position: sticky; bottom: 0; flex-wrap: wrap; padding-top: 0.5rem }
+.panel-foot:has(.forecast) > :last-child { margin-left: auto }
 .panel-body { display: flex; flex: 1; flex-direction: column; gap: 1rem; padding: 0.8rem 1rem; overflow-y: auto }
 .panel h3 { margin-bottom: 0.35rem; font-size: 1.1rem }
 .panel h3 small { margin-left: 0.3rem; color: var(--muted-foreground); font: 400 0.8rem var(--font-sans) }

@@ -10,7 +10,8 @@
 .patch-chances h4 { margin-block: 0.5rem 0.2rem; font-size: 0.95rem }
 .patch-chances h4 small { margin-left: 0.3rem; color: var(--muted-foreground); font-weight: 400 }
 
-.family-chances { margin: 0 0 0.5rem; padding: 0; list-style: none; font-size: 0.9rem }
-.family-chances li { margin: 0 }
+.family-chances h4 { margin: 0; font-size: 0.9rem }
+.family-chances ul { display: flex; flex-wrap: wrap; gap: 0 0.9rem; margin: 0 0 0.6rem; padding: 0; list-style: none; font-size: 0.9rem }
+.family-chances li { margin: 0; white-space: nowrap }
 
 .outcome { font-size: 0.9rem }

@@ -24,15 +24,18 @@ pub view ForecastLine() {
 }
 
 pub view FamilyChances() {
-  <ul class="family-chances">
-    for odds in game.forecast.families {
-      <li>
-        <Swatch family={odds.family}/>
-        " {odds.family.label}’s chance of living on is "
-        <b class.danger={odds.is_hopeless()}>{wording.percent(odds.chance())}</b>
-      </li>
-    }
-  </ul>
+  <div class="family-chances">
+    <h4>"Chance of living on"</h4>
+    <ul>
+      for odds in game.forecast.families {
+        <li>
+          <Swatch family={odds.family}/>
+          " {odds.family.label} "
+          <b class.danger={odds.is_hopeless()}>{wording.percent(odds.chance())}</b>
+        </li>
+      }
+    </ul>
+  </div>
 }
 
 // Chances that read the same are one group, so that there's only one "over 99%".

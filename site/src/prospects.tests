@@ -188,9 +188,7 @@ fn neglected_spring() -> BrowserTab {
   open_game(1, moves)
 }
 
-fn family_chances_on(tab: BrowserTab) -> List<Text> {
-  tab.texts(css(".family-chances li")).map(line => line.replace("’s chance of living on is", ""))
-}
+fn family_chances_on(tab: BrowserTab) -> List<Text> { tab.texts(css(".family-chances li")) }
 
 test "a family's chance allows for neighboring stretches traveling together" {
   tab = neglected_spring()
