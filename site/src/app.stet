@@ -6,6 +6,7 @@ import ./autumn { Autumn, Farewells }
 import ./boot { warnings_in }
 import ./card { Card }
 import ./finale { Finale }
+import ./forecast { Forecast }
 import ./game
 import ./masthead { FamilyTapes, Masthead }
 import ./patchwork { Patchwork }
@@ -23,6 +24,12 @@ claim before game.play(move) {
 
 claim never uses game.take_warning except [Warning]
 claim never uses Playthrough.play except [game.play, Playthrough.undo, Playthrough.from_stand_in]
+
+// A spring ends with a family that has no chance only on a yes.
+claim before game.welcome_litters() {
+  game.confirm returned true
+    or any Forecast.hopeless_families returned families { families.is_empty() }
+}
 
 // A saved game is replaced only on a yes, unless no move has been made in it.
 claim before game.start(_) {

@@ -1,11 +1,13 @@
 // What this spring's nests should save of the patches that are on their last chance.
 import ./boot { Boot }
 import ./family { Family }
-import ./farewell { is_dying_out }
+import ./farewell { is_all_that_is_left, is_dying_out }
 import ./food { Nest }
 import ./last_chance
-import ./odds { Chance, FamilyOdds }
-import ./ribbon { Patch }
+import ./odds { Chance, FamilyOdds, Fraction, always_gives }
+import ./pedigree { Mouse }
+import ./ribbon { Patch, comes_from, is_shuffled_from }
+import ./rulebook { has_family, has_patch, has_patch_twice, parents_in, is_fair, is_on_last_chance }
 
 pub data Prospect { patch: Patch, chance: Chance }
 
@@ -13,14 +15,33 @@ pub data Prospect { patch: Patch, chance: Chance }
 pub data Forecast { prospects: List<Prospect>, families: List<FamilyOdds> }
 
 pub fn of(boot: Boot) -> Forecast {
+  claim every patch: Patch {
+    (any prospect in result.prospects { prospect.patch == patch }) == is_on_last_chance(boot, patch)
+  }
+
+  claim result.prospects.all_distinct(prospect => prospect.patch)
+  claim result.prospects.map(prospect => prospect.patch) == last_chance.patches_in(boot)
+  claim every family: Family {
+    (any chances in result.families { chances.family == family })
+      == is_all_that_is_left(boot, last_chance.patches_in(boot), family)
+  }
+
+  claim every prospect in result.prospects {
+    prospect.chance == odds.of_patch(boot.pedigree.mice, boot.nests, prospect.patch)
+  }
+
+  claim every chances in result.families {
+    chances == odds.of_family(boot.pedigree.mice, boot.nests, chances.family)
+  }
+
   patches = last_chance.patches_in(boot)
   prospects = patches.map(patch => {
-    Prospect { patch, chance: odds.of_patch(boot.pedigree, boot.nests, patch) }
+    Prospect { patch, chance: odds.of_patch(boot.pedigree.mice, boot.nests, patch) }
   })
 
   families = Family.all
     .filter(family => is_dying_out(boot, patches, family))
-    .map(family => odds.of_family(boot.pedigree, boot.nests, family))
+    .map(family => odds.of_family(boot.pedigree.mice, boot.nests, family))
 
   Forecast { prospects, families }
 }
@@ -42,7 +63,7 @@ pub fn Forecast.chance_of(self, patch: Patch) -> Chance? {
 
 // How much the total would rise if these were the nests instead. It's negative for a fall.
 pub fn Forecast.rise_with(self, boot: Boot, nests: [Nest]) -> Int {
-  @prospects.sum(prospect => odds.of_patch(boot.pedigree, nests, prospect.patch)) - @total()
+  @prospects.sum(prospect => odds.of_patch(boot.pedigree.mice, nests, prospect.patch)) - @total()
 }
 
 // How a spring turned out: the pups got `saved` of its last chances, where `expected` was forecast.
@@ -61,4 +82,132 @@ pub fn outcome(spring: Boot, autumn: Boot) -> Outcome? {
     ),
     expected: forecast.total(),
   }
+}
+
+// The harm, said without the rule: the births never give the lie to a chance of nothing, or to a
+// certainty, for a patch or for a family.
+pub fn patch_odds_hold(spring: Boot, prospect: Prospect) -> ProofOnly<Bool> {
+  require spring.season == :spring
+  claim succeeds
+  claim if succeeds { result }
+
+  if not of(spring).prospects.has(prospect) { return proof_only(true) }
+  prove prospect.chance == odds.of_patch(spring.pedigree.mice, spring.nests, prospect.patch)
+  autumn = after_births(spring)
+  spec pups = autumn.pedigree.mice[spring.pedigree.mice.size..]
+  prove every nest in spring.nests {
+    every pup in pups {
+      if is_born_to(spring, nest, pup) { keeps_patch(spring, nest, pup, prospect.patch) }
+    }
+  }
+
+  spec is_saved = any pup in pups { has_patch(pup, prospect.patch) }
+  prove if is_saved { prospect.chance > 0 }
+  prove if prospect.chance == odds.whole { is_saved }
+  proof_only(if is_saved { prospect.chance > 0 } else { prospect.chance < odds.whole })
+}
+
+pub fn family_odds_hold(spring: Boot, chances: FamilyOdds) -> ProofOnly<Bool> {
+  require spring.season == :spring
+  claim succeeds
+  claim if succeeds { result }
+
+  if not of(spring).families.has(chances) { return proof_only(true) }
+  prove chances == odds.of_family(spring.pedigree.mice, spring.nests, chances.family)
+  Fraction { hits, ways } = chances.chance()
+  autumn = after_births(spring)
+  spec pups = autumn.pedigree.mice[spring.pedigree.mice.size..]
+  prove every nest in spring.nests {
+    every pup in pups {
+      if is_born_to(spring, nest, pup) { keeps_family(spring, nest, pup, chances.family) }
+    }
+  }
+
+  spec lives_on = any pup in pups { has_family(pup, chances.family) }
+  prove if lives_on { not chances.is_hopeless() }
+  prove if chances.misses.has(0) { lives_on }
+  proof_only(if lives_on { hits.value() > 0 } else { hits.value() < ways.value() })
+}
+
+fn after_births(spring: Boot) -> Boot {
+  require spring.season == :spring
+  claim succeeds
+  claim if succeeds {
+    recorded = spring.pedigree.mice.size
+    recorded <= result.pedigree.mice.size
+      and (every pup in result.pedigree.mice[recorded..] {
+        any nest in spring.nests { is_born_to(spring, nest, pup) }
+      })
+      and every nest in spring.nests {
+        any pup in result.pedigree.mice[recorded..] { is_born_to(spring, nest, pup) }
+      }
+  }
+
+  var autumn = copy spring
+  autumn.play(:welcome_litters)
+  spec pups = autumn.pedigree.mice[spring.pedigree.mice.size..]
+  prove every nest in spring.nests { parents_in(spring.nests).has(some(nest.pair)) }
+  prove every nest in spring.nests {
+    any pup in pups { pup.parents == nest.pair }
+  }
+
+  prove every pup in pups {
+    any nest in spring.nests { pup.parents == nest.pair }
+  }
+
+  autumn
+}
+
+spec fn is_born_to(spring: Boot, nest: Nest, pup: Mouse) -> Bool {
+  (mother, father) =
+    (spring.pedigree.mice[nest.pair.mother], spring.pedigree.mice[nest.pair.father])
+  comes_from(pup.ribbon.from_mother, mother.ribbon)
+    and comes_from(pup.ribbon.from_father, father.ribbon)
+    and is_shuffled_from(pup.ribbon.from_mother, mother.ribbon)
+    and is_shuffled_from(pup.ribbon.from_father, father.ribbon)
+}
+
+spec fn keeps_patch(spring: Boot, nest: Nest, pup: Mouse, patch: Patch) -> Bool {
+  (mother, father) =
+    (spring.pedigree.mice[nest.pair.mother], spring.pedigree.mice[nest.pair.father])
+  if has_patch(pup, patch) {
+    has_patch(mother, patch) or has_patch(father, patch)
+  } else {
+    not has_patch_twice(mother, patch) and not has_patch_twice(father, patch)
+  }
+}
+
+spec fn keeps_family(spring: Boot, nest: Nest, pup: Mouse, family: Family) -> Bool {
+  (mother, father) =
+    (spring.pedigree.mice[nest.pair.mother], spring.pedigree.mice[nest.pair.father])
+  if has_family(pup, family) {
+    has_family(mother, family) or has_family(father, family)
+  } else {
+    not always_gives(mother.ribbon, family) and not always_gives(father.ribbon, family)
+  }
+}
+
+// Whatever change is made to the nests, the forecast rises by just what it said it would.
+pub fn rises_as_promised(before: Boot, nests: List<Nest>) -> Bool {
+  claim succeeds == is_fair(before, :plan(nests))
+  claim if succeeds { result }
+
+  var after = copy before
+  after.play(:plan(nests))
+  prove after.pedigree.mice == before.pedigree.mice
+  prove last_chance.patches_in(after) == last_chance.patches_in(before)
+  (was, now) = (of(before), of(after))
+  prove now.prospects.size == was.prospects.size
+  prove every at in 0..was.prospects.size {
+    now.prospects[at].chance == odds.of_patch(before.pedigree.mice, nests, was.prospects[at].patch)
+  }
+
+  now.total() == was.total() + was.rise_with(before, nests)
+}
+
+// The seed holds all of a game's luck. Neither it nor the pantry makes any difference.
+pub proof fn never_peeks(a: Boot, b: Boot) {
+  require a.generation == b.generation and a.season == b.season
+  require a.pedigree.mice == b.pedigree.mice and a.residents == b.residents and a.nests == b.nests
+  claim of(a) == of(b)
 }

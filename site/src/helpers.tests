@@ -40,8 +40,12 @@ pub fn her_moves(seed: Int, generations: Int) -> List<Move> {
 pub fn sixth_spring() -> BrowserTab { open_game(1, her_moves(1, 5)) }
 
 // No founder has had a pup, so in this third spring all 198 patches are on their last chance.
-pub const two_quiet_years: List<Move> =
-  [:welcome_litters, :end_generation([]), :welcome_litters, :end_generation([])]
+pub const two_quiet_years: List<Move> = [
+  :welcome_litters,
+  :end_generation([]),
+  :welcome_litters,
+  :end_generation([]),
+]
 
 // A whole game by a player who chooses at random among fair moves. Unlike the matchmaker, this one
 // matches cousins, serves cheese and suppers, and sends last carriers away, so families die out.

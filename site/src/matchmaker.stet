@@ -123,6 +123,8 @@ pub fn suggested_leavers(boot: Boot) -> List<Id> {
     invariant stayers(boot).count(id => not going.has(id)) == stayers(boot).size - turn
 
     choices = easiest_to_spare(boot, going)
+    prove stayers(boot).any(id => not going.has(id))
+    prove every id in choices { id < boot.pedigree.mice.size }
     plentiful = choices.first_where(id => {
       choices.count(other => boot.mouse(other).sex == boot.mouse(id).sex) > nest_count
     })

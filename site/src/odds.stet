@@ -3,8 +3,9 @@
 import big { Integer }
 import ./family { Family }
 import ./food { Nest }
-import ./pedigree { Pedigree }
-import ./ribbon { Patch, Ribbon, all_ways, chromosome_count, chromosome_size, way_count }
+import ./pedigree { Mouse }
+import ./ribbon { Patch, Ribbon, Way, all_ways, chromosome_count, chromosome_size, way_count }
+import ./rulebook { has_family, has_patch, has_patch_twice }
 
 // Chances, and the amounts that they add up to, are counted in parts of `whole`. Sixteen pups get
 // thirty-two strands, so that's fine enough that halving for each strand never has to round.
@@ -13,16 +14,26 @@ pub type Chance = Int where 0 <= it <= whole
 
 // The chance that any pup gets the patch. A parent who has it on both strands always hands it down,
 // and for one who has it on one, each pup is the toss of a coin.
-pub fn of_patch(pedigree: Pedigree, nests: [Nest], patch: Patch) -> Chance {
+pub fn of_patch(mice: [Mouse], nests: [Nest], patch: Patch) -> Chance {
+  require nests.size <= 4
+  require nests.all(nest => nest.pair.mother < mice.size and nest.pair.father < mice.size)
+  claim (result > 0) == any nest in nests {
+    has_patch(mice[nest.pair.mother], patch) or has_patch(mice[nest.pair.father], patch)
+  }
+
+  claim (result == whole) == any nest in nests {
+    has_patch_twice(mice[nest.pair.mother], patch) or has_patch_twice(mice[nest.pair.father], patch)
+  }
+
   is_certain = nests.any(nest => {
-    pedigree.mice[nest.pair.mother].ribbon.carries_twice(patch)
-      or pedigree.mice[nest.pair.father].ribbon.carries_twice(patch)
+    mice[nest.pair.mother].ribbon.carries_twice(patch)
+      or mice[nest.pair.father].ribbon.carries_twice(patch)
   })
 
   if is_certain { return whole }
   tosses = nests.sum(nest => {
-    from_mother = if pedigree.carries(nest.pair.mother, patch) { nest.pups } else { 0 }
-    from_father = if pedigree.carries(nest.pair.father, patch) { nest.pups } else { 0 }
+    from_mother = if mice[nest.pair.mother].ribbon.carries(patch) { nest.pups } else { 0 }
+    from_father = if mice[nest.pair.father].ribbon.carries(patch) { nest.pups } else { 0 }
     from_mother + from_father
   })
 
@@ -31,24 +42,67 @@ pub fn of_patch(pedigree: Pedigree, nests: [Nest], patch: Patch) -> Chance {
 
 // Stretches of one chromosome travel together, but each chromosome that a pup gets is shuffled by
 // itself. `misses` says, for each of those, how many of its ways hand down nothing of the family.
-pub data FamilyOdds { key family: Family, misses: List<Int> }
+pub data FamilyOdds { key family: Family, misses: List<Misses> }
+pub type Misses = Int where 0 <= it <= way_count
 
-pub fn of_family(pedigree: Pedigree, nests: [Nest], family: Family) -> FamilyOdds {
-  var misses = List<Int>()
-  for nest in nests {
-    for parent in [nest.pair.mother, nest.pair.father] {
-      for chromosome in 0..chromosome_count {
-        misses.grow_by(nest.pups, ways_to_miss(pedigree.mice[parent].ribbon, chromosome, family))
-      }
+pub fn of_family(mice: [Mouse], nests: [Nest], family: Family) -> FamilyOdds {
+  require nests.all(nest => nest.pair.mother < mice.size and nest.pair.father < mice.size)
+  claim result.family == family
+  claim result.is_hopeless() == every nest in nests {
+    not has_family(mice[nest.pair.mother], family)
+      and not has_family(mice[nest.pair.father], family)
+  }
+
+  claim result.misses.has(0) == any nest in nests {
+    always_gives(mice[nest.pair.mother].ribbon, family)
+      or always_gives(mice[nest.pair.father].ribbon, family)
+  }
+
+  var misses = List<Misses>()
+  for at, nest in nests {
+    invariant misses.all(count => count == way_count) == every done in nests[..at] {
+      not has_family(mice[done.pair.mother], family)
+        and not has_family(mice[done.pair.father], family)
     }
+
+    invariant misses.has(0) == any done in nests[..at] {
+      always_gives(mice[done.pair.mother].ribbon, family)
+        or always_gives(mice[done.pair.father].ribbon, family)
+    }
+
+    one_pup = misses_of(mice[nest.pair.mother], family) + misses_of(mice[nest.pair.father], family)
+    misses += one_pup.flat_map(count => List.filled(nest.pups, count))
   }
 
   FamilyOdds { family, misses }
 }
 
-fn ways_to_miss(parent: Ribbon, chromosome: Int, family: Family) -> Int {
+fn misses_of(parent: Mouse, family: Family) -> List<Misses> {
+  claim result.all(count => count == way_count) == not has_family(parent, family)
+  claim result.has(0) == always_gives(parent.ribbon, family)
+
+  List.filled_by(chromosome_count, chromosome => ways_to_miss(parent.ribbon, chromosome, family))
+}
+
+fn ways_to_miss(parent: Ribbon, chromosome: Int, family: Family) -> Misses {
+  require 0 <= chromosome < chromosome_count
+  claim (result == 0) == every way: Way { gives(parent, chromosome, way, family) }
+  claim (result == way_count) == every at in 6 * chromosome..6 * chromosome + 6 {
+    parent.from_mother[at] != family and parent.from_father[at] != family
+  }
+
   positions = List.filled_by(chromosome_size, at => chromosome * chromosome_size + at)
   all_ways().count(way => positions.all(at => parent.hands_down(way, at) != family))
+}
+
+spec fn gives(parent: Ribbon, chromosome: Int, way: Way, family: Family) -> Bool {
+  any at in 6 * chromosome..6 * chromosome + 6 { parent.hands_down(way, at) == family }
+}
+
+pub spec fn always_gives(parent: Ribbon, family: Family) -> Bool {
+  any chromosome in 0..3 {
+    every way: Way { gives(parent, chromosome, way, family) }
+  }
 }
 
 pub fn FamilyOdds.is_hopeless(self) -> Bool { @misses.all(count => count == way_count) }
@@ -58,8 +112,18 @@ pub data Fraction { hits: Integer, ways: Integer }
 
 // The chance that any pup gets any of the family's patches.
 pub fn FamilyOdds.chance(self) -> Fraction {
-  ways = Integer.from_int(way_count).pow(@misses.size)
-  var all_miss = Integer.from_int(1)
-  for count in @misses { all_miss = all_miss.mul_int(count) }
+  claim 0 <= result.hits.value() <= result.ways.value() and result.ways.value() > 0
+  claim (result.hits.value() == 0) == @is_hopeless()
+  claim (result.hits.value() == result.ways.value()) == @misses.has(0)
+
+  var ways = Integer.from_int(1), all_miss = Integer.from_int(1)
+  for at, count in @misses {
+    invariant 0 <= all_miss.value() <= ways.value() and ways.value() > 0
+    invariant (all_miss.value() == ways.value()) == @misses[..at].all(done => done == way_count)
+    invariant (all_miss.value() == 0) == @misses[..at].has(0)
+
+    (ways, all_miss) = (ways.mul_int(way_count), all_miss.mul_int(count))
+  }
+
   Fraction { hits: ways.sub(all_miss), ways }
 }

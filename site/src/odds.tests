@@ -1,6 +1,6 @@
 import random
 import ./helpers { careless_springs }
-import ./pedigree { Pair }
+import ./pedigree { Pair, Pedigree }
 import ./ribbon { Strand, all_patches }
 import ./wording
 
@@ -43,12 +43,12 @@ test "pups get each patch, and something of each family, as often as its chance 
     }
 
     for at, patch in all_patches() {
-      chance = of_patch(boot.pedigree, boot.nests, patch)
+      chance = of_patch(boot.pedigree.mice, boot.nests, patch)
       expect is_about_as_often(hits[at], F64(chance) / F64(whole))
     }
 
     for at, family in Family.all {
-      odds = of_family(boot.pedigree, boot.nests, family)
+      odds = of_family(boot.pedigree.mice, boot.nests, family)
       Fraction { hits: part, ways } = odds.chance()
       chance = part.divide_to_float(ways) else panic("a chance is out of no ways at all")
       expect is_about_as_often(family_hits[at], chance)
@@ -67,8 +67,8 @@ test "the most pups that there can be still don't make a patch certain" {
     Nest { pair: Pair { mother, father: mother + 1 }, pups: 4, has_cheese: false }
   })
 
-  expect of_patch(pedigree, nests, Patch { family: :poppy, position: 3 }) == whole - 1
-  expect wording.percent(of_family(pedigree, nests, :poppy).chance()) == "over 99%"
+  expect of_patch(pedigree.mice, nests, Patch { family: :poppy, position: 3 }) == whole - 1
+  expect wording.percent(of_family(pedigree.mice, nests, :poppy).chance()) == "over 99%"
 }
 
 // The slow model: all 1,728 strands that a parent could give, spliced together by hand.
@@ -114,11 +114,11 @@ test "each chance is just what counting every possible strand gives" {
   for patch in all_patches() {
     counted = counted_out(gifts, strand => strand[patch.position] == patch.family)
     expect counted.hits.mul_int(whole)
-      == counted.ways.mul_int(of_patch(boot.pedigree, boot.nests, patch))
+      == counted.ways.mul_int(of_patch(boot.pedigree.mice, boot.nests, patch))
   }
 
   for family in Family.all {
-    expect of_family(boot.pedigree, boot.nests, family).chance()
+    expect of_family(boot.pedigree.mice, boot.nests, family).chance()
       == counted_out(gifts, strand => strand.has(family))
   }
 }

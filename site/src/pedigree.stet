@@ -3,7 +3,7 @@ import json { Json }
 import random { Rng }
 import ./family { Family, Sex }
 import ./names
-import ./ribbon { Patch, Ribbon, comes_from }
+import ./ribbon { Patch, Ribbon, comes_from, is_shuffled_from }
 import ./rulebook {
   descends_from, has_patch, is_well_bred, kinship_of, may_have_pups, share_a_parent,
 }
@@ -39,6 +39,13 @@ pub type Pedigree { pub readonly mice: List<Mouse>, kinships: List<List<Kinship>
     if mouse.parents is some(pair) {
       comes_from(mouse.ribbon.from_mother, @mice[pair.mother].ribbon)
         and comes_from(mouse.ribbon.from_father, @mice[pair.father].ribbon)
+    }
+  }
+  // Each of its chromosomes was shuffled in one of the ways that the odds count.
+  claim every mouse in @mice {
+    if mouse.parents is some(pair) {
+      is_shuffled_from(mouse.ribbon.from_mother, @mice[pair.mother].ribbon)
+        and is_shuffled_from(mouse.ribbon.from_father, @mice[pair.father].ribbon)
     }
   }
   claim @kinships.size == @mice.size

@@ -99,7 +99,7 @@ test "all through each autumn of the old save, the outcome is that of its own sp
     outcome = Outcome {
       last_chances: at_risk.size,
       saved: at_risk.count(patch => pups.any(pup => pup.ribbon.carries(patch))),
-      expected: at_risk.sum(patch => odds.of_patch(spring.pedigree, spring.nests, patch)),
+      expected: at_risk.sum(patch => odds.of_patch(spring.pedigree.mice, spring.nests, patch)),
     }
 
     expect forecast.outcome(spring, playthrough.boot)

@@ -47,6 +47,8 @@ pub data Way { starts_on_father: Bool, crossing: Crossing }
 pub const way_count = 2 * chromosome_size
 
 pub fn all_ways() -> List<Way> {
+  claim result.size == way_count and every way: Way { result.has(way) }
+
   List.filled_by(way_count, at => {
     Way { starts_on_father: at < chromosome_size, crossing: at % chromosome_size }
   })
@@ -58,9 +60,19 @@ pub fn Ribbon.hands_down(self, way: Way, at: Position) -> Family {
   if way.starts_on_father == has_crossed { @from_mother[at] } else { @from_father[at] }
 }
 
+// Whether each of the strand's chromosomes was shuffled in one of those ways.
+pub spec fn is_shuffled_from(strand: Strand, parent: Ribbon) -> Bool {
+  every chromosome in 0..3 {
+    any way: Way {
+      every at in 6 * chromosome..6 * chromosome + 6 { strand[at] == parent.hands_down(way, at) }
+    }
+  }
+}
+
 // Makes the strand that a parent gives to one pup.
 pub fn Ribbon.shuffle(self, edit rng: Rng) -> Strand {
   claim comes_from(result, self)
+  claim is_shuffled_from(result, self)
 
   starts = List.filled_by(chromosome_count, _ => rng.below(2) == 0)
   ways =

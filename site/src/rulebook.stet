@@ -3,6 +3,7 @@
 // These read only fields, and spell out their numbers. Don't have them call the game's functions or
 // use its constants, since one slip would then change both the code and the claim that judges it.
 import ./boot { Boot, Move, Resident }
+import ./family { Family }
 import ./food { Nest }
 import ./pedigree { Mouse, Pair }
 import ./ribbon { Patch }
@@ -10,6 +11,17 @@ import ./ribbon { Patch }
 pub spec fn has_patch(mouse: Mouse, patch: Patch) -> Bool {
   mouse.ribbon.from_mother[patch.position] == patch.family
     or mouse.ribbon.from_father[patch.position] == patch.family
+}
+
+pub spec fn has_patch_twice(mouse: Mouse, patch: Patch) -> Bool {
+  mouse.ribbon.from_mother[patch.position] == patch.family
+    and mouse.ribbon.from_father[patch.position] == patch.family
+}
+
+pub spec fn has_family(mouse: Mouse, family: Family) -> Bool {
+  any at in 0..18 {
+    mouse.ribbon.from_mother[at] == family or mouse.ribbon.from_father[at] == family
+  }
 }
 
 pub spec fn is_child_of(mice: [Mouse], id: Int, parent: Int) -> Bool {
