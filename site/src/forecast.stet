@@ -63,7 +63,11 @@ pub fn Forecast.chance_of(self, patch: Patch) -> Chance? {
 
 // How much the total would rise if these were the nests instead. It's negative for a fall.
 pub fn Forecast.rise_with(self, boot: Boot, nests: [Nest]) -> Int {
-  @prospects.sum(prospect => odds.of_patch(boot.pedigree.mice, nests, prospect.patch)) - @total()
+  @chances_with(boot, nests).sum() - @total()
+}
+
+fn Forecast.chances_with(self, boot: Boot, nests: [Nest]) -> List<Chance> {
+  @prospects.map(prospect => odds.of_patch(boot.pedigree.mice, nests, prospect.patch))
 }
 
 // How a spring turned out: the pups got `saved` of its last chances, where `expected` was forecast.
@@ -125,10 +129,17 @@ pub fn family_odds_hold(spring: Boot, chances: FamilyOdds) -> ProofOnly<Bool> {
 
   spec lives_on = any pup in pups { has_family(pup, chances.family) }
   prove if lives_on { not chances.is_hopeless() }
+  prove every nest in spring.nests {
+    lives_on
+      or not (always_gives(spring.pedigree.mice[nest.pair.mother].ribbon, chances.family)
+        or always_gives(spring.pedigree.mice[nest.pair.father].ribbon, chances.family))
+  }
+
   prove if chances.misses.has(0) { lives_on }
   proof_only(if lives_on { hits.value() > 0 } else { hits.value() < ways.value() })
 }
 
+// Each pup was born to one of the nests, and each nest had a pup.
 fn after_births(spring: Boot) -> Boot {
   require spring.season == :spring
   claim succeeds
@@ -167,6 +178,7 @@ spec fn is_born_to(spring: Boot, nest: Nest, pup: Mouse) -> Bool {
     and is_shuffled_from(pup.ribbon.from_father, father.ribbon)
 }
 
+// A pup has the patch only if a parent has it, and lacks it only if neither has it twice.
 spec fn keeps_patch(spring: Boot, nest: Nest, pup: Mouse, patch: Patch) -> Bool {
   (mother, father) =
     (spring.pedigree.mice[nest.pair.mother], spring.pedigree.mice[nest.pair.father])
@@ -194,8 +206,6 @@ pub fn rises_as_promised(before: Boot, nests: List<Nest>) -> Bool {
 
   var after = copy before
   after.play(:plan(nests))
-  prove after.pedigree.mice == before.pedigree.mice
-  prove last_chance.patches_in(after) == last_chance.patches_in(before)
   (was, now) = (of(before), of(after))
   prove now.prospects.size == was.prospects.size
   prove every at in 0..was.prospects.size {

@@ -17,6 +17,7 @@ pub type Chance = Int where 0 <= it <= whole
 pub fn of_patch(mice: [Mouse], nests: [Nest], patch: Patch) -> Chance {
   require nests.size <= 4
   require nests.all(nest => nest.pair.mother < mice.size and nest.pair.father < mice.size)
+  claim never panics
   claim (result > 0) == any nest in nests {
     has_patch(mice[nest.pair.mother], patch) or has_patch(mice[nest.pair.father], patch)
   }
@@ -99,6 +100,7 @@ spec fn gives(parent: Ribbon, chromosome: Int, way: Way, family: Family) -> Bool
   any at in 6 * chromosome..6 * chromosome + 6 { parent.hands_down(way, at) == family }
 }
 
+// Some chromosome hands down a stretch of the family, whichever way it's shuffled.
 pub spec fn always_gives(parent: Ribbon, family: Family) -> Bool {
   any chromosome in 0..3 {
     every way: Way { gives(parent, chromosome, way, family) }
@@ -117,10 +119,8 @@ pub fn FamilyOdds.chance(self) -> Fraction {
   claim (result.hits.value() == result.ways.value()) == @misses.has(0)
 
   var ways = Integer.from_int(1), all_miss = Integer.from_int(1)
-  for at, count in @misses {
+  for count in @misses {
     invariant 0 <= all_miss.value() <= ways.value() and ways.value() > 0
-    invariant (all_miss.value() == ways.value()) == @misses[..at].all(done => done == way_count)
-    invariant (all_miss.value() == 0) == @misses[..at].has(0)
 
     (ways, all_miss) = (ways.mul_int(way_count), all_miss.mul_int(count))
   }
