@@ -1,6 +1,12 @@
 import test_tabs { BrowserTab, css, open_tab }
-import ./boot { Move }
-import ./helpers { boot_after, her_moves, open_game, pick_elder, sixth_spring, two_quiet_years }
+import ./boot { Boot, Move }
+import ./food { Nest }
+import ./helpers {
+  boot_after, careless_moves, carriers, her_moves, open_game, pick_elder, sixth_spring,
+  two_quiet_years,
+}
+import ./matchmaker
+import ./pedigree { Pair }
 import ./ribbon { all_patches }
 
 with test_tabs
@@ -334,4 +340,98 @@ test "a skipped spring saves nothing, and one with no last chances has nothing t
   expect outcome_on(open_game(1, two_quiet_years[..3])) == []
   expect outcome_on(open_game(1, two_quiet_years + [:welcome_litters]))
     == ["With no pups, you saved 0 of the 198 last chances. The forecast was 0.0."]
+}
+
+// The slow model, from the rules' own words. These floats are all exact, since they only halve.
+fn plain_forecast(boot: Boot, nests: [Nest]) -> F64 {
+  lasting = boot.residents.filter(resident => resident.last_generation > boot.generation)
+  var total = 0.0
+  for patch in all_patches() {
+    if lasting.any(resident => carriers(boot, patch).has(resident.id)) { continue }
+    var missed = 1.0
+    for nest in nests {
+      for id in [nest.pair.mother, nest.pair.father] {
+        ribbon = boot.mouse(id).ribbon
+        stretches = [ribbon.from_mother[patch.position], ribbon.from_father[patch.position]]
+        for _ in 0..nest.pups {
+          missed *= F64(stretches.count(family => family != patch.family)) / 2.0
+        }
+      }
+    }
+
+    total += 1.0 - missed
+  }
+
+  total
+}
+
+// An amount as it should read, or nothing if it shouldn't be shown.
+fn plain_amount(amount: F64) -> List<Text> {
+  if amount == 0.0 { return [] }
+  [if amount < 0.05 { "under 0.1" } else { ((amount * 10.0 + 0.5).floor() / 10.0).to_fixed(1) }]
+}
+
+test "in every spring of a careless game, each amount is what a plain version works out" {
+  set_time_limit(5m)
+  moves = careless_moves(2)
+  var shown = 0
+  for at, move in moves {
+    // With the last nest parted, there's room for another match.
+    :plan(planned) = move else continue
+    nests = planned[..max(planned.size - 1, 0)]
+    so_far = moves[..at] + [Move.plan(nests)]
+    boot = boot_after(2, so_far)
+    now = plain_forecast(boot, nests)
+    var expected = List<Text>()
+    for nest in nests {
+      others = nests.filter(other => other != nest)
+      expected += plain_amount(now - plain_forecast(boot, others))
+      if nest.pups < 4 and boot.spare_crumbs() > 0 {
+        larger = Nest { ..nest, pups: nest.pups + 1 }
+        expected += plain_amount(plain_forecast(boot, others + [larger]) - now)
+      }
+    }
+
+    for found in matchmaker.ranking(boot) {
+      if boot.spare_crumbs() == 0 { break }
+      nest = Nest { pair: found.pair, pups: min(boot.spare_crumbs(), 2), has_cheese: false }
+      expected += plain_amount(plain_forecast(boot, nests + [nest]) - now)
+    }
+
+    tab = open_game(2, so_far)
+    if tab.count(css(".ranking + button")) > 0 { tab.click(css(".ranking + button")) }
+    expect tab.texts(css(".amounts b")) == expected
+    expect tab.texts(css(".forecast b")).filter(total => total != "0.0") == plain_amount(now)
+    shown += expected.size
+    tab.close()
+  }
+
+  expect shown > 100
+}
+
+// Litters of four, three and one grow old together, and then have all the pups that the nests can
+// hold. So their founders' patches get sixteen, twelve and four tosses of a coin.
+fn fullest_spring() -> List<Move> {
+  litters = [(0, 1, 4), (2, 4, 3), (3, 5, 1)].map(((mother, father, pups)) => {
+    Nest { pair: Pair { mother, father }, pups, has_cheese: false }
+  })
+
+  var moves: List<Move> = [:plan(litters), :welcome_litters, :move_away([8, 9, 10], all_patches())]
+  moves += [:end_generation([]), :welcome_litters, :end_generation([]), :welcome_litters]
+  moves.push(:end_generation(all_patches()))
+  nests = matchmaker.suggested_nests(boot_after(1, moves))
+  moves + [Move.plan(nests.map(nest => Nest { ..nest, pups: 4 }))]
+}
+
+test "with sixteen pups, near certainties are one group, tiny amounts show, and it fits a phone" {
+  set_time_limit(2m)
+  tab = open_game(1, fullest_spring())
+  tab.resize(320, 600)
+  tab.click("Each patch’s chance")
+  expect tab.is_visible("Welcome 16 pups") and not tab.overflows_horizontally(css("html"))
+  expect groups_on(tab) == ["94% 36 patches", "over 99% 72 patches"]
+  expect tab.texts(css(".family-chances b")) == List.filled(6, "over 99%")
+  tab.click("Fewer pups for Wren & Otto")
+  expect nest_amounts(tab, "Wren & Otto")
+    == ["Adds 0.1 to the forecast", "Another pup would add under 0.1"]
 }
