@@ -51,7 +51,7 @@ These hold for every seed and every series of moves. Most are claimed against ru
 **Ribbons and kinship** (pedigree.stet, boot.stet, food.stet)
 
 - Each founder's ribbon is all of its own color, and every other mouse has parents.
-- Every stretch of a pup's ribbon comes from the same position in a parent: one strand from its mother's ribbon, and the other from its father's.
+- Every stretch of a pup's ribbon comes from the same position in a parent: one strand from its mother's ribbon, and the other from its father's. Each chromosome is shuffled in one of the twelve ways that the forecast counts.
 - Each nest has just the pups that it was fed for, and their parents are its pair. No mouse's record ever changes.
 - Every pup's parents are a doe and a buck who share no parent, and neither of whom descends from the other, by a line of any length.
 - Kinship follows the textbook recurrence, in whole parts of 2⁴¹. That it never has to round is only tested.
@@ -75,6 +75,16 @@ These hold for every seed and every series of moves. Most are claimed against ru
 - The last chances hold just the patches whose carriers all retire that autumn, each once, just the mice who carry any, and just the families that have nothing else left. Each mouse's patches are split into those that no other mouse has, and the rest.
 - That the page draws all of that, and whom a card says a patch is shared with, are only tested.
 
+**The forecast** (odds.stet, forecast.stet, pedigree.stet, app.stet)
+
+- It gives a chance for just the last-chance patches, each once, and for just the families that have nothing else left.
+- No pup ever gets a patch or a family that had no chance, and some pup always gets one that was certain. A patch has no chance just when no matched mouse has it, and is certain just when one has it on both strands. A family has no chance just when no matched mouse has any of it.
+- The chances in between are only tested, against a count of every strand that a parent could give, against thousands of real shuffles, and over forty whole games.
+- Two boots with the same mice and nests, in the same season of the same generation, have the same forecast whatever their seeds. It's only given a boot to read, so it can't change the luck.
+- After any change to the nests, the forecast has risen by just the amount that was worked out for that change. That each nest and pair shows the amount for its own button's change is only tested.
+- The page ends a spring only after a yes in a dialog, unless a forecast is found to have no family without a chance. That it's this spring's forecast, and the right question, are only tested.
+- The rounding, autumn's count of what the pups got, and that the page draws all of this, are only tested.
+
 **The warning** (boot.stet, farewell.stet, app.stet)
 
 - No patch is lost unless the move that loses it names it, whether mice move away or retire, alone or together. A lost patch never comes back.
@@ -93,7 +103,7 @@ These hold for every seed and every series of moves. Most are claimed against ru
 - It has one square for each patch, which survives just when a mouse in the boot carries it.
 - A square has all its carriers who are staying, and calls one the last carrier just when there's no other. If none is staying, it has those who are retiring, or else the last of its carriers to have left.
 
-Apart from moves and the matchmaker's advice, these are about calls that return, so they don't rule out a panic in the quilt or the page. They take Stet's libraries on trust, and the claims about dialogs rest on its experimental model of a page.
+Apart from moves and the matchmaker's advice, these are about calls that return, so they don't rule out a panic in the forecast, the quilt or the page. They take Stet's libraries on trust, and the claims about dialogs rest on its experimental model of a page.
 
 ## What's only tested
 
@@ -104,7 +114,7 @@ Besides what's named above:
 - The quilt's totals, the line that a patch came down, who left with a lost patch, and the quilts of earlier generations.
 - That a zoomed quilt follows the arrow keys.
 - Saving, undo and damaged saves. A whole saved game is kept in samples/, and has to go on ending the same way.
-- All that the page draws. Page tests read back the ribbons, the list, the last chances, the warnings, the gold numbers, the quilt and the totals, both early in a game and late in a careless one. The warnings are compared with a plain version that reads the ribbons for itself, and their offers with what each supper really keeps. The tests also check that a warning opens at its title in a small window, and that each tip can be focused or is in "How to play". They play a whole game, use two tabs at once, and press things at random.
+- All that the page draws. Page tests read back the ribbons, the list, the last chances, the forecast, the warnings, the gold numbers, the quilt and the totals, both early in a game and late in a careless one. The warnings are compared with a plain version that reads the ribbons for itself, and their offers with what each supper really keeps. The forecast's amounts are compared with a plain version too. The tests also check that the forecast stays in view on a phone, that a warning opens at its title in a small window, and that each tip can be focused or is in "How to play". They play a whole game, use two tabs at once, and press things at random.
 
 ## The code
 
@@ -112,15 +122,15 @@ It's all in site/src.
 
 | Part | Files |
 |-|-|
-| The rules, which have no vars or views | family, ribbon, names, pedigree, food, boot, last_chance, farewell, matchmaker, quilt, playthrough |
+| The rules, which have no vars or views | family, ribbon, names, pedigree, food, boot, last_chance, odds, forecast, farewell, matchmaker, quilt, playthrough |
 | The same rules, for the claims alone | rulebook |
 | The page's state | game |
 | The picture of the boot | scene, scenery, seating, figures |
-| The panel beside it | panel, spring, autumn, card, warning |
+| The panel beside it | panel, spring, prospects, autumn, card, warning |
 | The quilt and the ending | patchwork, cloth, finale, chart |
 | The frame and its words | app, masthead, help, wording |
 
-A saved game is its seed and its moves, which are played again when it's read. So a change to the rules, or to the order in which they draw random numbers, changes saved games or makes them unreadable. `stet check` can't tell such a change from a new claim on `Boot`, and asks for `stet accept` with `Playthrough:same` after either. Vouch for that only if the rules are as they were, and see that the sample's test still passes.
+A saved game is its seed and its moves, which are played again when it's read, and up to the births for autumn's count of what the pups got. So a change to the rules, or to the order in which they draw random numbers, changes saved games or makes them unreadable. `stet check` can't tell such a change from a new claim on `Boot` or `Pedigree`, and asks for `stet accept` with `Playthrough:same` after either. Vouch for that only if the rules are as they were, and see that the sample's test still passes.
 
 The page uses Stet's look, dialogs, toasts, tooltips and icons, extra/zoomable for the quilt, and extra/data_table for the table at the end. Three parts that might have fitted were left:
 
