@@ -26,8 +26,9 @@ claim never uses game.take_warning except [Warning]
 claim never uses Playthrough.play except [game.play, Playthrough.undo, Playthrough.from_stand_in]
 
 // A spring ends with a family that has no chance only on a yes.
-claim before game.welcome_litters() {
-  game.confirm returned true
+claim before game.play(move) {
+  move is not :welcome_litters
+    or game.confirm returned true
     or any Forecast.hopeless_families returned families { families.is_empty() }
 }
 
