@@ -2,7 +2,7 @@
 
 A game for the browser. The last mice of their kind live in a giant's boot with sixteen beds. Each of the eleven founders has a ribbon of one color, and every pup gets a shuffle of its parents' ribbons. You have twenty generations to keep as much of each founder alive as you can.
 
-- **In spring,** make up to four matches, from the matchmaker's list or by picking a mouse, and share out the crumbs. A crumb feeds one pup, and cheese halves a litter's chance of frailty. "Their last spring" shows the mice whose patches will retire with them, and a forecast says how many of those patches the nests should save.
+- **In spring,** make up to four matches, from the matchmaker's list or by picking a mouse, and share out the crumbs. A single mouse can also take another's place in a nest. A crumb feeds one pup, and cheese halves a litter's chance of frailty. "Their last spring" shows the mice whose patches will retire with them, and a forecast says how many of those patches the nests should save.
 - **In autumn,** help grown mice move away until the rest have a bed. Old mice retire, though a supper keeps one for another generation. A gold number counts the patches that a mouse is the last carrier of.
 - **At the end,** a quilt shows which of the founders' 198 stretches survive and who carries each, and you're told how the matchmaker would have done alone. Pick a patch to see the line that it came down, or replay the quilt from the start.
 
@@ -43,6 +43,16 @@ A last-chance patch is saved if any pup born that spring gets it. Its chance is 
 - In spring, a last-chance patch's story gives its chance. Earlier quilts give none.
 - Autumn says how many of the last chances the pups got, and what was forecast. A pup who has since moved away still counts, and a supper doesn't.
 - Chances are in whole percents and amounts in tenths of a patch, rounded half up, and only for showing. Only a certainty reads 100%, and anything else that would is "over 99%". An amount above nothing that would read 0.0 is "under 0.1".
+
+## Taking a place
+
+In spring, a single doe can take the place of a nest's doe, and a single buck that of its buck, unless the new pair would be siblings or one would descend from the other. It needs no empty nest and no spare crumb.
+
+- The mouse's card lists those places under "Take a place", above its partners, or has no such list if there are none. The least related pair comes first, by exact kinship, and ties are in the order of the nests.
+- A row shows the new pair, its kinship, its chance of frailty given that nest's cheese, and a button that names who steps out.
+- It also says in words whether the forecast would rise or fall, and by how much, unless that's exactly nothing. The size is rounded like any amount, and the forecast moves by just that amount, before rounding.
+- The button closes the card and asks nothing, even if a family is left with no chance. That question still comes when the spring ends.
+- One mouse changes, in one nest, and the one who stepped out is single again. The nest keeps its position, its pups and its cheese, even if the new pair has no need of cheese. The other nests and the crumbs stay as they were.
 
 ## What's proved
 
