@@ -7,7 +7,7 @@ import ./game
 import ./last_chance
 import ./pedigree { Id }
 import ./ribbon { Patch, Strand, position_label, stretch_count }
-import ./spring { Ranking }
+import ./spring { Places, Ranking }
 import ./wording
 
 pub view Card(resident: Resident) {
@@ -58,7 +58,10 @@ pub view Card(resident: Resident) {
     if @treasures.is_empty() and @shared.is_empty() {
       <p class="hint">"Everything in this ribbon is also carried by another mouse."</p>
     }
-    if game.boot.season == :spring { <Partners id={@id}/> }
+    if game.boot.season == :spring {
+      <Places id={@id} on.pair_up={game.put_down()}/>
+      <Partners id={@id}/>
+    }
   </article>
 }
 

@@ -9,7 +9,8 @@ import ./help { Welcome }
 import ./last_chance { Elder }
 import ./matchmaker { Match }
 import ./panel { SeasonHeading }
-import ./pedigree { Pair }
+import ./pedigree { Id, Pair }
+import ./places
 import ./prospects { FamilyChances, ForecastLine, MatchAmount, NestAmounts, PatchChances }
 import ./wording
 
@@ -249,6 +250,26 @@ pub view Ranking(matches: [Match], on.pair_up) {
         if @shows_all { "Show fewer" } else { "Show all {matches.size} pairs" }
       </button>
     }
+  }
+}
+
+pub view Places(id: Id, on.pair_up) {
+  live offered = places.open_to(game.boot, id)
+
+  if not @offered.is_empty() {
+    <section class="places" aria-label="Take a place">
+      <h3>"Take a place " <small>"least related first"</small></h3>
+      <ol class="rows">
+        for place in @offered {
+          <li>
+            <Couple pair={place.nest().pair} has_cheese={place.nest().has_cheese}/>
+            <button class="small" on.click={if game.play(:plan(place.nests)) { on.pair_up() }}>
+              "Take {name_of(place.steps_out)}’s place"
+            </button>
+          </li>
+        }
+      </ol>
+    </section>
   }
 }
 
