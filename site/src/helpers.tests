@@ -17,6 +17,8 @@ pub fn open_game(seed: Int, moves: List<Move> = []) -> BrowserTab {
   tab
 }
 
+pub fn open_card(tab: BrowserTab, name: Str) { tab.click(css(".mouse[aria-label={name}]")) }
+
 // Opens a mouse's card from "Their last spring".
 pub fn pick_elder(tab: BrowserTab, name: Str) {
   tab.click(css(".elders [aria-label^='Last spring for {name},']"))
@@ -38,6 +40,13 @@ pub fn her_moves(seed: Int, generations: Int) -> List<Move> {
 
 // The tickets' cases mostly start here, in the spring of generation 6, with 27 last chances.
 pub fn sixth_spring() -> BrowserTab { open_game(1, her_moves(1, 5)) }
+
+// Her way up to that spring, and then "Match for me".
+pub fn matched_spring(seed: Int, generation: Int) -> BrowserTab {
+  tab = open_game(seed, her_moves(seed, generation - 1))
+  tab.click("Match for me")
+  tab
+}
 
 // No founder has had a pup, so in this third spring all 198 patches are on their last chance.
 pub const two_quiet_years: List<Move> = [

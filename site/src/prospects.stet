@@ -82,6 +82,20 @@ pub view MatchAmount(nests: List<Nest>?) {
   }
 }
 
+// How far the forecast would move, given the plan that a place's button would make.
+pub view PlaceAmount(nests: [Nest]) {
+  live rise = game.forecast.rise_with(game.boot, nests)
+
+  if @rise != 0 {
+    <p class="amounts">
+      <span class.danger={@rise < 0}>
+        "The forecast would {if @rise > 0 { "rise" } else { "fall" }} by "
+        <b>{wording.amount(@rise.abs())}</b>
+      </span>
+    </p>
+  }
+}
+
 // A plan that can't be made adds nothing.
 fn rise_with(nests: List<Nest>?) -> Int {
   if nests is some(plan) { game.forecast.rise_with(game.boot, plan) } else { 0 }

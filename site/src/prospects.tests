@@ -2,11 +2,12 @@ import test_tabs { BrowserTab, css, open_tab }
 import ./boot { Boot, Move }
 import ./food { Nest }
 import ./helpers {
-  boot_after, careless_moves, carriers, her_moves, open_game, pick_elder, sixth_spring,
-  two_quiet_years,
+  boot_after, careless_moves, carriers, her_moves, matched_spring, open_card, open_game, pick_elder,
+  sixth_spring, two_quiet_years,
 }
 import ./matchmaker
 import ./pedigree { Pair }
+import ./places
 import ./ribbon { all_patches }
 
 with test_tabs
@@ -342,6 +343,121 @@ test "a skipped spring saves nothing, and one with no last chances has nothing t
     == ["With no pups, you saved 0 of the 198 last chances. The forecast was 0.0."]
 }
 
+fn places_on(tab: BrowserTab) -> List<Text> {
+  List.filled_by(tab.count(css(".places li")), at => {
+    tab.texts(css(".places li:nth-child({at + 1}) :is(strong, small, .amounts, button)")).join(", ")
+  })
+}
+
+// Each nest's pair, its pups, and whether it has cheese.
+fn nests_on(tab: BrowserTab) -> List<Text> {
+  List.filled_by(tab.count(css(".nest")), at => {
+    row = ".nest:nth-child({at + 1})"
+    cheese = if tab.count(css("{row} [aria-pressed=true]")) > 0 { ", cheese" } else { "" }
+    "{tab.texts(css("{row} :is(strong, output)")).join(", ")}{cheese}"
+  })
+}
+
+fn crumbs_on(tab: BrowserTab) -> Text { tab.texts(css(".pantry strong")).join("") }
+
+test "Wilf's places come least related first, and the forecast rises as his row said" {
+  tab = matched_spring(2, 6)
+  expect forecast_on(tab) == "Forecast: 2.3 of 7 last chances saved, 4 have no chance"
+  var nests = nests_on(tab)
+  open_card(tab, "Wilf")
+  expect places_on(tab) == [
+    "Sorrel & Wilf, Kinship 0% · 0% frail, The forecast would rise by 1.5, Take Linus’s place",
+    "Kit & Wilf, Kinship 7.8% · 23% frail, The forecast would rise by 1.5, Take Monty’s place",
+    "Lark & Wilf, Kinship 7.8% · 23% frail, The forecast would rise by 1.5, Take Jem’s place",
+    "Bea & Wilf, Kinship 12.5% · 37% frail, The forecast would rise by 0.8, Take Hob’s place",
+  ]
+
+  tab.click("Take Linus’s place")
+  nests[1] = "Sorrel & Wilf, 2 pups"
+  expect nests_on(tab) == nests and crumbs_on(tab) == "9 crumbs"
+  expect forecast_on(tab) == "Forecast: 3.8 of 7 last chances saved, 2 have no chance"
+}
+
+test "a place counts its nest's own pups and cheese, and keeps them" {
+  tab = matched_spring(2, 6)
+  tab.click("More pups for Lark & Jem")
+  tab.click("Cheese for Lark & Jem")
+  expect crumbs_on(tab) == "6 crumbs"
+  var nests = nests_on(tab)
+  open_card(tab, "Wilf")
+  expect places_on(tab)[2]
+    == "Lark & Wilf, Kinship 7.8% · 11% frail, The forecast would rise by 1.8, Take Jem’s place"
+  tab.click("Take Jem’s place")
+  nests[3] = "Lark & Wilf, 3 pups, cheese"
+  expect nests_on(tab) == nests and crumbs_on(tab) == "6 crumbs"
+  expect tab.texts(css(".forecast b")) == ["4.0"]
+}
+
+// Just the amount and the button of each place.
+fn place_amounts(tab: BrowserTab) -> List<Text> { tab.texts(css(".places :is(.amounts, button)")) }
+
+test "a fall is told in words and isn't asked about, and the place can be taken back" {
+  tab = matched_spring(2, 5)
+  (forecast, nests, saved) = (forecast_on(tab), nests_on(tab), tab.stored(:local, "boot"))
+  expect forecast.starts_with("Forecast: 9.8 of 14 ")
+  open_card(tab, "Cobb")
+  expect place_amounts(tab) == [
+    "The forecast would fall by 9.0", "Take Moss’s place",
+    "The forecast would rise by 0.8", "Take Hob’s place",
+    "The forecast would rise by 0.8", "Take Linus’s place",
+    "The forecast would rise by 0.8", "Take Wilf’s place",
+  ]
+
+  tab.click("Take Moss’s place")
+  expect tab.count(css("dialog, .mouse-card")) == 0
+  expect forecast_on(tab) == "Forecast: 0.8 of 14 last chances saved, 13 have no chance"
+  open_card(tab, "Moss")
+  expect place_amounts(tab)[..2] == ["The forecast would rise by 9.0", "Take Cobb’s place"]
+  tab.click("Take Cobb’s place")
+  expect (forecast_on(tab), nests_on(tab), tab.stored(:local, "boot")) == (forecast, nests, saved)
+}
+
+test "with no crumbs, Barley takes a place in a litter of one, and every patch has a chance" {
+  tab = matched_spring(3, 5)
+  var nests = nests_on(tab)
+  expect nests.size == 3 and crumbs_on(tab) == "0 crumbs"
+  expect forecast_on(tab).starts_with("Forecast: 1.5 of 3 ")
+  open_card(tab, "Barley")
+  expect place_amounts(tab) == [
+    "The forecast would rise by 0.8", "Take Jem’s place",
+    "The forecast would rise by 0.5", "Take Wilf’s place",
+    "The forecast would fall by 0.8", "Take Ned’s place",
+  ]
+
+  expect tab.texts(css(".places li small"))[2] == "Kinship 3.1% · 9% frail"
+  tab.click("Take Wilf’s place")
+  nests[2] = "Tilly & Barley, 1 pup"
+  expect nests_on(tab) == nests and crumbs_on(tab) == "0 crumbs"
+  expect forecast_on(tab) == "Forecast: 2.0 of 3 last chances saved, 0 have no chance"
+}
+
+test "a place that trades one family for another has no amount, and the pups are the new pair's" {
+  tab = open_game(1, two_quiet_years)
+  tab.click("Match Poppy & Rowan")
+  open_card(tab, "Violet")
+  expect places_on(tab) == ["Violet & Rowan, Kinship 0% · 0% frail, Take Poppy’s place"]
+  expect tab.texts(css(".mouse-card h3"))[2..]
+    == ["Take a place least related first", "Partners least related first"]
+  expect tab.count(css(".ranking li")) == 4
+  tab.click("Take Poppy’s place")
+  expect forecast_on(tab) == "Forecast: 36.0 of 198 last chances saved, 162 have no chance"
+  expect family_chances_on(tab).has("Violet 100%") and family_chances_on(tab).has("Poppy 0%")
+
+  tab.click("Welcome 2 pups")
+  expect question_on(tab)[0] == "Leave 9 families with no chance?"
+  expect question_on(tab)[1].contains("Poppy") and not question_on(tab)[1].contains("Violet")
+  tab.click("Welcome the pups")
+  for id in [11, 12] {
+    tab.click(css("#mouse-{id}"))
+    expect tab.texts(css(".parent")) == ["Violet mother", "Rowan father"]
+  }
+}
+
 // The slow model, from the rules' own words. These floats are all exact, since they only halve.
 fn plain_forecast(boot: Boot, nests: [Nest]) -> F64 {
   lasting = boot.residents.filter(resident => resident.last_generation > boot.generation)
@@ -407,6 +523,35 @@ test "in every spring of a careless game, each amount is what a plain version wo
   }
 
   expect shown > 100
+}
+
+test "in a careless game, each place's amount is what a plain version works out" {
+  set_time_limit(5m)
+  moves = careless_moves(2)
+  var rises = List<F64>()
+  for at, move in moves[..moves.size / 2] {
+    if move is not :welcome_litters { continue }
+    boot = boot_after(2, moves[..at])
+    tab = open_game(2, moves[..at])
+    for id in boot.staying().filter(id => not boot.is_matched(id)) {
+      var expected = List<Text>()
+      for place in places.open_to(boot, id) {
+        rise = plain_forecast(boot, place.nests) - plain_forecast(boot, boot.nests)
+        verb = if rise < 0.0 { "fall" } else { "rise" }
+        expected += plain_amount(rise.abs()).map(size => "The forecast would {verb} by {size}")
+        expected.push("Take {boot.mouse(place.steps_out).name}’s place")
+        rises.push(rise)
+      }
+
+      tab.click(css("#mouse-{id}"))
+      expect place_amounts(tab) == expected
+    }
+
+    tab.close()
+  }
+
+  expect rises.has(0.0) and rises.count(rise => rise > 0.0) > 10
+  expect rises.count(rise => rise < 0.0) > 10
 }
 
 // Litters of four, three and one grow old together, and then have all the pups that the nests can

@@ -11,7 +11,9 @@ import ./matchmaker { Match }
 import ./panel { SeasonHeading }
 import ./pedigree { Id, Pair }
 import ./places
-import ./prospects { FamilyChances, ForecastLine, MatchAmount, NestAmounts, PatchChances }
+import ./prospects {
+  FamilyChances, ForecastLine, MatchAmount, NestAmounts, PatchChances, PlaceAmount,
+}
 import ./wording
 
 pub view Spring(children: view()) {
@@ -262,7 +264,9 @@ pub view Places(id: Id, on.pair_up) {
       <ol class="rows">
         for place in @offered {
           <li>
-            <Couple pair={place.nest().pair} has_cheese={place.nest().has_cheese}/>
+            <Couple pair={place.nest().pair} has_cheese={place.nest().has_cheese}>
+              <PlaceAmount nests={place.nests}/>
+            </Couple>
             <button class="small" on.click={if game.play(:plan(place.nests)) { on.pair_up() }}>
               "Take {name_of(place.steps_out)}’s place"
             </button>

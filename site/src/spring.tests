@@ -1,6 +1,9 @@
 import test_tabs { BrowserTab, css, open_tab, role }
 import ./boot { Move }
-import ./helpers { boot_after, careless_moves, gold_number, her_moves, open_game, pick_elder }
+import ./helpers {
+  boot_after, careless_moves, gold_number, her_moves, matched_spring, open_card, open_game,
+  pick_elder,
+}
 import ./pedigree { Id }
 
 with test_tabs
@@ -206,18 +209,9 @@ test "a screen reader hears each mouse's numbers in its last spring" {
   expect other.is_visible(role(:button, "Last spring for Alfie, 36 shared"))
 }
 
-fn open_card(tab: BrowserTab, name: Str) { tab.click(css(".mouse[aria-label={name}]")) }
-
 fn places_on(tab: BrowserTab) -> List<Text> { tab.texts(css(".places button")) }
 
 fn places_of(names: [Str]) -> List<Text> { names.map(name => "Take {name}’s place") }
-
-// Her way up to that spring, and then "Match for me".
-fn matched_spring(seed: Int, generation: Int) -> BrowserTab {
-  tab = open_game(seed, her_moves(seed, generation - 1))
-  tab.click("Match for me")
-  tab
-}
 
 test "Violet takes Primrose's place in one press, with no nest or crumb to spare" {
   tab = matched_spring(1, 1)
