@@ -458,6 +458,29 @@ test "a place that trades one family for another has no amount, and the pups are
   }
 }
 
+test "a place's words aren't squeezed or covered by its button, on a phone or wider" {
+  set_time_limit(2m)
+  tab = matched_spring(2, 5)
+  open_card(tab, "Cobb")
+  for width in [320, 390, 490, 1000] {
+    tab.resize(width, 700)
+    expect not tab.overflows_horizontally(css("html"))
+    expect not tab.overflows_horizontally(css(".panel-body"))
+    for at in 1..=4 {
+      words = tab.bounding_box(css(".places li:nth-child({at}) .words"))
+      button = tab.bounding_box(css(".places li:nth-child({at}) button"))
+
+      // The pair, its kinship and its amount take a line each.
+      expect words.height < 60.0
+      expect button.y >= words.y + words.height or button.x >= words.x + words.width
+    }
+  }
+
+  tab.resize(320, 568)
+  tab.click("Take Wilf’s place")
+  expect nests_on(tab).has("Ivy & Cobb, 2 pups") and is_forecast_in_view(tab, 568)
+}
+
 // The slow model, from the rules' own words. These floats are all exact, since they only halve.
 fn plain_forecast(boot: Boot, nests: [Nest]) -> F64 {
   lasting = boot.residents.filter(resident => resident.last_generation > boot.generation)
