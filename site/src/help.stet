@@ -35,6 +35,10 @@ pub view Help(on.close) {
       "Crumbs that you don’t use will keep."
     </p>
     <p>
+      "A single doe can take the place of a nest’s doe, and a buck that of its buck, with no need of an empty nest or a spare crumb. Pick the mouse, and look for “Take a place” on its card. "
+      "The nest keeps its pups and its cheese, and the mouse who steps out is single again."
+    </p>
+    <p>
       "A patch is on its last chance when every mouse who carries it retires this autumn. “Their last spring” shows those mice, while there’s still time for pups. There, "
       <span class="shared">"2 shared"</span>
       " means that a mouse has two more patches, beyond any gold number, that it shares only with other retiring mice. Its card says with whom."
@@ -46,7 +50,7 @@ pub view Help(on.close) {
       "“Their last spring” lists each patch’s chance, and so does its story on the quilt. Only a certainty reads 100%."
     </p>
     <p>
-      "A nest says how much lower the forecast would be without it, and what another pup would add. A pair says what matching them would add. Where that’s nothing, no amount is shown. "
+      "A nest says how much lower the forecast would be without it, and what another pup would add. A pair says what matching them would add, and a place how far the forecast would rise or fall if it were taken. Where that’s nothing, no amount is shown. "
       "A family with only last chances left shows its chance of living on, which is that any pup gets any of its patches. Neighboring stretches tend to travel together, and it allows for that. "
       "If a family has no chance, you’re asked before the spring ends. Autumn tells you how many the pups really got."
     </p>

@@ -76,6 +76,18 @@ test "the rules tell of last chances, suppers in warnings, founders and the matc
   }
 }
 
+test "the rules tell of taking a place" {
+  tab = open_game(1)
+  tab.click("How to play")
+  for words in [
+    "look for “Take a place” on its card",
+    "The nest keeps its pups and its cheese",
+    "how far the forecast would rise or fall",
+  ] {
+    expect tab.has_text(css("dialog"), words)
+  }
+}
+
 // What has a tip and may not take the focus, with the words in "How to play" that say as much.
 const tips_in_the_rules: List<(Text, Text)> = [
   (".pantry", "Crumbs that you don’t use will keep."),
