@@ -603,3 +603,12 @@ test "with sixteen pups, near certainties are one group, tiny amounts show, and 
   expect nest_amounts(tab, "Wren & Otto")
     == ["Adds 0.1 to the forecast", "Another pup would add under 0.1"]
 }
+
+test "a place that would lower the forecast by a 32nd is a fall of under 0.1, and back is a rise" {
+  tab = open_game(2, careless_moves(2)[..32])
+  open_card(tab, "Sorrel")
+  expect places_on(tab).any(row => row.ends_with("would fall by under 0.1, Take Bea’s place"))
+  tab.click("Take Bea’s place")
+  open_card(tab, "Bea")
+  expect places_on(tab).any(row => row.ends_with("would rise by under 0.1, Take Sorrel’s place"))
+}
