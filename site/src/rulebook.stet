@@ -117,6 +117,37 @@ pub spec fn may_be_suggested(boot: Boot, pair: Pair) -> Bool {
     and is_single(boot.nests, pair.father)
 }
 
+// The mouse is single, and could be matched with one of the nest's two.
+pub spec fn may_take_place(boot: Boot, id: Size, nest: Nest) -> Bool {
+  as_doe = Pair { mother: id, father: nest.pair.father }
+  as_buck = Pair { mother: nest.pair.mother, father: id }
+  is_single(boot.nests, id)
+    and (may_be_matched(boot.pedigree.mice, boot.residents, as_doe)
+      or may_be_matched(boot.pedigree.mice, boot.residents, as_buck))
+}
+
+// The two plans are the same, except that in one nest one mouse has taken another's place.
+pub spec fn swaps_one_mouse(
+  before: [Nest],
+  after: [Nest],
+  at: Int,
+  comes: Size,
+  goes: Size,
+) -> Bool {
+  after.size == before.size and 0 <= at < before.size and every position, was in before {
+    now = after[position]
+    now.pups == was.pups
+      and now.has_cheese == was.has_cheese
+      and if position != at {
+        now.pair == was.pair
+      } else if was.pair.mother == goes {
+        now.pair.mother == comes and now.pair.father == was.pair.father
+      } else {
+        was.pair.father == goes and now.pair.father == comes and now.pair.mother == was.pair.mother
+      }
+  }
+}
+
 // A crumb for each pup, and two for cheese.
 pub spec fn crumbs_for(nests: [Nest]) -> Int {
   nests.sum(nest => if nest.has_cheese { nest.pups + 2 } else { nest.pups })
