@@ -95,6 +95,13 @@ These hold for every seed and every series of moves. Most are claimed against ru
 - The page ends a spring only after a yes in a dialog, unless a forecast is found to have no family without a chance. That it's this spring's forecast, and the right question, are only tested.
 - The rounding, autumn's count of what the pups got, and that the page draws all of this, are only tested.
 
+**Taking a place** (places.stet)
+
+- A mouse is offered a nest just when it's single and could be matched with one of that nest's two. Each is offered once, least related first, with ties in the order of the nests.
+- A place that's offered is always accepted. It changes one mouse in one nest, and leaves the other nests, their order, the pups, the cheese and the crumbs as they were. The mouse that it names is single again, and no other loses its nest.
+- The forecast then moves by just the amount that was worked out for that place, before rounding.
+- That the card draws those places, with each one's own kinship, frailty and amount, and that a button takes its own place and closes the card, are only tested.
+
 **The warning** (boot.stet, farewell.stet, app.stet)
 
 - No patch is lost unless the move that loses it names it, whether mice move away or retire, alone or together. A lost patch never comes back.
@@ -113,7 +120,7 @@ These hold for every seed and every series of moves. Most are claimed against ru
 - It has one square for each patch, which survives just when a mouse in the boot carries it.
 - A square has all its carriers who are staying, and calls one the last carrier just when there's no other. If none is staying, it has those who are retiring, or else the last of its carriers to have left.
 
-Apart from moves and the matchmaker's advice, these are about calls that return, so they don't rule out a panic in the forecast, the quilt or the page. They take Stet's libraries on trust, and the claims about dialogs rest on its experimental model of a page.
+Apart from moves, the matchmaker's advice and finding the places, these are about calls that return, so they don't rule out a panic in the forecast, the quilt or the page. They take Stet's libraries on trust, and the claims about dialogs rest on its experimental model of a page.
 
 ## What's only tested
 
@@ -124,7 +131,7 @@ Besides what's named above:
 - The quilt's totals, the line that a patch came down, who left with a lost patch, and the quilts of earlier generations.
 - That a zoomed quilt follows the arrow keys.
 - Saving, undo and damaged saves. A whole saved game is kept in samples/, and has to go on ending the same way.
-- All that the page draws. Page tests read back the ribbons, the list, the last chances, the forecast, the warnings, the gold numbers, the quilt and the totals, both early in a game and late in a careless one. The warnings are compared with a plain version that reads the ribbons for itself, and their offers with what each supper really keeps. The forecast's amounts are compared with a plain version too. The tests also check that the forecast stays in view on a phone, that a warning opens at its title in a small window, and that each tip can be focused or is in "How to play". They play a whole game, use two tabs at once, and press things at random.
+- All that the page draws. Page tests read back the ribbons, the list, the places, the last chances, the forecast, the warnings, the gold numbers, the quilt and the totals, both early in a game and late in a careless one. The warnings are compared with a plain version that reads the ribbons for itself, and their offers with what each supper really keeps. The forecast's amounts are compared with a plain version too, and the places with those found by parting each pair and matching again. The tests also check that the forecast stays in view on a phone, that a place's words aren't squeezed there, that a warning opens at its title in a small window, and that each tip can be focused or is in "How to play". They play a whole game, use two tabs at once, and press things at random.
 
 ## The code
 
@@ -132,7 +139,7 @@ It's all in site/src.
 
 | Part | Files |
 |-|-|
-| The rules, which have no vars or views | family, ribbon, names, pedigree, food, boot, last_chance, odds, forecast, farewell, matchmaker, quilt, playthrough |
+| The rules, which have no vars or views | family, ribbon, names, pedigree, food, boot, last_chance, odds, forecast, farewell, matchmaker, places, quilt, playthrough |
 | The same rules, for the claims alone | rulebook |
 | The page's state | game |
 | The picture of the boot | scene, scenery, seating, figures |
@@ -146,4 +153,4 @@ The page uses Stet's look, dialogs, toasts, tooltips and icons, extra/zoomable f
 
 - extra/undo keeps its history in memory. Here the saved moves already are a history, and one that outlasts a reload.
 - widgets/list_keys moves along one axis, and the quilt's arrow keys need two.
-- extra/data_table isn't used for the matchmaker's list or autumn's, since their order is the advice, and they have no columns to sort by.
+- extra/data_table isn't used for the matchmaker's list, the places or autumn's list, since their order is the advice, and they have no columns to sort by.
