@@ -58,69 +58,75 @@ In spring, a single doe can take the place of a nest's doe, and a single buck th
 
 These hold for every seed and every series of moves. Most are claimed against rulebook.stet, which states the rules a second time and uses none of the game's functions or limits. Read it to see just what they mean.
 
+The proofs cover what the game works out. **That the page shows it rightly, and that each button makes the move that it describes, are only tested.**
+
 **Ribbons and kinship** (pedigree.stet, boot.stet, food.stet)
 
 - Each founder's ribbon is all of its own color, and every other mouse has parents.
 - Every stretch of a pup's ribbon comes from the same position in a parent: one strand from its mother's ribbon, and the other from its father's. Each chromosome is shuffled in one of the twelve ways that the forecast counts.
 - Each nest has just the pups that it was fed for, and their parents are its pair. No mouse's record ever changes.
 - Every pup's parents are a doe and a buck who share no parent, and neither of whom descends from the other, by a line of any length.
-- Kinship follows the textbook recurrence, in whole parts of 2⁴¹. That it never has to round is only tested.
-- The formula for frailty gives unrelated mice no risk. Closer kinship never lowers the risk, each further 1% raises it up to a kinship of 30%, and cheese never raises it. That a litter is given its own parents' risk, and is frail that often, is only tested.
+- Kinship follows the textbook formula. That it never has to be rounded is only tested.
+- Unrelated mice run no risk of frail pups. Closer kinship never lowers the risk, and cheese never raises it. Up to a kinship of 30%, each further 1% raises it. The size of the risk, that cheese halves it, and that each litter really runs its own parents' risk are only tested.
 
 **The matchmaker** (matchmaker.stet)
 
 - She ranks every eligible pair of single mice once, and no other, least related first. So she never suggests siblings or direct ancestors.
-- The nests and the leavers that she suggests are always accepted, and she frees just enough beds. That they're good choices is only tested.
+- The nests and the leavers that she suggests are always accepted, and she frees just enough beds. That she fills any nests, and chooses well, is only tested.
 
 **Moves** (boot.stet, matchmaker.stet)
 
-- A move is accepted just when it's fair, and a refused one changes nothing.
+- A move is accepted just when the rules allow it, and a refused one changes nothing.
 - A mouse has one nest at most. There are never more than four nests, or more food in them than there is, and no spring begins with more than sixteen mice.
-- Nobody comes but the pups, and nobody goes but those who are sent away or retire. A frail pup gets one spring, a hardy one three, and a supper one more. Food costs what it should, and comes only with a spring.
-- From any state, taking the matchmaker's advice brings the game to its end, which comes after the twentieth autumn or when the boot is empty. No move panics, and nor does that advice, unless the stack or memory runs out.
+- Nobody comes but the pups, and nobody goes but those who are sent away or retire. A frail pup gets one spring, a hardy one three, and a supper one more.
+- A pup costs one crumb, and cheese or a supper two. New crumbs come only with a spring.
+- From any state, taking the matchmaker's advice brings the game to its end, which comes after the twentieth autumn or when the boot is empty.
 
 **Last chances** (last_chance.stet)
 
 - Any patch that would be lost by skipping a spring, serving no supper and moving nobody is among that spring's last chances, and is listed for each mouse who has it.
-- The last chances hold just the patches whose carriers all retire that autumn, each once, just the mice who carry any, and just the families that have nothing else left. Each mouse's patches are split into those that no other mouse has, and the rest.
-- That the page draws all of that, and whom a card says a patch is shared with, are only tested.
+- "Their last spring" counts just the patches whose carriers all retire that autumn, each once. It names just the mice who carry any, and just the families that have nothing else left.
+- Each of those mice has its last chances split into the ones that no other mouse has, and the ones that it shares. Whom it shares them with is only tested.
 
 **The forecast** (odds.stet, forecast.stet, pedigree.stet, app.stet)
 
 - It gives a chance for just the last-chance patches, each once, and for just the families that have nothing else left.
-- No pup ever gets a patch or a family that had no chance, and some pup always gets one that was certain. A patch has no chance just when no matched mouse has it, and is certain just when one has it on both strands. A family has no chance just when no matched mouse has any of it.
+- No pup ever gets a patch or a family that had no chance, and some pup always gets one that was certain.
+- A patch has no chance just when no matched mouse has it, and is certain just when one has it on both strands. A family has no chance just when no matched mouse has any of it.
 - The chances in between are only tested, against a count of every strand that a parent could give, against thousands of real shuffles, and over forty whole games.
-- Two boots with the same mice and nests, in the same season of the same generation, have the same forecast whatever their seeds. It's only given a boot to read, so it can't change the luck.
-- After any change to the nests, the forecast has risen by just the amount that was worked out for that change. That each nest and pair shows the amount for its own button's change is only tested.
-- The page ends a spring only after a yes in a dialog, unless a forecast is found to have no family without a chance. That it's this spring's forecast, and the right question, are only tested.
-- The rounding, autumn's count of what the pups got, and that the page draws all of this, are only tested.
+- It depends only on the mice, the nests, the season and the generation. It neither knows the game's luck nor changes it.
+- Any change to the nests moves the forecast by just the amount that was worked out for that change, before rounding.
+- Once the page has found a family with no chance, it ends the spring only after a yes. Finding those families in this spring's forecast, and asking the right question, are only tested.
+- The rounding, the count of patches with no chance, and autumn's count of what the pups got are only tested.
 
 **Taking a place** (places.stet)
 
 - A mouse is offered a nest just when it's single and could be matched with one of that nest's two. Each is offered once, least related first, with ties in the order of the nests.
-- A place that's offered is always accepted. It changes one mouse in one nest, and leaves the other nests, their order, the pups, the cheese and the crumbs as they were. The mouse that it names is single again, and no other loses its nest.
+- A place that's offered is always accepted. It changes one mouse in one nest, and leaves the other nests, their order, the pups, the cheese and the crumbs as they were. The mouse who steps out is single again, and no other loses its nest.
 - The forecast then moves by just the amount that was worked out for that place, before rounding.
-- That the card draws those places, with each one's own kinship, frailty and amount, and that a button takes its own place and closes the card, are only tested.
 
 **The warning** (boot.stet, farewell.stet, app.stet)
 
-- No patch is lost unless the move that loses it names it, whether mice move away or retire, alone or together. A lost patch never comes back.
-- The page plays a new move that names any patch only from the warning's dialog, and then it's the move of the warning that was waiting there. Undo and reading a save play old moves again without asking.
-- A warning holds just the patches that would go, just the leavers who carry any of them, and just the families that have nothing else left.
-- It also holds just the retiring mice who have any of its patches, and offers each a supper just when that can be served. Once it's served, just as many of the warning's patches as it said would no longer go with those leavers.
-- That the dialog draws all of that, and goes ahead only on "Say goodbye", is only tested.
+- No patch is lost without a warning that names it, whether mice move away or retire, alone or together. Only the warning's dialog can make such a move, and only the move that it's about. That it waits for "Say goodbye" is only tested.
+- No later move brings a lost patch back, though Undo can. Undo and reading a save play old moves again without warning.
+- A warning names just the patches that its leavers have and that no other mouse who's staying has. It names just the leavers who carry any of them, and just the families that have nothing else left.
+- It also names just the retiring mice who have any of its patches, and offers each a supper just when that can be served. That supper keeps just as many of the patches as the warning said.
 
 **Starting again** (app.stet, game.stet)
 
-- The save is written only by a move, an undo or a new start. A new start comes only after a yes in a dialog, unless the game is found to have no moves.
-- Every yes-or-no question goes through the one function that drops an answer that's out of date. That it does drop it, that the question is the right one, and finding that a game has no moves, are only tested.
+- The save is written only by a move, an undo or a new start.
+- Once the page has found that a game has any moves, it starts again only after a yes. Finding that, and asking the right question, are only tested.
+- Every question but the warning goes through one check, which drops a yes if another tab has played on. That the check works is only tested, and so is that an open warning closes when another tab plays on.
 
 **The present quilt** (quilt.stet)
 
 - It has one square for each patch, which survives just when a mouse in the boot carries it.
-- A square has all its carriers who are staying, and calls one the last carrier just when there's no other. If none is staying, it has those who are retiring, or else the last of its carriers to have left.
+- A square has all its carriers who are staying, and calls one the last carrier just when no other is staying. If none is staying, it has those who are retiring, or else the last of its carriers to have left.
 
-Apart from moves, the matchmaker's advice and finding the places, these are about calls that return, so they don't rule out a panic in the forecast, the quilt or the page. They take Stet's libraries on trust, and the claims about dialogs rest on its experimental model of a page.
+**Where the proofs stop**
+
+- Making a move, the matchmaker's advice and finding the places never panic, unless the stack or memory runs out. That the forecast, the quilt and the page never panic is only tested.
+- The proofs take Stet's libraries on trust, and those about dialogs rest on its experimental model of a page.
 
 ## What's only tested
 
@@ -131,7 +137,7 @@ Besides what's named above:
 - The quilt's totals, the line that a patch came down, who left with a lost patch, and the quilts of earlier generations.
 - That a zoomed quilt follows the arrow keys.
 - Saving, undo and damaged saves. A whole saved game is kept in samples/, and has to go on ending the same way.
-- All that the page draws. Page tests read back the ribbons, the list, the places, the last chances, the forecast, the warnings, the gold numbers, the quilt and the totals, both early in a game and late in a careless one. The warnings are compared with a plain version that reads the ribbons for itself, and their offers with what each supper really keeps. The forecast's amounts are compared with a plain version too, and the places with those found by parting each pair and matching again. The tests also check that the forecast stays in view on a phone, that a place's words aren't squeezed there, that a warning opens at its title in a small window, and that each tip can be focused or is in "How to play". They play a whole game, use two tabs at once, and press things at random.
+- All that the page draws. Page tests read back the ribbons, the list, the places, the last chances, the forecast, the warnings, the gold numbers, the quilt and the totals, both early in a game and late in a careless one. The warnings are compared with a plain version that reads the ribbons for itself, and their offers with what each supper really keeps. The forecast's amounts are compared with a plain version too, and the places with those found by parting each pair and matching again. The tests also check that the forecast stays in view on a phone, that a place's words aren't squeezed there, that a warning opens at its title in a small window, and that each tip can be focused or is in "How to play". They play a whole game, use two tabs at once, and press things at random. Their phone is a narrow window with no touch screen, so they miss the larger buttons that a touch screen gets.
 
 ## The code
 
