@@ -36,3 +36,38 @@ To start from a seed, put `{"seed":2,"moves":[]}` in the browser's storage under
 - Double clicks, double taps and a held Enter. None made a second move, or got past a question or a warning.
 - Starting again in a second tab while the first showed a card, a replay or the ending. Going back to a cached page, and waking a frozen tab. Full storage and a save cut short, which were both reported.
 - Ten sizes of phone and tablet, dark mode, and picking patches on a zoomed quilt.
+
+## 2027-01-09, second review, at 2d1dbbd
+
+I looked where the review above didn't, and found two small bugs in what the page keeps in view. I found none in the rules or the figures, and no lost data. The code hasn't changed since that review, so its two bugs are still open. Seeds and "her way" are as above, and all of this was seen in Chromium, in the released build.
+
+### Bugs
+
+**1. Tab goes to buttons that are hidden behind the season's buttons, and Enter presses them unseen.**
+
+- Input: a window of 960 × 950, which is half of a common monitor. Play seed 2 her way up to spring 6, and press "Match for me". With the page at the top, press Enter on "Welcome 8 pups", and then Tab twelve times.
+- Right answer: Winnie's row comes into view, since her "Move away" has the focus. Someone who plays by keyboard has to see whom they're about to send away.
+- What it did: the page didn't scroll, and no focus showed anywhere. Her button was at y = 916 to 942, behind the bar that covers 894 to 950. The last row in sight was Wick's. Enter sent Winnie away, with no question, since she's no last carrier. Undo is still offered.
+- It also happens at 900 × 700 and at 911 × 512, which is the room that 1366 × 768 leaves at 150% zoom. In spring it hides "Match" and "Take a place" buttons, even in a wide window of 1280 × 560: press Enter on Wilf in that spring 6, and Tab to "Take Linus's place". It didn't happen at 1366 × 768.
+
+**2. A patch's story can open with its name and its carriers scrolled out of sight.**
+
+- Input: a window of 1024 × 768, with a mouse or a touch screen. Play seed 2 her way to the end. Pick Yew A6, scroll its story to the bottom, and then pick Bluebell C1.
+- Right answer: the new story starts at its top, with "Bluebell C1" and "Dulcie, Elmo, Fudge, Isla and Max carry it." Who carries a patch is what picking it is for.
+- What it did: the box stayed scrolled down. It showed only part of a line of mice, with no title, no carriers and no founder, until it was scrolled back by hand.
+- At that size, 116 of that quilt's 198 stories need scrolling. At 1366 × 768, none does.
+
+### For the owner to decide
+
+1. **"Choose for me" has a rule that the player isn't told.** She won't send away one of the last four bucks or does, even if that costs a patch. README.md and "How to play" put her needless losses down to picking one at a time, but this happens with just one to pick. It's rare: once in 1,000 games where I moved spare bucks away by hand, and never in 900 others. To see it, play seed 463. Each spring, press "Match for me", and go twice down the nests adding a pup while crumbs last. Each autumn, while two or more must go, move away the first buck on the list with no gold number, if there is one, and then go on her way. In autumn 8, Hugo tops the list and would take nothing, but she picks Juno, and warns of Burdock A4.
+2. **The boot dims the mice that "Take a place" offers.** In the ticket's case 2, Wilf's card offers Sorrel, Kit, Lark and Bea, and the boot dims all four as it does unsuitable mice. It lights up only Tilly and Nutmeg, whom he can't be matched with while every nest is taken.
+3. **In a low window, the arrow keys choose patches that are off the screen.** At the end of seed 2, at 1366 × 625, pick Poppy A1 and press the down arrow ten times. Burdock A1 is chosen at y = 707, and the page hasn't scrolled. README.md promises only that a zoomed quilt follows them.
+4. **One supper's tip covers the next supper's button.** In seed 2's autumn 6, at 1366 × 768, rest the pointer on Wilf's "Supper", and move straight down to Bea's. The tip stays over her button, and the first click only closes it.
+
+### What I tried
+
+- The keyboard: where the focus goes after each kind of move, Escape on cards and warnings, and Tab through both seasons at five sizes of window.
+- Tablets and phones on their sides, low windows, and high contrast colors. Swiping over the quilt, dragging a zoomed one to its corner, the "Patches" link with Back, and sorting the last table by each column.
+- Fast presses on a litter's + and on Undo, which all counted. Slow double clicks on "Welcome", and double clicks on a card's buttons, which made no second move.
+- Storage that's blocked, two unreadable saves in a row, and saves with odd seeds or mice who don't exist. Each fault was reported, and both unreadable saves were kept.
+- The twentieth generation with the processor slowed six times. A move took under half a second, and sewing the quilt 1.3 seconds.
