@@ -1,7 +1,7 @@
 // What the tests share.
 import json
 import random { Rng }
-import test_tabs { BrowserTab, css, open_blank_tab }
+import test_tabs { BoundingBox, BrowserTab, css, open_blank_tab }
 import ./boot { Boot, Move }
 import ./food { Nest }
 import ./matchmaker
@@ -10,11 +10,19 @@ import ./playthrough { Diary }
 import ./ribbon { Patch, all_patches }
 
 // Opens the page on a saved game.
-pub fn open_game(seed: Int, moves: List<Move> = []) -> BrowserTab {
+pub fn open_game(seed: Int, moves: List<Move> = [], has_touch: Bool = false) -> BrowserTab {
   tab = open_blank_tab()
+  if has_touch { tab.add_touch_screen() }
   tab.store(:local, "boot", json.encode(Diary { seed, moves }))
   tab.visit("/")
   tab
+}
+
+pub fn is_inside(inner: BoundingBox, outer: BoundingBox) -> Bool {
+  outer.x <= inner.x
+    and outer.y <= inner.y
+    and inner.x + inner.width <= outer.x + outer.width
+    and inner.y + inner.height <= outer.y + outer.height
 }
 
 pub fn open_card(tab: BrowserTab, name: Str) { tab.click(css(".mouse[aria-label={name}]")) }

@@ -1,8 +1,8 @@
-import test_tabs { BoundingBox, BrowserTab, css, role, wait }
+import test_tabs { BrowserTab, css, role, wait }
 import ./boot { Boot, Move }
 import ./family { Family }
 import ./food { Nest }
-import ./helpers { boot_after, careless_moves, carriers, her_moves, open_game }
+import ./helpers { boot_after, careless_moves, carriers, her_moves, is_inside, open_game }
 import ./pedigree { Pair }
 import ./ribbon { all_patches, patches_of }
 
@@ -248,13 +248,6 @@ test "at the end or looking back, a lost patch's story names all who left with i
   }
 
   expect told.any(leavers => leavers.contains("moved away and "))
-}
-
-fn is_inside(inner: BoundingBox, outer: BoundingBox) -> Bool {
-  outer.x <= inner.x
-    and outer.y <= inner.y
-    and inner.x + inner.width <= outer.x + outer.width
-    and inner.y + inner.height <= outer.y + outer.height
 }
 
 test "on a phone, a zoomed quilt follows the right arrow to the end of the row" {
