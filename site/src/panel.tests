@@ -1,8 +1,45 @@
 // What fits, and what stays in sight, in windows of many sizes.
 import test_tabs { BrowserTab, css }
-import ./helpers { her_moves, is_inside, open_game }
+import ./boot { Move }
+import ./food { Nest }
+import ./helpers { her_moves, is_inside, open_card, open_game, two_quiet_years }
+import ./pedigree { Pair }
 
 with test_tabs
+
+// Each kind of thing that the page shows, with its longest words. No name is wider than Primrose.
+type Screen =
+  | first_spring
+  | longest_forecast
+  | card_with_places
+  | crowded_autumn
+  | card_of_a_stayer
+  | card_of_a_retiree
+  | last_autumn
+  | ending
+
+fn open_screen(screen: Screen, has_touch: Bool) -> BrowserTab {
+  moves: List<Move> = match screen {
+    :first_spring => []
+    :longest_forecast | :card_with_places => two_quiet_years + [Move.plan(three_full_nests)]
+    :crowded_autumn => her_moves(1, 6)[..22]
+    :card_of_a_stayer => her_moves(1, 1)[..2]
+    :card_of_a_retiree => two_quiet_years + [Move.welcome_litters]
+    :last_autumn => her_moves(1, 20)[..79]
+    :ending => her_moves(1, 20)
+  }
+
+  tab = open_game(1, moves, has_touch: has_touch)
+  if screen is :card_with_places | :card_of_a_stayer | :card_of_a_retiree {
+    open_card(tab, "Primrose")
+  }
+
+  tab
+}
+
+const three_full_nests: List<Nest> = [(0, 1), (3, 4), (6, 5)].map(((mother, father)) => {
+  Nest { pair: Pair { mother, father }, pups: 4, has_cheese: false }
+})
 
 test "on a small phone, each season fits, and its buttons are in the panel at their full height" {
   set_time_limit(2m)
@@ -17,5 +54,19 @@ test "on a small phone, each season fits, and its buttons are in the panel at th
     for button in tab.bounding_boxes(css(".panel-foot button")) {
       expect is_inside(button, tab.bounding_box(css(".panel"))) and button.height == 44.0
     }
+  }
+}
+
+test "at any width, nothing on any screen is too wide for the page or for its part of the panel" {
+  set_time_limit(5m)
+  screen = each(Screen.all)
+  has_touch = each(false, true)
+  tab = open_screen(screen, has_touch)
+
+  // These tests' browser has no scroll bars, so 305 stands for a window of 320 that has one. The
+  // rest are phones, and the narrowest window that gets each layout.
+  for width in [if has_touch { 320 } else { 305 }, 360, 369, 390, 401, 481, 577, 993, 1153] {
+    tab.resize(width, 600)
+    expect not tab.overflows_horizontally(css("html, .panel > *, .mouse-card header .words"))
   }
 }
