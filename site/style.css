@@ -37,9 +37,9 @@ h1, h2, h3, p { margin-block: 0 }
 .panel-top, .panel-foot { display: flex; align-items: center; justify-content: space-between; gap: 0.5rem; padding: 0.7rem 1rem }
 .panel-top { border-bottom: 2px dashed var(--stitch) }
 .panel-top h2 { font-size: 1.35rem; outline: none }
-.panel-foot { border-top: 2px dashed var(--stitch); border-radius: 0 0 1.1rem 1.1rem; background: var(--sheet) }
-.panel-foot:has(.forecast) { position: sticky; bottom: 0; flex-wrap: wrap; padding-top: 0.5rem }
-.panel-foot:has(.forecast) > :last-child { margin-left: auto }
+.panel-foot { flex-wrap: wrap; border-top: 2px dashed var(--stitch); border-radius: 0 0 1.1rem 1.1rem; background: var(--sheet) }
+.panel-foot:has(.forecast) { position: sticky; bottom: 0; padding-top: 0.5rem }
+.panel-foot > :last-child { margin-left: auto }
 .panel-body { display: flex; flex: 1; flex-direction: column; gap: 1rem; padding: 0.8rem 1rem; overflow-y: auto }
 .panel h3 { margin-bottom: 0.35rem; font-size: 1.1rem }
 .panel h3 small { margin-left: 0.3rem; color: var(--muted-foreground); font: 400 0.8rem var(--font-sans) }
@@ -87,4 +87,12 @@ h1, h2, h3, p { margin-block: 0 }
   .panel-top h2 { font-size: 1.1rem }
   .panel-body, .panel-top, .panel-foot { padding-inline: 0.6rem }
   .panel-foot { position: sticky; bottom: 0 }
+}
+
+/* On a small phone the season's buttons get narrower, so as to stay on one line, but no lower. */
+@media (max-width: 25rem) {
+  .panel-foot button:not(.icon) { padding-inline: 0.4rem }
+}
+@media (max-width: 23rem) {
+  .panel-foot button:not(.icon) svg { display: none }
 }

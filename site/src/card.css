@@ -11,3 +11,9 @@ header { --face-size: 4.2rem; display: flex; align-items: center; gap: 0.5rem }
 .ruler text { fill: var(--muted-foreground); font-size: 5px; text-anchor: middle }
 
 .shares p { margin-block: 0.4rem 0.2rem }
+
+/* A small phone has no room for autumn's button beside the name, so it goes below. */
+@media (max-width: 25rem) {
+  header { display: grid; grid-template-columns: auto minmax(0, 1fr) auto; row-gap: 0.25rem }
+  header > :global(.small) { grid-area: 2 / 2; justify-self: start }
+}
