@@ -1,5 +1,5 @@
 // What fits, and what stays in sight, in windows of many sizes.
-import test_tabs { BrowserTab, css }
+import test_tabs { BoundingBox, BrowserTab, css, role }
 import ./boot { Move }
 import ./food { Nest }
 import ./helpers { her_moves, is_inside, open_card, open_game, two_quiet_years }
@@ -68,5 +68,39 @@ test "at any width, nothing on any screen is too wide for the page or for its pa
   for width in [if has_touch { 320 } else { 305 }, 360, 369, 390, 401, 481, 577, 993, 1153] {
     tab.resize(width, 600)
     expect not tab.overflows_horizontally(css("html, .panel > *, .mouse-card header .words"))
+  }
+}
+
+// Whether all of it is in the window, and is neither behind the season's buttons nor cut off by a
+// box that it's in.
+fn is_in_sight(tab: BrowserTab, selector: Str, width: Int, height: Int) -> Bool {
+  box = tab.bounding_box(css(selector))
+  window = BoundingBox { x: 0.0, y: 0.0, width: F64(width), height: F64(height) }
+  frames = boxes_of(tab, ":is(.panel-body, .scene, .data-table):has({selector})")
+  covers = boxes_of(tab, ".panel-foot:not(:has({selector}))")
+  is_inside(box, window)
+    and frames.all(frame => is_inside(box, frame))
+    and not covers.any(cover => cover.overlaps(box))
+}
+
+fn boxes_of(tab: BrowserTab, selector: Str) -> List<BoundingBox> {
+  if tab.count(css(selector)) == 0 { [] } else { tab.bounding_boxes(css(selector)) }
+}
+
+fn scroll_to_top(tab: BrowserTab) {
+  tab.scroll_by(css("h1"), 0.0, -9000.0)
+  expect tab.bounding_box(css("html")).y == 0.0
+}
+
+test "on a phone or a tablet, a tap on a mouse brings the name on its card into sight" {
+  set_time_limit(2m)
+  (played, name) = each((20, "Wilf"), (22, "Sid"))
+  tab = open_game(2, her_moves(2, 6)[..played], has_touch: true)
+  for (width, height) in [(390, 664), (320, 568), (360, 640), (375, 667), (768, 950)] {
+    tab.resize(width, height)
+    scroll_to_top(tab)
+    tab.tap(role(:button, name))
+    expect tab.texts(css("#picked")) == [name] and is_in_sight(tab, "#picked", width, height)
+    tab.press("escape")
   }
 }
