@@ -104,3 +104,45 @@ test "on a phone or a tablet, a tap on a mouse brings the name on its card into 
     tab.press("escape")
   }
 }
+
+// Presses the key until the target has the focus, and expects to see each control on the way. The
+// quilt and the table take the focus too, but can be taller than the window.
+fn walk_to(tab: BrowserTab, target: Str, key: Str, width: Int, height: Int) {
+  for _ in 0..100 {
+    tab.press(key)
+    if tab.count(css(":focus:is(button, summary, a, input, select)")) == 1 {
+      expect is_in_sight(tab, ":focus", width, height)
+    }
+
+    if tab.is_focused(target) { return }
+  }
+
+  panic("{key} never reached {target}")
+}
+
+test "Tab and Shift+Tab show each mouse's button in a crowded autumn" {
+  set_time_limit(5m)
+  (width, height) = each((960, 950), (900, 700), (911, 512), (390, 664))
+  tab = open_game(2, her_moves(2, 6)[..21])
+  tab.resize(width, height)
+  scroll_to_top(tab)
+  tab.press_in("Welcome 8 pups", "enter")
+  walk_to(tab, "Move away: Winnie", "tab", width, height)
+  walk_to(tab, "Choose for me", "tab", width, height)
+  walk_to(tab, "Supper for Wilf", "shift+tab", width, height)
+}
+
+test "in a low window, Tab shows each match and each place" {
+  set_time_limit(2m)
+  tab = open_game(2, her_moves(2, 5))
+  tab.resize(1280, 560)
+  tab.focus(role(:button, "Flo"))
+  for button in ["Match Bea & Monty", "Match Kit & Hob", "Match for me"] {
+    walk_to(tab, button, "tab", 1280, 560)
+  }
+
+  tab.press("enter")
+  scroll_to_top(tab)
+  tab.press_in(role(:button, "Wilf"), "enter")
+  walk_to(tab, "Take Linus’s place", "tab", 1280, 560)
+}
