@@ -146,3 +146,51 @@ test "in a low window, Tab shows each match and each place" {
   tab.press_in(role(:button, "Wilf"), "enter")
   walk_to(tab, "Take Linus’s place", "tab", 1280, 560)
 }
+
+// The smallest window of each layout, which has least room beside the season's buttons.
+const small_windows = [(320, 500, true), (1024, 500, false)]
+
+test "on every screen, each control that Tab or Shift+Tab reaches is in sight" {
+  set_time_limit(5m)
+  screen = each(Screen.all)
+  (width, height, has_touch) = each(small_windows)
+  tab = open_screen(screen, has_touch)
+  tab.resize(width, height)
+
+  // Every season has the same controls above its last mouse, so one season goes through those.
+  first = if screen is :first_spring | :ending { "Patches" } else { css(".mouse:last-of-type") }
+  last = if screen != :ending {
+    "Look back"
+  } else if has_touch {
+    "Sort by"
+  } else {
+    css("th:last-child button")
+  }
+
+  tab.focus(first)
+  walk_to(tab, last, "tab", width, height)
+  walk_to(tab, first, "shift+tab", width, height)
+}
+
+test "however a card is opened, and however far the page has scrolled, its name is in sight" {
+  set_time_limit(5m)
+  (width, height, has_touch) = each(small_windows[..] + [(480, 720, false), (768, 1000, true)])
+  (screen, opener) = each(
+    (Screen.longest_forecast, ".mouse:last-of-type"),
+    (Screen.longest_forecast, ".elders button:last-child"),
+    (Screen.card_with_places, ".mouse:first-of-type"),
+    (Screen.crowded_autumn, ".mouse:last-of-type"),
+  )
+
+  tab = open_screen(screen, has_touch)
+  tab.resize(width, height)
+  for scrolled in [0.0, 150.0, 9000.0] {
+    for uses_keys in [false, true] {
+      scroll_to_top(tab)
+      tab.scroll_by(css(".panel-body"), 0.0, scrolled)
+      if uses_keys { tab.press_in(css(opener), "enter") } else { tab.click(css(opener)) }
+      expect is_in_sight(tab, "#picked", width, height)
+      if screen == :card_with_places { open_card(tab, "Primrose") } else { tab.press("escape") }
+    }
+  }
+}
