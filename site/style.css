@@ -10,6 +10,7 @@
   --stitch: light-dark(#dccaa6, #54443a);
   --gold: #ffd45e;
   --leaf: light-dark(#2f6a2c, #a5d68f);
+  --foot-room: 7.5rem; /* Two lines of forecast, and one of buttons. */
 }
 
 html, body { background: var(--paper) }
@@ -43,6 +44,13 @@ h1, h2, h3, p { margin-block: 0 }
 .panel-body { display: flex; flex: 1; flex-direction: column; gap: 1rem; padding: 0.8rem 1rem; overflow-y: auto }
 .panel h3 { margin-bottom: 0.35rem; font-size: 1.1rem }
 .panel h3 small { margin-left: 0.3rem; color: var(--muted-foreground); font: 400 0.8rem var(--font-sans) }
+
+/* What's scrolled into view stops short of the edge, to leave room for its focus ring. */
+html, .panel-body { scroll-padding-block: 0.25rem }
+
+/* The foot can stick to the bottom of the window, over the panel's middle. So while the focus is in
+   there, the browser mustn't count that strip as in view. This has to be at least the foot's height. */
+html:has(.panel-body:focus-within) { scroll-padding-bottom: var(--foot-room) }
 
 .pantry { display: grid; justify-items: end; line-height: 1.25; white-space: nowrap }
 .pantry strong { display: flex; align-items: center; gap: 0.3rem }
@@ -81,6 +89,7 @@ h1, h2, h3, p { margin-block: 0 }
 .so-far h2 { margin-bottom: 0.6rem; font-size: 1.5rem }
 
 @media (max-width: 62rem) {
+  :root { --foot-room: 12rem } /* A narrow foot can take another line of each. */
   .page { max-width: 46rem; padding-inline: 0.5rem }
   .play { grid-template-columns: minmax(0, 1fr); gap: 0.6rem }
   .panel { contain: none }
