@@ -147,7 +147,7 @@ test "in a low window, Tab shows each match and each place" {
   walk_to(tab, "Take Linus’s place", "tab", 1280, 560)
 }
 
-// The smallest window of each layout, which has least room beside the season's buttons.
+// A small window for each layout, with the panel below the boot and beside it.
 const small_windows = [(320, 500, true), (1024, 500, false)]
 
 test "on every screen, each control that Tab or Shift+Tab reaches is in sight" {
