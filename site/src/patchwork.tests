@@ -315,3 +315,33 @@ test "a zoomed quilt stays still for a click, and for an arrow key whose patch i
   tab.press_in(css(".cloth"), "right")
   expect shows_its_choice(tab) and tab.bounding_box(css(".cloth")).x == left
 }
+
+fn is_story_at_its_top(tab: BrowserTab) -> Bool {
+  story = tab.bounding_box(css(".story"))
+
+  // The box has a border and 16 pixels of padding.
+  tab.bounding_box(css(".story h3")).y - story.y == 17.0
+    and is_inside(tab.bounding_box(css(".fate")), story)
+}
+
+fn scroll_story(tab: BrowserTab, pixels: F64) {
+  tab.scroll_by(css(".story"), 0.0, pixels)
+  expect not is_story_at_its_top(tab)
+}
+
+test "a story starts at its top, though the last one was scrolled to its end" {
+  set_time_limit(2m)
+  tab = open_game(2, her_moves(2, 20))
+  tab.resize(1024, 768)
+  tab.click(css(`[data-patch="Yew A6"]`))
+  scroll_story(tab, 2000.0)
+  tab.click(css(`[data-patch="Bluebell C1"]`))
+  expect tab.texts(css(".story :is(h3, .fate)"))
+    == ["Bluebell C1", "Dulcie, Elmo, Fudge, Isla and Max carry it."]
+  expect is_story_at_its_top(tab)
+
+  tab.click(css(`[data-patch="Bluebell A6"]`))
+  scroll_story(tab, 2000.0)
+  tab.press("right")
+  expect tab.texts(css(".story h3")) == ["Bluebell B1"] and is_story_at_its_top(tab)
+}
