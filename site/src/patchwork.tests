@@ -345,3 +345,28 @@ test "a story starts at its top, though the last one was scrolled to its end" {
   tab.press("right")
   expect tab.texts(css(".story h3")) == ["Bluebell B1"] and is_story_at_its_top(tab)
 }
+
+test "however a patch is picked, in play or at the end, a new story starts at its top" {
+  set_time_limit(5m)
+  tab = open_game(2, her_moves(2, 20)[..each(76, 80)], has_touch: true)
+  tab.resize(1024, 768)
+  (first, next) = (css(`[data-patch="Bluebell A6"]`), css(`[data-patch="Bluebell C1"]`))
+  for way in ["click", "tap", "left", "right", "up", "down"] {
+    tab.click(first)
+    scroll_story(tab, 60.0)
+    match way {
+      "click" => tab.click(next)
+      "tap" => tab.tap(next)
+      else => tab.press(way)
+    }
+
+    expect tab.texts(css(".story h3")) != ["Bluebell A6"] and is_story_at_its_top(tab)
+  }
+
+  // A story that's already open keeps the reader's place.
+  tab.click(first)
+  scroll_story(tab, 60.0)
+  wait(1s)
+  tab.click(first)
+  expect not is_story_at_its_top(tab)
+}
