@@ -29,6 +29,7 @@ The game is saved in the browser after every move. It's written in Stet, whose p
 - A lost patch's story names every carrier who left in the autumn when it was lost, and whether each retired or moved away, in earlier quilts and at the end too. Its square, and the line that it came down, show the last to leave, or the youngest of those who left last together.
 - Any mouse who isn't retiring can move away, even a founder. Suppers and moves can be undone until the autumn ends, but births can't.
 - "Choose for me" picks one mouse at a time, so she can rarely lose a patch that another choice would have kept. The player is warned, as for any other move.
+- A newly picked patch's story starts at its top.
 - A zoomed quilt follows the arrow keys at the same zoom, moving just enough to show all of the chosen patch. A click doesn't move it.
 - The game ends early if the boot is empty.
 - One game is kept, and starting another asks first, even once it's finished. If another tab plays on while a question is open, a yes to it does nothing, and the player is told.
@@ -137,7 +138,7 @@ Besides what's named above:
 - That a game starts as it should, that the shuffle is even, and which harvest comes.
 - How the matchmaker breaks ties, and the gold numbers on her list.
 - The quilt's totals, the line that a patch came down, who left with a lost patch, and the quilts of earlier generations.
-- That a zoomed quilt follows the arrow keys.
+- That a zoomed quilt follows the arrow keys, and that a story starts at its top.
 - Saving, undo and damaged saves. A whole saved game is kept in samples/, and has to go on ending the same way.
 - All that the page draws. Page tests read back the ribbons, the list, the places, the last chances, the forecast, the warnings, the gold numbers, the quilt and the totals, both early in a game and late in a careless one. The warnings are compared with a plain version that reads the ribbons for itself, and their offers with what each supper really keeps. The forecast's amounts are compared with a plain version too, and the places with those found by parting each pair and matching again. The tests also check that the forecast stays in view on a phone, that a place's words aren't squeezed there, that a warning opens at its title in a small window, and that each tip can be focused or is in "How to play". They play a whole game, use two tabs at once, and press things at random.
 - That the page fits. Each kind of screen is tried at nine widths, with and without a touch screen. The tests' browser has no scroll bars, so a window of 305 stands for one of 320 that has them.

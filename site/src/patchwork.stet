@@ -25,6 +25,13 @@ pub view Patchwork() {
   // Nobody is retiring in an earlier quilt, which shows the end of its generation.
   live retiring: List<Id> = if @past is none { game.boot.packing() } else { [] }
 
+  // The box is scrolled and not drawn afresh, since a screen reader is listening to it.
+  task start_each_story_at_its_top {
+    restart on @chosen
+
+    Window.scroll("story", 0, 0)
+  }
+
   <div class="patchwork">
     <div>
       <Zoomable label="Zoom in on the quilt" zoom={edit @zoom} most={4.0} class="frame">
@@ -37,7 +44,7 @@ pub view Patchwork() {
       </Zoomable>
       <LookBack past={edit @past}/>
     </div>
-    <aside class="story" aria-live="polite">
+    <aside id="story" class="story" aria-live="polite">
       if @chosen is some(patch) {
         chance = if @past is none { game.forecast.chance_of(patch) } else { none }
         <Story square={@shown.square(patch)} retiring={@retiring} chance={chance}/>
