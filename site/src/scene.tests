@@ -1,5 +1,8 @@
 import test_tabs { BrowserTab, css }
-import ./helpers { matched_spring, open_card }
+import ./boot { Boot }
+import ./food { Nest }
+import ./helpers { boot_after, careless_moves, matched_spring, open_card, open_game }
+import ./pedigree { Id, Pair }
 
 with test_tabs
 
@@ -31,4 +34,59 @@ test "Tilly's card lights every buck but her brother, and a mouse with a nest di
 
   open_card(tab, "Sorrel")
   expect tab.count(css(".unsuitable, .offer")) == 0 and tab.count(css(".mouse .heart")) == 8
+}
+
+// The long way round: the two could be paired if the boot would accept them as its only nest.
+fn plain_lit_mice(boot: Boot, picked: Id) -> List<Text> {
+  is_looking = boot.season == :spring and not boot.is_matched(picked)
+  boot.residents
+    .map(resident => resident.id)
+    .sorted_by(id => boot.mouse(id).name)
+    .filter_map(id => {
+      name = boot.mouse(id).name
+      heart = if boot.is_matched(id) { " ♥" } else { "" }
+      pairs = [Pair { mother: id, father: picked }, Pair { mother: picked, father: id }]
+      if id == picked or not is_looking {
+        "{name}{heart}"
+      } else if pairs.any(pair => boot.allows([Nest { pair, pups: 1, has_cheese: false }])) {
+        "{name} {wording.kinship(boot.pedigree.kinship(id, picked))}{heart}"
+      } else {
+        none
+      }
+    })
+}
+
+test "in a careless game, each card lights just its own mouse and those it could be paired with" {
+  set_time_limit(5m)
+  moves = careless_moves(1)
+  births = List.filled_by(moves.size, at => at).filter(at => moves[at] is :welcome_litters)
+
+  // A spring before its nests are planned, the same spring with them, and its autumn.
+  played = moves[..births[each(2, 6, 12)] + each(-1, 0, 1)]
+  boot = boot_after(1, played)
+  tab = open_game(1, played)
+  for resident in boot.residents {
+    tab.click(css("#mouse-{resident.id}"))
+    expect lit_mice(tab) == plain_lit_mice(boot, resident.id)
+
+    // Whoever the card offers is lit.
+    lit = tab.texts(css(".mouse:not(.unsuitable) .name"))
+    for couple in tab.texts(css(".mouse-card .rows strong")) {
+      expect couple.split_text(" & ").all(name => lit.has(name))
+    }
+  }
+}
+
+test "on a phone or wider, no kinship covers a heart" {
+  set_time_limit(2m)
+  tab = matched_spring(2, 6)
+  open_card(tab, "Wilf")
+  expect tab.count(css(".mouse:has(.offer):has(.heart)")) == 4
+  for width in [305, 390, 768, 1280] {
+    tab.resize(width, 800)
+    labels = tab.bounding_boxes(css(".mouse :is(.offer, .treasures, .name)"))
+    for heart in tab.bounding_boxes(css(".mouse .heart")) {
+      expect not labels.any(label => label.overlaps(heart))
+    }
+  }
 }
