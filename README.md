@@ -54,6 +54,7 @@ In spring, a single doe can take the place of a nest's doe, and a single buck th
 - The mouse's card lists those places under "Take a place", above its partners, or has no such list if there are none. The least related pair comes first, by exact kinship, and ties are in the order of the nests.
 - A row shows the new pair, its kinship, its chance of frailty given that nest's cheese, and a button that names who steps out.
 - It also says in words whether the forecast would rise or fall, and by how much, unless that's exactly nothing. The size is rounded like any amount, and the forecast moves by just that amount, before rounding.
+- While a single mouse's card is open in spring, the boot lights just that mouse and those that it could be paired with, whether they're single or in a nest, and dims the rest. Each of those shows their kinship, above its heart if it has a nest. The card of a mouse who has a nest dims nobody.
 - The button closes the card and asks nothing, even if a family is left with no chance. That question still comes when the spring ends.
 - One mouse changes, in one nest, and the one who stepped out is single again. The nest keeps its position, its pups and its cheese, even if the new pair has no need of cheese. The other nests and the crumbs stay as they were.
 

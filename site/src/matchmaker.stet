@@ -2,7 +2,7 @@
 import ./boot { Boot, nest_count }
 import ./food { Nest }
 import ./pedigree { Id, Kinship, Pair }
-import ./rulebook { is_fair_plan, kinship_of, may_be_suggested, stayers }
+import ./rulebook { is_fair_plan, kinship_of, may_be_matched, may_be_suggested, stayers }
 
 const usual_litter = 2
 
@@ -63,6 +63,20 @@ fn is_open(boot: Boot, pair: Pair) -> Bool {
   claim result == may_be_suggested(boot, pair)
 
   boot.is_eligible(pair) and not boot.is_matched(pair.mother) and not boot.is_matched(pair.father)
+}
+
+// None if the two couldn't be a pair. Either may be the doe, and either may have a nest.
+pub fn kinship_if_paired(boot: Boot, a: Id, b: Id) -> Kinship? {
+  spec mice = boot.pedigree.mice
+  claim (result is not none)
+    == (may_be_matched(mice, boot.residents, Pair { mother: a, father: b })
+      or may_be_matched(mice, boot.residents, Pair { mother: b, father: a }))
+  claim if result is some(kinship) { kinship == kinship_of(mice, a, b) }
+  claim never panics except ["deep recursion"]
+
+  could_pair = boot.is_eligible(Pair { mother: a, father: b })
+    or boot.is_eligible(Pair { mother: b, father: a })
+  if could_pair { boot.pedigree.kinship(a, b) } else { none }
 }
 
 // This spring's nests with one more, or none if there's no nest or no crumb to spare for it.

@@ -57,17 +57,16 @@
   text-align: center;
 }
 
+/* A heart goes below any kinship, since on a phone there's no room beside it. */
+.corner { position: absolute; top: 0; right: 0; display: grid; justify-items: end }
 .offer {
-  position: absolute;
-  top: 0;
-  right: 0;
   padding: 0 0.45em;
   border-radius: 1em;
   background: #fff;
   color: #a3293c;
   font: 700 max(0.55rem, 11.5cqw) / 1.55 var(--font-sans);
 }
-.heart { position: absolute; top: 4%; right: 2%; width: 20%; height: 20%; fill: #e0566a; color: #fff }
+.heart { width: 20cqw; height: 19.3cqw; margin: 3.9cqw 2cqw 0 0; fill: #e0566a; color: #fff }
 
 .fur { stroke: #3a2a20; stroke-width: 1.4 }
 .tail { fill: none; stroke: #e5a39e; stroke-width: 3; stroke-linecap: round }

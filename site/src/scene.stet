@@ -3,7 +3,7 @@ import icons { Icon }
 import ./boot { Resident }
 import ./figures { Head, Strands, fur_of }
 import ./game
-import ./matchmaker { Match }
+import ./matchmaker
 import ./pedigree { Id }
 import ./scenery { Scenery }
 import ./seating { Seat, picture_height, picture_width }
@@ -30,7 +30,7 @@ view SeatedMouse(seat: Seat) {
   live treasures = game.boot.at_stake([@id])
   live is_picked = game.picked?.id == @id
   live suitor = suitor_except(@id)
-  live offer = offer_between(try @suitor, @id)
+  live offer = matchmaker.kinship_if_paired(game.boot, try @suitor, @id)
 
   <button
     class="plain mouse {seat.place.name}"
@@ -48,11 +48,10 @@ view SeatedMouse(seat: Seat) {
     <span class="blanket"><Strands ribbon={@mouse.ribbon} marked={@treasures}/></span>
     <span class="name">{@mouse.name}</span>
     if not @treasures.is_empty() { <span class="treasures">"{@treasures.size}"</span> }
-    if @offer is some(found) {
-      <span class="offer">{wording.kinship(found.kinship)}</span>
-    } else if game.boot.is_matched(@id) {
-      <Icon class="heart" name={icons.heart}/>
-    }
+    <span class="corner">
+      if @offer is some(kinship) { <span class="offer">{wording.kinship(kinship)}</span> }
+      if game.boot.is_matched(@id) { <Icon class="heart" name={icons.heart}/> }
+    </span>
   </button>
 }
 
@@ -61,10 +60,6 @@ fn suitor_except(id: Id) -> Id? {
   picked = (try game.picked).id
   is_looking = game.boot.season == :spring and not game.boot.is_matched(picked)
   if is_looking and picked != id { picked } else { none }
-}
-
-fn offer_between(a: Id, b: Id) -> Match? {
-  game.ranking.first_where(found => found.pair.has(a) and found.pair.has(b))
 }
 
 fn summary(resident: Resident, treasures: Int) -> Text {
