@@ -108,6 +108,7 @@ The proofs cover what the game works out. **That the page shows it rightly, and 
 - A mouse is offered a nest just when it's single and could be matched with one of that nest's two. Each is offered once, least related first, with ties in the order of the nests.
 - A place that's offered is always accepted. It changes one mouse in one nest, and leaves the other nests, their order, the pups, the cheese and the crumbs as they were. The mouse who steps out is single again, and no other loses its nest.
 - The forecast then moves by just the amount that was worked out for that place, before rounding.
+- Two mice have a kinship to show in the boot just when they could be a pair, with or without nests (matchmaker.stet). For a single mouse and one in a nest, that's just when a place beside it is offered, and the two kinships are the same. That the boot lights those mice, and only for a single mouse's card in spring, is only tested.
 
 **The warning** (boot.stet, farewell.stet, app.stet)
 
@@ -141,7 +142,7 @@ Besides what's named above:
 - The quilt's totals, the line that a patch came down, who left with a lost patch, and the quilts of earlier generations.
 - That a zoomed quilt follows the arrow keys, and that a story starts at its top.
 - Saving, undo and damaged saves. A whole saved game is kept in samples/, and has to go on ending the same way.
-- All that the page draws. Page tests read back the ribbons, the list, the places, the last chances, the forecast, the warnings, the gold numbers, the quilt and the totals, both early in a game and late in a careless one. The warnings are compared with a plain version that reads the ribbons for itself, and their offers with what each supper really keeps. The forecast's amounts are compared with a plain version too, and the places with those found by parting each pair and matching again. The tests also check that the forecast stays in view on a phone, that a place's words aren't squeezed there, that a warning opens at its title in a small window, and that each tip can be focused or is in "How to play". They play a whole game, use two tabs at once, and press things at random.
+- All that the page draws. Page tests read back the ribbons, the list, the places, who is lit in the boot, the last chances, the forecast, the warnings, the gold numbers, the quilt and the totals, both early in a game and late in a careless one. The warnings are compared with a plain version that reads the ribbons for itself, and their offers with what each supper really keeps. The forecast's amounts are compared with a plain version too, and the places with those found by parting each pair and matching again. The tests also check that the forecast stays in view on a phone, that a place's words aren't squeezed there, that a warning opens at its title in a small window, and that each tip can be focused or is in "How to play". They play a whole game, use two tabs at once, and press things at random.
 - That the page fits. Each kind of screen is tried at nine widths, with and without a touch screen. The tests' browser has no scroll bars, so a window of 305 stands for one of 320 that has them.
 - That a card's name and the focused button are in sight. The tests tab both ways through each kind of screen in two low windows, and open cards from the boot and from "Their last spring". They look for the window's edge, the edge of a box that scrolls and the season's buttons, but not for a tip or a toast.
 

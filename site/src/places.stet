@@ -2,6 +2,7 @@
 import ./boot { Boot }
 import ./food { Nest }
 import ./forecast
+import ./matchmaker
 import ./pedigree { Id, Kinship, Pair }
 import ./rulebook { is_fair, is_single, kinship_of, may_take_place, swaps_one_mouse }
 
@@ -73,4 +74,23 @@ pub fn does_no_harm(before: Boot, id: Id, place: Place) -> ProofOnly<Bool> {
 
   keeps_promise = forecast.rises_as_promised(before, place.nests)
   proof_only(keeps_crumbs and keeps_mice and keeps_promise)
+}
+
+// The boot never disagrees with a single mouse's card. A mouse in a nest has a kinship to show just
+// when a place beside it is offered, and it's the kinship that the place gives.
+pub fn agrees_with_the_boot(boot: Boot, id: Id, at: Size) -> ProofOnly<Bool> {
+  require at < boot.nests.size and not boot.is_matched(id)
+  claim result
+
+  pair = boot.nests[at].pair
+  with_doe = matchmaker.kinship_if_paired(boot, id, pair.mother)
+  with_buck = matchmaker.kinship_if_paired(boot, id, pair.father)
+  proof_only(
+    match open_to(boot, id).first_where(place => place.at == at) {
+      some(place) if place.steps_out == pair.father =>
+        with_doe == place.kinship and with_buck is none
+      some(place) => with_buck == place.kinship and with_doe is none
+      none => with_doe is none and with_buck is none
+    }
+  )
 }
