@@ -28,7 +28,7 @@ The game is saved in the browser after every move. It's written in Stet, whose p
 - Any warning names each retiring mouse who has some of its patches and could be served a supper now, with how many that supper alone would keep, and says that the mouse would need a bed. It calls its patches gone for good only if there's no such mouse.
 - A lost patch's story names every carrier who left in the autumn when it was lost, and whether each retired or moved away, in earlier quilts and at the end too. Its square, and the line that it came down, show the last to leave, or the youngest of those who left last together.
 - Any mouse who isn't retiring can move away, even a founder. Suppers and moves can be undone until the autumn ends, but births can't.
-- "Choose for me" picks one mouse at a time, so she can rarely lose a patch that another choice would have kept. The player is warned, as for any other move.
+- "Choose for me" picks one mouse at a time, so she can rarely lose a patch that another choice would have kept. She also keeps four does and four bucks if she can, even at the cost of a patch. The player is warned, as for any other move.
 - A newly picked patch's story starts at its top.
 - A zoomed quilt follows the arrow keys at the same zoom, moving just enough to show all of the chosen patch. A click doesn't move it.
 - The game ends early if the boot is empty.
