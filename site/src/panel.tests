@@ -1,5 +1,5 @@
 // What fits, and what stays in sight, in windows of many sizes.
-import test_tabs { BoundingBox, BrowserTab, css, role }
+import test_tabs { BoundingBox, BrowserTab, css, role, wait }
 import ./boot { Move }
 import ./food { Nest }
 import ./helpers { her_moves, is_inside, open_card, open_game, two_quiet_years }
@@ -84,7 +84,7 @@ fn is_in_sight(tab: BrowserTab, selector: Str, width: Int, height: Int) -> Bool 
 }
 
 fn boxes_of(tab: BrowserTab, selector: Str) -> List<BoundingBox> {
-  if tab.count(css(selector)) == 0 { [] } else { tab.bounding_boxes(css(selector)) }
+  if tab.is_visible(css(selector)) { tab.bounding_boxes(css(selector)) } else { [] }
 }
 
 fn scroll_to_top(tab: BrowserTab) {
@@ -193,4 +193,30 @@ test "however a card is opened, and however far the page has scrolled, its name 
       if screen == :card_with_places { open_card(tab, "Primrose") } else { tab.press("escape") }
     }
   }
+}
+
+// A tip that closes, or a page that scrolls, can put another mouse under a pointer that hasn't
+// moved.
+test "wherever the pointer rests in the boot, no tip covers a mouse that Tab has reached" {
+  set_time_limit(2m)
+  tab = open_game(2, her_moves(2, 6)[..22])
+
+  // At this height, the tips of the lowest beds open upward, over the beds above them.
+  tab.resize(900, 735)
+  tab.point_at(role(:button, each("Sid", "Kit", "Toby")), 50.0, 80.0)
+  tab.focus(role(:button, "Hob"))
+  for _ in 0..10 {
+    tab.press("tab")
+    wait(500ms)
+    focus = tab.bounding_box(css(":focus"))
+    expect not boxes_of(tab, "[role=tooltip]").any(tip => tip.overlaps(focus))
+  }
+
+  // Tips still come for the focus, and for a pointer that moves.
+  tab.press_in(role(:button, "Flo"), "tab")
+  wait(500ms)
+  expect tab.texts(role(:tooltip)) == ["A buck, 3 springs left."]
+  tab.hover(role(:button, "Winnie"))
+  wait(500ms)
+  expect tab.texts(role(:tooltip)) == ["A doe, 3 springs left."]
 }
