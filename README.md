@@ -22,7 +22,7 @@ The game is saved in the browser after every move. It's written in Stet, whose p
 - In spring, a patch is on its last chance when every mouse who carries it retires that autumn, even if they have nests. "Their last spring" counts those patches, shows just the mice who carry any, and names each family that has nothing else left. Beside its gold number, each mouse there shows how many more it shares only with other retiring mice, and its card says which and with whom.
 - A screen reader hears each mouse's numbers in "Their last spring", and whether it has a nest.
 - From 320 pixels wide, the page never scrolls sideways. On a small phone the season's buttons get narrower and then lose their icons, but keep their height, and a card's "Move away" or "Supper" goes below the name.
-- In a window of at least 320 × 500, the page scrolls if it has to, to show the name on a card that's just been opened or a button that Tab has reached, clear of the forecast and the season's buttons.
+- In a window of at least 320 × 500, the page scrolls if it has to, to show the name on a card that's just been opened or a button that Tab has reached, clear of the forecast and the season's buttons. Once the focus has moved, only its own tip shows until the pointer moves too.
 - On a phone, each of autumn's rows has its ribbon on a line of its own, and so does a retiring mouse's.
 - A patch is lost when its last carrier leaves the boot. In autumn, a mouse who's retiring no longer counts as keeping a patch safe, so you're also warned about a mouse who shares one only with them. That warning names them.
 - Any warning names each retiring mouse who has some of its patches and could be served a supper now, with how many that supper alone would keep, and says that the mouse would need a bed. It calls its patches gone for good only if there's no such mouse.
@@ -144,7 +144,7 @@ Besides what's named above:
 - Saving, undo and damaged saves. A whole saved game is kept in samples/, and has to go on ending the same way.
 - All that the page draws. Page tests read back the ribbons, the list, the places, who is lit in the boot, the last chances, the forecast, the warnings, the gold numbers, the quilt and the totals, both early in a game and late in a careless one. The warnings are compared with a plain version that reads the ribbons for itself, and their offers with what each supper really keeps. The forecast's amounts are compared with a plain version too, and the places with those found by parting each pair and matching again. The tests also check that the forecast stays in view on a phone, that a place's words aren't squeezed there, that a warning opens at its title in a small window, and that each tip can be focused or is in "How to play". They play a whole game, use two tabs at once, and press things at random.
 - That the page fits. Each kind of screen is tried at nine widths, with and without a touch screen. The tests' browser has no scroll bars, so a window of 305 stands for one of 320 that has them.
-- That a card's name and the focused button are in sight. The tests tab both ways through each kind of screen in two low windows, and open cards from the boot and from "Their last spring". They look for the window's edge, the edge of a box that scrolls and the season's buttons, but not for a tip or a toast.
+- That a card's name and the focused button are in sight. The tests tab both ways through each kind of screen in two low windows, and open cards from the boot and from "Their last spring". They look for the window's edge, the edge of a box that scrolls and the season's buttons, and for tips in the boot, but not for a toast.
 
 ## The code
 

@@ -52,6 +52,9 @@ html, .panel-body { scroll-padding-block: 0.25rem }
    there, the browser mustn't count that strip as in view. This has to be at least the foot's height. */
 html:has(.panel-body:focus-within) { scroll-padding-bottom: var(--foot-room) }
 
+/* The tip of something that has only come under an idle pointer could cover what has the focus. */
+.pointer-idle:has([data-tip][aria-describedby]:not(:focus)) .tip { visibility: hidden }
+
 .pantry { display: grid; justify-items: end; line-height: 1.25; white-space: nowrap }
 .pantry strong { display: flex; align-items: center; gap: 0.3rem }
 .pantry small, .words small, .hint { color: var(--muted-foreground) }

@@ -43,7 +43,15 @@ claim never uses Storage.set except [game.play, game.undo, game.start]
 claim never uses dialog.confirm except [game.confirm]
 
 view Page() {
-  <div class="page">
+  // Whether the focus has moved since the pointer last did.
+  var is_pointer_idle = false
+
+  <div
+    class="page"
+    class.pointer-idle={@is_pointer_idle}
+    on.focusin={@is_pointer_idle = true}
+    on.pointermove={@is_pointer_idle = false}
+  >
     <Masthead/>
     <main>
       if game.is_save_unreadable {
@@ -57,7 +65,7 @@ view Page() {
     if game.warning is some(farewell) { <Warning farewell={farewell}/> }
     <dialog.ConfirmDialog/>
     <toasts.ToastList/>
-    <tooltips.Tooltips/>
+    <tooltips.Tooltips popup_class="tip"/>
   </div>
 }
 
