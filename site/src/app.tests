@@ -1,6 +1,7 @@
 import json
 import test_tabs { BrowserTab, css, open_blank_tab, open_tab, role }
-import ./helpers { boot_after, her_moves, open_game }
+import ./games { Stop, boot_after, her_moves }
+import ./helpers { open_game, open_her_game }
 import ./playthrough { Diary }
 import ./ribbon { all_patches }
 
@@ -42,7 +43,7 @@ test "a whole game can be played, and each generation loses just what its warnin
     expect patches_kept(tab) == kept and tab.count(css(".mouse")) <= 16
   }
 
-  boot = boot_after(5, her_moves(5, 20))
+  boot = boot_after(5, her_moves(5, :end))
   expect kept == all_patches().count(patch => boot.is_alive(patch))
   expect tab.is_visible("All eleven families live on")
 }
@@ -62,7 +63,7 @@ test "a saved game that can't be read gives way to a new one, and the player is 
 }
 
 test "whatever is cut from a save, it's either read or reported, and then its text is kept" {
-  whole = json.encode(Diary { seed: 1, moves: her_moves(1, 2) })
+  whole = json.encode(Diary { seed: 1, moves: her_moves(1, :spring(3)) })
   start = whole.size * each(0..10) / 10
   length = each(0, 1, 59, whole.size)
   damaged = "{whole[..start]}{whole[min(start + length, whole.size)..]}"
@@ -77,9 +78,10 @@ test "whatever is cut from a save, it's either read or reported, and then its te
   }
 }
 
+// By the ninth spring, the first tab can pick a mouse that a new boot doesn't have.
 test "two tabs share one game, even when one of them starts again" {
   set_time_limit(2m)
-  first = open_game(1, her_moves(1, 8))
+  first = open_her_game(1, :spring(9))
   first.click(css(".mouse:last-of-type"))
   first.click(css(`[data-patch="Fern B2"]`))
   second = open_tab("/")
@@ -119,7 +121,7 @@ test "a question about giving up one game can't erase another" {
 
 test "spring, autumn and the end all fit a small phone" {
   set_time_limit(2m)
-  tab = open_game(2, her_moves(2, 20)[..each(45, 46, 80)])
+  tab = open_her_game(2, each(Stop.matched_spring(12), :autumn(12), :end))
   tab.resize(each(320, 340), 700)
   expect not tab.overflows_horizontally(css("html"))
 }
@@ -136,5 +138,5 @@ test "a last chance for every patch, and a supper for every founder, fit a small
 
 test "pressing things at random never breaks the page" {
   set_time_limit(5m)
-  open_game(4, her_moves(4, 20)[..each(0, 38, 78)]).run_random_steps(40)
+  open_her_game(4, each(Stop.spring(1), :autumn(10), :autumn(20))).run_random_steps(40)
 }

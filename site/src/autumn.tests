@@ -1,11 +1,12 @@
 import test_tabs { BrowserTab, css, open_tab, role }
 import ./boot { Move }
-import ./helpers { boot_after, careless_moves, gold_number, her_moves, open_game }
+import ./games { Stop, boot_after, careless_moves, her_moves }
+import ./helpers { carriers, gold_number, open_game, open_her_game }
 
 with test_tabs
 
 // Violet, Clover and Burdock have had no pups, and the other founders have had two each.
-fn crowded_autumn() -> BrowserTab { open_game(1, her_moves(1, 1)[..2]) }
+fn crowded_autumn() -> BrowserTab { open_her_game(1, :autumn(1)) }
 
 // No founder has had a pup, and all of them are packing.
 fn childless_autumn() -> BrowserTab {
@@ -82,9 +83,10 @@ test "a double click sends one mouse away, and doesn't answer a warning" {
   expect tab.count(css(".mouse")) == 18 and tab.count(css("dialog")) == 1
 }
 
+// This autumn has both lists, with last carriers in each.
 test "each mouse's gold number is right, in the boot and in autumn's lists" {
   set_time_limit(2m)
-  moves = careless_moves(1)[..23]
+  moves = careless_moves(1, :autumn(5))
   boot = boot_after(1, moves)
   tab = open_game(1, moves)
   for resident in boot.residents {
@@ -103,9 +105,10 @@ test "each mouse's gold number is right, in the boot and in autumn's lists" {
   }
 }
 
+// Three mice are retiring. Below them is the list of who could move away, or else of the pups.
 test "on a phone, every row has its ribbon, lined up with the others and larger than in the boot" {
   set_time_limit(2m)
-  moves = her_moves(1, 6)[..each(22, 23)]
+  moves = her_moves(1, each(Stop.autumn(6), :settled_autumn(6)))
   boot = boot_after(1, moves)
   tab = open_game(1, moves)
   tab.resize(each(320, 480), 700)

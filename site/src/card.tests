@@ -1,7 +1,8 @@
 import test_tabs { BrowserTab, css, role }
 import ./boot { Boot }
 import ./family { Family }
-import ./helpers { boot_after, careless_moves, gold_number, her_moves, open_game, pick_elder }
+import ./games { boot_after, careless_moves, her_moves }
+import ./helpers { carriers, gold_number, open_game, open_her_game, pick_elder }
 
 with test_tabs
 
@@ -16,9 +17,10 @@ fn stretches(boot: Boot, id: Id) -> List<Family> {
   boot.mouse(id).ribbon.from_mother + boot.mouse(id).ribbon.from_father
 }
 
+// By the seventh spring, the youngest mouse's parents have ribbons of many colors.
 test "a card draws a pup's own ribbon, between its mother's and its father's" {
   set_time_limit(2m)
-  moves = her_moves(1, 6)
+  moves = her_moves(1, :spring(7))
   boot = boot_after(1, moves)
   id = boot.residents[boot.residents.size - 1].id
   pup = boot.mouse(id)
@@ -44,9 +46,10 @@ test "a card draws a pup's own ribbon, between its mother's and its father's" {
   }
 }
 
+// Ziggy is the last carrier of patches from five families.
 test "a card lists and dots just the stretches that no other mouse has" {
   set_time_limit(2m)
-  moves = her_moves(2, 12)
+  moves = her_moves(2, :spring(13))
   boot = boot_after(2, moves)
   ziggy = boot.staying().first_where(id => boot.mouse(id).name == "Ziggy") else panic("he's gone")
   others = boot.staying().filter(id => id != ziggy).map(id => stretches(boot, id))
@@ -62,8 +65,9 @@ test "a card lists and dots just the stretches that no other mouse has" {
   }
 }
 
+// By now even Ziggy's least related partner is kin to him.
 test "the tags in the boot give the same kinships as the list of partners" {
-  tab = open_game(2, her_moves(2, 12))
+  tab = open_her_game(2, :spring(13))
   tab.click(role(:button, "Ziggy"))
   expect tab.texts(css(".ranking strong"))[0] == "Vera & Ziggy"
   expect tab.texts(css(".ranking small"))[0] == "Kinship 9.3% · 27% frail"
@@ -71,7 +75,7 @@ test "the tags in the boot give the same kinships as the list of partners" {
 }
 
 test "Pip is offered every buck but her father and her brother" {
-  tab = open_game(1, her_moves(1, 1)[..2] + [:move_away([13, 15, 17], []), :end_generation([])])
+  tab = open_game(1, her_moves(1, :autumn(1)) + [:move_away([13, 15, 17], []), :end_generation([])])
   tab.click(role(:button, "Pip"))
   expect tab.texts(css(".parent")) == ["Poppy mother", "Rowan father"]
   tab.click("Show all 7 pairs")
@@ -93,7 +97,7 @@ test "Escape closes a card, and the focus goes back to its mouse" {
 }
 
 test "a card closes when its mouse moves away, and undo doesn't open it again" {
-  tab = open_game(1, her_moves(1, 1)[..2])
+  tab = open_her_game(1, :autumn(1))
   tab.click(role(:button, "Pip"))
   tab.click("Move away: Pip")
   tab.click("Undo")
@@ -112,7 +116,7 @@ test "last carriers are pointed out in their last spring, and not before" {
 }
 
 test "late in a game, each last carrier in its last spring is pointed out with its number" {
-  moves = careless_moves(1)[..28]
+  moves = careless_moves(1, :spring(6))
   boot = boot_after(1, moves)
   elders = boot.residents
     .filter(resident => resident.last_generation == boot.generation)
@@ -124,8 +128,9 @@ test "late in a game, each last carrier in its last spring is pointed out with i
   expect tab.texts(css(".elders .gold")) == ["1", "2", "1"]
 }
 
+// This autumn's litters have a frail pup.
 test "a frail pup's card says so, and gives it one spring" {
-  moves = careless_moves(1)[..55]
+  moves = careless_moves(1, :autumn(12))
   boot = boot_after(1, moves)
   id = boot.staying().last_where(id => boot.mouse(id).is_frail) else panic("nobody is frail")
   tab = open_game(1, moves)

@@ -1,16 +1,16 @@
 import test_tabs { css, role }
 import ./boot { Move }
-import ./helpers { boot_after, careless_moves, carriers, gold_number, her_moves, open_game }
+import ./games { boot_after, careless_moves, her_moves }
+import ./helpers { carriers, gold_number, open_game, open_her_game }
 
 with test_tabs
 
 fn patches_alive(boot: Boot) -> Int { all_patches().count(patch => boot.is_alive(patch)) }
 
 test "the twentieth autumn ends in the quilt, with a line and a row for what was kept" {
-  moves = her_moves(3, 20)
-  boot = boot_after(3, moves)
+  boot = boot_after(3, her_moves(3, :end))
   kept = patches_alive(boot)
-  tab = open_game(3, moves[..moves.size - 1])
+  tab = open_her_game(3, :settled_autumn(20))
   tab.click("Sew the quilt")
   tab.click("Say goodbye")
   expect tab.texts(css(".finale h2, .verdict")) == [
@@ -19,8 +19,8 @@ test "the twentieth autumn ends in the quilt, with a line and a row for what was
   ]
 
   line = (tab.attribute(css(".yours polyline"), "points") else "").words().list()
-  halfway = patches_alive(boot_after(3, moves[..40]))
-  expect line.size == 21 and line[0] == "40,13" and line[10] == "260,{310 - halfway * 3 / 2}"
+  after_ten = patches_alive(boot_after(3, her_moves(3, :spring(11))))
+  expect line.size == 21 and line[0] == "40,13" and line[10] == "260,{310 - after_ten * 3 / 2}"
 
   // Each mouse is the last carrier of as many patches as have its name on the quilt.
   on_quilt = tab.texts(css(".block:not(.lost) .carrier"))
@@ -33,7 +33,7 @@ test "the twentieth autumn ends in the quilt, with a line and a row for what was
 
 test "a boot that empties ends early, and can be tried again" {
   quiet: List<Move> = [:welcome_litters, :end_generation(all_patches())]
-  hers = patches_alive(boot_after(3, her_moves(3, 20)))
+  hers = patches_alive(boot_after(3, her_moves(3, :end)))
   tab = open_game(3, quiet + quiet + quiet)
   expect tab.texts(css(".finale h2, .verdict")) == [
     "The boot stands empty",
@@ -69,7 +69,7 @@ test "a careless game ends with the families that are left, and what each mouse 
 
 test "a finished quilt is given up only on purpose" {
   set_time_limit(2m)
-  tab = open_game(3, her_moves(3, 20))
+  tab = open_her_game(3, :end)
   finished = tab.stored(:local, "boot")
   button = each("Try this boot again", "Find another boot")
   tab.click(button)

@@ -1,4 +1,4 @@
-import ./helpers { careless_springs }
+import ./games { careless_springs }
 
 test "over many games, the pups save about as much as was forecast" {
   set_time_limit(2m)

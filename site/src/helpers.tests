@@ -1,10 +1,8 @@
 // What the tests share.
 import json
-import random { Rng }
 import test_tabs { BoundingBox, BrowserTab, css, open_blank_tab }
 import ./boot { Boot, Move }
-import ./food { Nest }
-import ./matchmaker
+import ./games { Stop, careless_moves, her_moves }
 import ./pedigree { Id }
 import ./playthrough { Diary }
 import ./ribbon { Patch, all_patches }
@@ -16,6 +14,14 @@ pub fn open_game(seed: Int, moves: List<Move> = [], has_touch: Bool = false) -> 
   tab.store(:local, "boot", json.encode(Diary { seed, moves }))
   tab.visit("/")
   tab
+}
+
+pub fn open_her_game(seed: Int, stop: Stop, has_touch: Bool = false) -> BrowserTab {
+  open_game(seed, her_moves(seed, stop), has_touch: has_touch)
+}
+
+pub fn open_careless_game(seed: Int, stop: Stop) -> BrowserTab {
+  open_game(seed, careless_moves(seed, stop))
 }
 
 pub fn is_inside(inner: BoundingBox, outer: BoundingBox) -> Bool {
@@ -32,96 +38,15 @@ pub fn pick_elder(tab: BrowserTab, name: Str) {
   tab.click(css(".elders [aria-label^='Last spring for {name},']"))
 }
 
-// The moves that the matchmaker would make in so many whole generations.
-pub fn her_moves(seed: Int, generations: Int) -> List<Move> {
-  var boot = Boot(seed), moves = List<Move>()
-  for _ in 0..generations {
-    record(edit boot, edit moves, :plan(matchmaker.suggested_nests(boot)))
-    record(edit boot, edit moves, :welcome_litters)
-    leavers = matchmaker.suggested_leavers(boot)
-    record(edit boot, edit moves, :move_away(leavers, boot.at_stake(leavers)))
-    record(edit boot, edit moves, :end_generation(boot.at_stake(boot.packing())))
-  }
+// Bea, Fitz and Nettle are in their last spring, with 27 last chances. Bea and Fitz share eight of
+// them, so two nests could save the same patches.
+pub fn sixth_spring() -> BrowserTab { open_her_game(1, :spring(6)) }
 
-  moves
-}
-
-// The tickets' cases mostly start here, in the spring of generation 6, with 27 last chances.
-pub fn sixth_spring() -> BrowserTab { open_game(1, her_moves(1, 5)) }
-
-// Her way up to that spring, and then "Match for me".
+// The matchmaker's game up to that spring, and then a press of "Match for me".
 pub fn matched_spring(seed: Int, generation: Int) -> BrowserTab {
-  tab = open_game(seed, her_moves(seed, generation - 1))
+  tab = open_her_game(seed, :spring(generation))
   tab.click("Match for me")
   tab
-}
-
-// No founder has had a pup, so in this third spring all 198 patches are on their last chance.
-pub const two_quiet_years: List<Move> = [
-  :welcome_litters,
-  :end_generation([]),
-  :welcome_litters,
-  :end_generation([]),
-]
-
-// A whole game by a player who chooses at random among fair moves. Unlike the matchmaker, this one
-// matches cousins, serves cheese and suppers, and sends last carriers away, so families die out.
-pub fn careless_moves(seed: Int) -> List<Move> {
-  var boot = Boot(seed), moves = List<Move>(), rng = random.new(seed)
-  while boot.season != :over {
-    record(edit boot, edit moves, :plan(careless_nests(boot, edit rng)))
-    record(edit boot, edit moves, :welcome_litters)
-    for id in boot.packing() {
-      resident = boot.resident(id) else panic("a mouse who's packing isn't at home")
-      if boot.can_have_supper(resident) and rng.chance(0.5) {
-        record(edit boot, edit moves, :serve_supper(id))
-      }
-    }
-
-    while boot.beds_short() > 0 or rng.chance(0.2) {
-      leavers = rng.sample(boot.staying(), min(rng.between(1, 2), boot.staying().size))
-      record(edit boot, edit moves, :move_away(leavers, boot.at_stake(leavers)))
-    }
-
-    record(edit boot, edit moves, :end_generation(boot.at_stake(boot.packing())))
-  }
-
-  moves
-}
-
-fn careless_nests(boot: Boot, edit rng: Rng) -> List<Nest> {
-  var nests = List<Nest>(), matches = matchmaker.ranking(boot)
-  rng.shuffle(edit matches)
-  budget = boot.pantry - rng.below(4)
-  for found in matches {
-    nest = Nest { pair: found.pair, pups: rng.between(1, 4), has_cheese: rng.chance(0.2) }
-    more = nests + [nest]
-    if boot.allows(more) and more.sum(planned => planned.cost()) <= budget { nests = more }
-  }
-
-  nests
-}
-
-// Each spring of a careless game, once its nests have been planned.
-pub fn careless_springs(seed: Int) -> List<Boot> {
-  var boot = Boot(seed), springs = List<Boot>()
-  for move in careless_moves(seed) {
-    if move is :welcome_litters { springs.push(boot) }
-    boot.play(move)
-  }
-
-  springs
-}
-
-fn record(edit boot: Boot, edit moves: List<Move>, take move: Move) {
-  boot.play(move)
-  moves.push(move)
-}
-
-pub fn boot_after(seed: Int, moves: [Move]) -> Boot {
-  var boot = Boot(seed)
-  for move in moves { boot.play(move) }
-  boot
 }
 
 // These two read the ribbons for themselves, so that they can judge what the page shows.

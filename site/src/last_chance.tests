@@ -1,6 +1,7 @@
 import test_tabs { BrowserTab, css }
 import ./family { Family }
-import ./helpers { boot_after, careless_moves, carriers, open_game, pick_elder }
+import ./games { boot_after, careless_moves }
+import ./helpers { carriers, open_game, pick_elder }
 import ./ribbon { patches_of, position_label }
 import ./wording
 

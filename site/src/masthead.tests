@@ -1,5 +1,6 @@
 import test_tabs { css }
-import ./helpers { boot_after, careless_moves, carriers, open_game }
+import ./games { Stop, boot_after, careless_moves }
+import ./helpers { carriers, open_careless_game, open_game }
 import ./ribbon { patches_of }
 
 with test_tabs
@@ -38,8 +39,9 @@ test "the rules open and close" {
   expect tab.count(css("dialog")) == 0
 }
 
+// By this autumn a family has died out, and Rowan's has one patch left.
 test "a family that's down to one patch still counts, and its tape shows which" {
-  moves = careless_moves(1)[..55]
+  moves = careless_moves(1, :autumn(12))
   boot = boot_after(1, moves)
   kept = Family.all.map(
     family => patches_of(family).count(patch => not carriers(boot, patch).is_empty())
@@ -99,10 +101,11 @@ const tips_in_the_rules: List<(Text, Text)> = [
   ("[aria-label=Undo]", "can be undone until the autumn ends"),
 ]
 
+// Between them, these games show every kind of tip.
 test "in any season, each tip is on something that takes the focus, or else is in the rules" {
   set_time_limit(2m)
-  moves = careless_moves(1)
-  tab = open_game(1, moves[..each(0, 1, 2, 23, 55, moves.size)])
+  stop = each(Stop.spring(1), :matched_spring(1), :autumn(1), :autumn(5), :autumn(12), :end)
+  tab = open_careless_game(1, stop)
   covered = tips_in_the_rules.map(((selector, _)) => selector).join(", ")
   expect tab.count(css("[data-tip]")) > 0
   expect tab.texts(css("[data-tip]:not(button:enabled, {covered})")) == []

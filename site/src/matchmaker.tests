@@ -1,6 +1,6 @@
 import ./boot { bed_count }
 import ./family { Family }
-import ./helpers { boot_after, careless_moves }
+import ./games { boot_after, careless_moves }
 import ./ribbon { all_patches }
 
 fn after_generations(seed: Int, count: Int) -> Boot {

@@ -1,5 +1,5 @@
 import random
-import ./helpers { careless_springs }
+import ./games { careless_springs }
 import ./pedigree { Pair, Pedigree }
 import ./ribbon { Strand, all_patches }
 import ./wording

@@ -2,7 +2,8 @@
 import test_tabs { BoundingBox, BrowserTab, css, role, wait }
 import ./boot { Move }
 import ./food { Nest }
-import ./helpers { her_moves, is_inside, open_card, open_game, two_quiet_years }
+import ./games { Stop, her_moves, two_quiet_years }
+import ./helpers { is_inside, open_card, open_game, open_her_game }
 import ./pedigree { Pair }
 
 with test_tabs
@@ -22,11 +23,11 @@ fn open_screen(screen: Screen, has_touch: Bool) -> BrowserTab {
   moves: List<Move> = match screen {
     :first_spring => []
     :longest_forecast | :card_with_places => two_quiet_years + [Move.plan(three_full_nests)]
-    :crowded_autumn => her_moves(1, 6)[..22]
-    :card_of_a_stayer => her_moves(1, 1)[..2]
+    :crowded_autumn => her_moves(1, :autumn(6))
+    :card_of_a_stayer => her_moves(1, :autumn(1))
     :card_of_a_retiree => two_quiet_years + [Move.welcome_litters]
-    :last_autumn => her_moves(1, 20)[..79]
-    :ending => her_moves(1, 20)
+    :last_autumn => her_moves(1, :settled_autumn(20))
+    :ending => her_moves(1, :end)
   }
 
   tab = open_game(1, moves, has_touch: has_touch)
@@ -44,13 +45,13 @@ const three_full_nests: List<Nest> = [(0, 1), (3, 4), (6, 5)].map(((mother, fath
 test "on a small phone, each season fits, and its buttons are in the panel at their full height" {
   set_time_limit(2m)
 
-  // The first spring before and after its matches, the first and last autumns, and the end.
-  played = each(0, 1, 2, 79, 80)
-  tab = open_game(1, her_moves(1, 20)[..played], has_touch: true)
+  // Between them, these have every label that the season's buttons can have.
+  stop = each(Stop.spring(1), :matched_spring(1), :autumn(1), :settled_autumn(20), :end)
+  tab = open_her_game(1, stop, has_touch: true)
   for (width, height) in [(320, 568), (360, 640)] {
     tab.resize(width, height)
     expect not tab.overflows_horizontally(css("html"))
-    if played == 80 { continue }
+    if stop == :end { continue }
     for button in tab.bounding_boxes(css(".panel-foot button")) {
       expect is_inside(button, tab.bounding_box(css(".panel"))) and button.height == 44.0
     }
@@ -94,8 +95,8 @@ fn scroll_to_top(tab: BrowserTab) {
 
 test "on a phone or a tablet, a tap on a mouse brings the name on its card into sight" {
   set_time_limit(2m)
-  (played, name) = each((20, "Wilf"), (22, "Sid"))
-  tab = open_game(2, her_moves(2, 6)[..played], has_touch: true)
+  (stop, name) = each((Stop.spring(6), "Wilf"), (Stop.autumn(6), "Sid"))
+  tab = open_her_game(2, stop, has_touch: true)
   for (width, height) in [(390, 664), (320, 568), (360, 640), (375, 667), (768, 950)] {
     tab.resize(width, height)
     scroll_to_top(tab)
@@ -120,10 +121,11 @@ fn walk_to(tab: BrowserTab, target: Str, key: Str, width: Int, height: Int) {
   panic("{key} never reached {target}")
 }
 
+// These pups make the autumn's lists longer than the window.
 test "Tab and Shift+Tab show each mouse's button in a crowded autumn" {
   set_time_limit(5m)
   (width, height) = each((960, 950), (900, 700), (911, 512), (390, 664))
-  tab = open_game(2, her_moves(2, 6)[..21])
+  tab = open_her_game(2, :matched_spring(6))
   tab.resize(width, height)
   scroll_to_top(tab)
   tab.press_in("Welcome 8 pups", "enter")
@@ -134,7 +136,7 @@ test "Tab and Shift+Tab show each mouse's button in a crowded autumn" {
 
 test "in a low window, Tab shows each match and each place" {
   set_time_limit(2m)
-  tab = open_game(2, her_moves(2, 5))
+  tab = open_her_game(2, :spring(6))
   tab.resize(1280, 560)
   tab.focus(role(:button, "Flo"))
   for button in ["Match Bea & Monty", "Match Kit & Hob", "Match for me"] {
@@ -199,7 +201,7 @@ test "however a card is opened, and however far the page has scrolled, its name 
 // moved.
 test "wherever the pointer rests in the boot, no tip covers a mouse that Tab has reached" {
   set_time_limit(2m)
-  tab = open_game(2, her_moves(2, 6)[..22])
+  tab = open_her_game(2, :autumn(6))
 
   // At this height, the tips of the lowest beds open upward, over the beds above them.
   tab.resize(900, 735)

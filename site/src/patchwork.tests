@@ -2,14 +2,16 @@ import test_tabs { BrowserTab, css, role, wait }
 import ./boot { Boot, Move }
 import ./family { Family }
 import ./food { Nest }
-import ./helpers { boot_after, careless_moves, carriers, her_moves, is_inside, open_game }
+import ./games { Stop, boot_after, careless_moves, her_moves }
+import ./helpers { carriers, is_inside, open_game, open_her_game }
 import ./pedigree { Pair }
 import ./ribbon { all_patches, patches_of }
 
 with test_tabs
 
+// By the thirteenth spring, the quilt has shared patches, last carriers and bare linen.
 test "every patch and every row's total agrees with the ribbons in the boot" {
-  moves = her_moves(2, 12)
+  moves = her_moves(2, :spring(13))
   boot = boot_after(2, moves)
   tab = open_game(2, moves)
   kept = all_patches().filter(patch => not carriers(boot, patch).is_empty())
@@ -53,24 +55,25 @@ test "the arrow keys go from patch to patch, and stop at the edges" {
   expect tab.texts(css(".story h3")) == ["Rowan A3"]
 }
 
-fn lost_after(moves: [Move]) -> Int {
-  boot = boot_after(2, moves)
+fn lost_by(stop: Stop) -> Int {
+  boot = boot_after(2, her_moves(2, stop))
   all_patches().count(patch => carriers(boot, patch).is_empty())
 }
 
+// The quilt of generation 8 is the one that the ninth spring began with.
 test "looking back shows an earlier quilt, until the game moves on" {
-  moves = her_moves(2, 12)
-  tab = open_game(2, moves)
+  tab = open_her_game(2, :spring(13))
+  lost_now = lost_by(:spring(13))
   tab.type("Look back", "8")
   expect tab.texts(css(".moment")) == ["Generation 8"]
-  expect tab.count(css(".block.lost")) == lost_after(moves[..8 * 4]) < lost_after(moves)
+  expect tab.count(css(".block.lost")) == lost_by(:spring(9)) < lost_now
   tab.click("Match for me")
   tab.click(css(".panel-foot .primary"))
-  expect tab.texts(css(".moment")) == ["Now"] and tab.count(css(".block.lost")) == lost_after(moves)
+  expect tab.texts(css(".moment")) == ["Now"] and tab.count(css(".block.lost")) == lost_now
 }
 
 test "a replay runs from the founders to now, unless the slider is moved" {
-  tab = open_game(2, her_moves(2, 6))
+  tab = open_her_game(2, :spring(7))
   tab.click("Replay")
   expect tab.texts(css(".moment")) == ["The founders"] and tab.count(css(".block.lost")) == 0
   wait(1s)
@@ -123,9 +126,10 @@ test "a finished quilt names each patch's last carrier, whether it's still in th
   }
 }
 
+// Acorn is retiring with the last of Rowan's patches, and others retire with some that they share.
 test "patches come loose when only retiring mice have them, and then say who retired with them" {
   set_time_limit(2m)
-  moves = careless_moves(1)[..55]
+  moves = careless_moves(1, :autumn(12))
   tab = open_game(1, moves)
   expect tab.texts(css(".block.slipping text")) == ["Acorn", "Acorn", "2", "2", "Midge", "Acorn"]
   tab.click(css(`[data-patch="Rowan B2"]`))
@@ -156,9 +160,10 @@ fn named_in_story(tab: BrowserTab, boot: Boot) -> List<Text> {
   boot.pedigree.mice.map(mouse => mouse.name).filter(name => words.has(name))
 }
 
+// Mice are retiring in both of these autumns, so the stories have some to name apart.
 test "in any season, a living patch's story names just the mice in the boot who carry it" {
   set_time_limit(3m)
-  moves = careless_moves(1)[..each(23, 32, 55)]
+  moves = careless_moves(1, each(Stop.autumn(5), :spring(7), :autumn(12)))
   boot = boot_after(1, moves)
   tab = open_game(1, moves)
   for patch in all_patches().filter(patch => patch.position is 7 | 14) {
@@ -169,12 +174,13 @@ test "in any season, a living patch's story names just the mice in the boot who 
   }
 }
 
+// Seven mice are retiring in the twelfth autumn, and the earlier story mustn't speak of them.
 test "a story of an earlier quilt names the mice who carried the patch then" {
-  moves = her_moves(2, 12)
-  (now, then) = (boot_after(2, moves[..46]), boot_after(2, moves[..32]))
+  moves = her_moves(2, :autumn(12))
+  (now, then) = (boot_after(2, moves), boot_after(2, her_moves(2, :spring(9))))
   patch = all_patches().max_by(patch => carriers(now, patch).count(id => now.packing().has(id)))
     else panic("there are no patches")
-  tab = open_game(2, moves[..46])
+  tab = open_game(2, moves)
   tab.click(css("[data-patch=\"{patch.label()}\"]"))
   tab.type("Look back", "8")
   expect named_in_story(tab, now) == carriers(then, patch).map(id => then.mouse(id).name)
@@ -187,16 +193,18 @@ fn story_of(tab: BrowserTab, label: Str) -> List<Text> {
   tab.texts(css("{block} text, .fate, .story h4"))
 }
 
+// Bea and Fitz retired in the autumn that has just ended.
 test "a patch that two mice retired with names them both, though its square has room for one" {
-  tab = open_game(1, her_moves(1, 6))
+  tab = open_her_game(1, :spring(7))
   expect story_of(tab, "Primrose A2")
     == ["Fitz", "It was lost in generation 6, when Bea and Fitz retired.", "How it came to Fitz"]
   expect story_of(tab, "Yew B1")
     == ["Bea", "It was lost in generation 6, when Bea retired.", "How it came to Bea"]
 }
 
+// Perkin shares Rowan B5 only with Bea, who's retiring.
 test "a patch's story names a mouse who moved away with it earlier in the same autumn" {
-  tab = open_game(1, her_moves(1, 6)[..22])
+  tab = open_her_game(1, :autumn(6))
   for button in ["Move away: Perkin", "Choose for me", "Next spring"] {
     tab.click(button)
     if tab.is_visible("Say goodbye") { tab.click("Say goodbye") }
@@ -329,9 +337,10 @@ fn scroll_story(tab: BrowserTab, pixels: F64) {
   expect not is_story_at_its_top(tab)
 }
 
+// Only late in a game is a patch's line long enough to scroll.
 test "a story starts at its top, though the last one was scrolled to its end" {
   set_time_limit(2m)
-  tab = open_game(2, her_moves(2, 20))
+  tab = open_her_game(2, :end)
   tab.resize(1024, 768)
   tab.click(css(`[data-patch="Yew A6"]`))
   scroll_story(tab, 2000.0)
@@ -348,7 +357,7 @@ test "a story starts at its top, though the last one was scrolled to its end" {
 
 test "however a patch is picked, in play or at the end, a new story starts at its top" {
   set_time_limit(5m)
-  tab = open_game(2, her_moves(2, 20)[..each(76, 80)], has_touch: true)
+  tab = open_her_game(2, each(Stop.spring(20), :end), has_touch: true)
   tab.resize(1024, 768)
   (first, next) = (css(`[data-patch="Bluebell A6"]`), css(`[data-patch="Bluebell C1"]`))
   for way in ["click", "tap", "left", "right", "up", "down"] {

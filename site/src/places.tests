@@ -1,11 +1,5 @@
-import ./helpers { boot_after, careless_springs, her_moves }
+import ./games { boot_after, careless_springs, her_moves }
 import ./matchmaker
-
-fn matched_her_way(seed: Int, generation: Int) -> Boot {
-  var boot = boot_after(seed, her_moves(seed, generation - 1))
-  boot.play(:plan(matchmaker.suggested_nests(boot)))
-  boot
-}
 
 fn stepping_out(boot: Boot, name: Str) -> List<Text> {
   id = boot.staying().first_where(id => boot.mouse(id).name == name) else panic("no such mouse")
@@ -13,14 +7,14 @@ fn stepping_out(boot: Boot, name: Str) -> List<Text> {
 }
 
 test "a single doe can take any doe's place, and a buck any buck's, with no nest or crumb to spare" {
-  boot = matched_her_way(1, 1)
+  boot = boot_after(1, her_moves(1, :matched_spring(1)))
   expect boot.nests.size == 4 and boot.spare_crumbs() == 0
   expect stepping_out(boot, "Violet") == ["Poppy", "Primrose", "Fern", "Bluebell"]
   expect stepping_out(boot, "Burdock") == ["Rowan", "Yew", "Teasel", "Sloe"]
 }
 
 test "there's no place without a nest, in autumn, or for a mouse who has one or isn't there" {
-  var boot = matched_her_way(1, 1)
+  var boot = boot_after(1, her_moves(1, :matched_spring(1)))
   expect stepping_out(Boot(1), "Violet") == []
   expect stepping_out(boot, "Poppy") == [] and open_to(boot, 99) == []
   boot.play(:welcome_litters)
@@ -28,7 +22,7 @@ test "there's no place without a nest, in autumn, or for a mouse who has one or 
 }
 
 test "the least related pair comes first, wherever its nest is" {
-  boot = matched_her_way(2, 6)
+  boot = boot_after(2, her_moves(2, :matched_spring(6)))
   wilf = boot.staying().first_where(id => boot.mouse(id).name == "Wilf") else panic("he's gone")
   expect open_to(boot, wilf).map(place => boot.mouse(place.nest().pair.mother).name)
     == ["Sorrel", "Kit", "Lark", "Bea"]

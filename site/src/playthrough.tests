@@ -1,6 +1,7 @@
 import ./family { Family }
 import ./forecast { Outcome }
-import ./helpers { careless_moves, carriers }
+import ./games { careless_moves }
+import ./helpers { carriers }
 import ./matchmaker
 import ./odds
 import ./ribbon { all_patches, patches_of }

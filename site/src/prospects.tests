@@ -1,9 +1,9 @@
 import test_tabs { BrowserTab, css, open_tab }
 import ./boot { Boot, Move }
 import ./food { Nest }
+import ./games { boot_after, careless_moves, her_moves, two_quiet_years }
 import ./helpers {
-  boot_after, careless_moves, carriers, her_moves, matched_spring, open_card, open_game, pick_elder,
-  sixth_spring, two_quiet_years,
+  carriers, matched_spring, open_card, open_careless_game, open_game, pick_elder, sixth_spring,
 }
 import ./matchmaker
 import ./pedigree { Pair }
@@ -185,7 +185,7 @@ test "a last-chance patch's story gives its chance, in that spring's quilt alone
 
 // Her way for three generations, and then two springs skipped.
 fn neglected_spring() -> BrowserTab {
-  var moves = her_moves(1, 3)
+  var moves = her_moves(1, :spring(4))
   for _ in 0..2 {
     moves.push(:welcome_litters)
     boot = boot_after(1, moves)
@@ -548,11 +548,12 @@ test "in every spring of a careless game, each amount is what a plain version wo
   expect shown > 100
 }
 
+// Eight springs are enough for many rises and falls.
 test "in a careless game, each place's amount is what a plain version works out" {
   set_time_limit(5m)
-  moves = careless_moves(2)
+  moves = careless_moves(2, :spring(9))
   var rises = List<F64>()
-  for at, move in moves[..moves.size / 2] {
+  for at, move in moves {
     if move is not :welcome_litters { continue }
     boot = boot_after(2, moves[..at])
     tab = open_game(2, moves[..at])
@@ -605,7 +606,7 @@ test "with sixteen pups, near certainties are one group, tiny amounts show, and 
 }
 
 test "a place that would lower the forecast by a 32nd is a fall of under 0.1, and back is a rise" {
-  tab = open_game(2, careless_moves(2)[..32])
+  tab = open_careless_game(2, :matched_spring(6))
   open_card(tab, "Sorrel")
   expect places_on(tab).any(row => row.ends_with("would fall by under 0.1, Take Bea’s place"))
   tab.click("Take Bea’s place")

@@ -1,4 +1,4 @@
-import ./helpers { careless_moves }
+import ./games { careless_moves }
 import ./matchmaker
 
 test "at first each founder is the last carrier of a whole row" {

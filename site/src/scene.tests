@@ -1,7 +1,8 @@
 import test_tabs { BrowserTab, css }
 import ./boot { Boot }
 import ./food { Nest }
-import ./helpers { boot_after, careless_moves, matched_spring, open_card, open_game }
+import ./games { Stop, boot_after, careless_moves }
+import ./helpers { matched_spring, open_card, open_game }
 import ./pedigree { Id, Pair }
 
 with test_tabs
@@ -58,13 +59,11 @@ fn plain_lit_mice(boot: Boot, picked: Id) -> List<Text> {
 
 test "in a careless game, each card lights just its own mouse and those it could be paired with" {
   set_time_limit(5m)
-  moves = careless_moves(1)
-  births = List.filled_by(moves.size, at => at).filter(at => moves[at] is :welcome_litters)
-
-  // A spring before its nests are planned, the same spring with them, and its autumn.
-  played = moves[..births[each(2, 6, 12)] + each(-1, 0, 1)]
-  boot = boot_after(1, played)
-  tab = open_game(1, played)
+  generation = each(3, 7, 13)
+  stop = each(Stop.spring(generation), :matched_spring(generation), :autumn(generation))
+  moves = careless_moves(1, stop)
+  boot = boot_after(1, moves)
+  tab = open_game(1, moves)
   for resident in boot.residents {
     tab.click(css("#mouse-{resident.id}"))
     expect lit_mice(tab) == plain_lit_mice(boot, resident.id)

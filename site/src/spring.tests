@@ -1,9 +1,7 @@
 import test_tabs { BrowserTab, css, open_tab, role }
 import ./boot { Move }
-import ./helpers {
-  boot_after, careless_moves, gold_number, her_moves, matched_spring, open_card, open_game,
-  pick_elder,
-}
+import ./games { Stop, boot_after, careless_moves }
+import ./helpers { gold_number, matched_spring, open_card, open_game, open_her_game, pick_elder }
 import ./pedigree { Id }
 
 with test_tabs
@@ -102,9 +100,10 @@ test "the harvest that's forecast is the one that comes" {
   expect tab.texts(css(".pantry strong")) == ["21 crumbs"]
 }
 
+// This spring has 41 pairs, of many kinships.
 test "late in a game, the list shows the whole ranking in order, and starts with its top six" {
   set_time_limit(2m)
-  moves = careless_moves(1)[..32]
+  moves = careless_moves(1, :spring(7))
   boot = boot_after(1, moves)
   couples = matchmaker.ranking(boot).map(found => {
     "{boot.mouse(found.pair.mother).name} & {boot.mouse(found.pair.father).name}"
@@ -119,9 +118,10 @@ test "late in a game, the list shows the whole ranking in order, and starts with
   expect tab.texts(css(".nest strong")) == [last]
 }
 
+// This spring has pairs with no gold number, and pairs with a number of 1.
 test "a pair's gold number is the two mice's own, added up" {
   set_time_limit(2m)
-  moves = careless_moves(1)[..32]
+  moves = careless_moves(1, :spring(7))
   boot = boot_after(1, moves)
   sums = matchmaker.ranking(boot).map(found => {
     gold_number(boot, found.pair.mother) + gold_number(boot, found.pair.father)
@@ -147,7 +147,7 @@ test "a nest's buttons change that nest, and no other" {
 }
 
 test "spring points out two families that only Alfie and Wren have, before they both retire" {
-  tab = open_game(3, her_moves(3, 3))
+  tab = open_her_game(3, :spring(4))
   expect tab.texts(css(".elders button")) == ["Pip 1", "Alfie 36 shared", "Wren 36 shared"]
   expect tab.texts(css(".elders .gold")) == ["1"]
   expect tab.texts(css(".last-chances p")) == [
@@ -166,7 +166,7 @@ test "spring points out two families that only Alfie and Wren have, before they 
 }
 
 test "a mouse's shared patches are shown beside its gold number, and each is counted once" {
-  tab = open_game(1, her_moves(1, 5))
+  tab = open_her_game(1, :spring(6))
   expect tab.texts(css(".elders button")) == ["Bea 8 8 shared", "Fitz 7 8 shared", "Nettle 4"]
   expect tab.texts(css(".elders .gold")) == ["8", "7", "4"]
   expect tab.texts(css(".last-chances p"))
@@ -183,7 +183,7 @@ test "a mouse's shared patches are shown beside its gold number, and each is cou
 }
 
 test "a retiring mouse isn't pointed out if younger mice have all of its patches" {
-  tab = open_game(1, her_moves(1, 3))
+  tab = open_her_game(1, :spring(4))
   expect tab.texts(css(".elders button")) == ["Bram 2"]
   for name in ["Wren", "Alfie"] {
     tab.click(css(".mouse[aria-label={name}]"))
@@ -194,7 +194,7 @@ test "a retiring mouse isn't pointed out if younger mice have all of its patches
 }
 
 test "a screen reader hears each mouse's numbers in its last spring" {
-  tab = open_game(1, her_moves(1, 5))
+  tab = open_her_game(1, :spring(6))
   tab.click("Match Nettle & Fitz")
   for label in [
     "Last spring for Bea, last carrier of 8 patches, 8 shared",
@@ -204,7 +204,7 @@ test "a screen reader hears each mouse's numbers in its last spring" {
     expect tab.is_visible(role(:button, label))
   }
 
-  other = open_game(3, her_moves(3, 3))
+  other = open_her_game(3, :spring(4))
   expect other.is_visible(role(:button, "Last spring for Pip, last carrier of 1 patch"))
   expect other.is_visible(role(:button, "Last spring for Alfie, 36 shared"))
 }
@@ -235,7 +235,7 @@ test "Violet takes Primrose's place in one press, with no nest or crumb to spare
 
 test "no card has a place to take before there's a nest, or in autumn" {
   set_time_limit(2m)
-  tab = open_game(1, her_moves(1, 1)[..each(0, 2)])
+  tab = open_her_game(1, each(Stop.spring(1), :autumn(1)))
   for name in tab.texts(css(".mouse .name")) {
     open_card(tab, name)
     expect tab.texts(css("#picked")) == [name] and tab.count(css(".places")) == 0

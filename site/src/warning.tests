@@ -1,14 +1,11 @@
 import test_tabs { BrowserTab, css }
 import ./boot { Boot, Move }
 import ./family { Family }
-import ./helpers { boot_after, careless_moves, her_moves, open_game }
+import ./games { Stop, boot_after, careless_moves }
+import ./helpers { open_careless_game, open_game, open_her_game }
 import ./pedigree { Id }
 
 with test_tabs
-
-fn open_careless_game(move_count: Int) -> BrowserTab {
-  open_game(1, careless_moves(1)[..move_count])
-}
 
 // The warning's title and then its lines, or nothing if there's no warning.
 fn warning_on(tab: BrowserTab) -> List<Text> { tab.texts(css("dialog h2, dialog li")) }
@@ -59,9 +56,10 @@ fn warning_for(boot: Boot, leavers: [Id]) -> List<Text> {
   ["{who} of {total} {if total == 1 { "patch" } else { "patches" }}"] + lines
 }
 
+// Both autumns have mice who are retiring, and last carriers and others among those who stay.
 test "any mouse who moves away is warned of exactly, or else leaves at once" {
   set_time_limit(3m)
-  moves = careless_moves(1)[..each(23, 47)]
+  moves = careless_moves(1, each(Stop.autumn(5), :autumn(10)))
   boot = boot_after(1, moves)
   tab = open_game(1, moves)
   for id in boot.staying() {
@@ -90,7 +88,7 @@ test "every autumn of a careless game ends with an exact warning, or with nothin
 }
 
 test "a mouse with a family's one last patch is said to have all that's left of it" {
-  tab = open_careless_game(47)
+  tab = open_careless_game(1, :autumn(10))
   tab.click(css("#mouse-53"))
   tab.click("Move away: Acorn")
   expect warning_on(tab) == [
@@ -101,8 +99,9 @@ test "a mouse with a family's one last patch is said to have all that's left of 
   ]
 }
 
+// Six mice retire in this autumn, and just four of them take any patch along.
 test "a warning has the patches that retiring mice share, and names each mouse who has any" {
-  tab = open_careless_game(55)
+  tab = open_careless_game(1, :autumn(12))
   tab.click("Next spring")
   expect tab.count(css(".mouse.packing")) == 6 and tab.count(css("dialog .face")) == 4
   expect warning_on(tab) == [
@@ -114,8 +113,9 @@ test "a warning has the patches that retiring mice share, and names each mouse w
   ]
 }
 
+// This autumn is so crowded that her choice costs patches.
 test "the matchmaker's choice of leavers is warned of too" {
-  tab = open_game(2, her_moves(2, 8)[..30])
+  tab = open_her_game(2, :autumn(8))
   tab.click("Choose for me")
   expect warning_on(tab)
     == ["Juno and Midge are the last carriers of 2 patches", "Poppy A4", "Rowan A2"]
@@ -165,17 +165,12 @@ test "in any window, a warning opens at its title, and Enter sends nobody away" 
   expect warnings >= 10
 }
 
-// The matchmaker's game from seed 1, just after this generation's pups have come.
-fn open_her_autumn(generation: Int) -> BrowserTab {
-  open_game(1, her_moves(1, generation)[..4 * generation - 2])
-}
-
 const certain_loss = "No mouse who’s staying has what’s listed here. Once this generation ends, it’s gone from the quilt for good."
 const avoidable_loss = "No mouse who’s staying has what’s listed here. Once this generation ends, whatever a supper hasn’t kept is lost."
 const supper_terms = "A supper costs 2 crumbs, and you have 3. A mouse who’s served one needs a bed. Choose “Not yet” to go back and serve it."
 
 test "a warning about Perkin says that a supper for Bea would keep his patch, and it does" {
-  tab = open_her_autumn(6)
+  tab = open_her_game(1, :autumn(6))
   tab.click("Move away: Perkin")
   expect warning_on(tab) == ["Perkin is the last carrier of 1 patch", "Rowan B5"]
   expect tab.texts(css("dialog p")) == [
@@ -193,14 +188,14 @@ test "a warning about Perkin says that a supper for Bea would keep his patch, an
 }
 
 test "with no crumbs, a warning names the retiring mouse who has the patch, and offers no supper" {
-  tab = open_her_autumn(4)
+  tab = open_her_game(1, :autumn(4))
   tab.click("Move away: Tilly")
   expect warning_on(tab) == ["Tilly is the last carrier of 1 patch", "Rowan C5"]
   expect tab.texts(css("dialog p")) == [certain_loss, "Bram has it too, but is retiring."]
 }
 
 test "the warning that ends a generation says what each supper would keep" {
-  tab = open_her_autumn(6)
+  tab = open_her_game(1, :autumn(6))
   tab.click("Choose for me")
   tab.click("Next spring")
   expect warning_on(tab)[0] == "Bea, Fitz and Nettle are the last carriers of 12 patches"
