@@ -1,7 +1,7 @@
 import json
 import test_tabs { BrowserTab, css, open_blank_tab, open_tab, role }
-import ./games { Stop, boot_after, her_moves }
-import ./helpers { open_game, open_her_game }
+import ./games { Stop, boot_after, her_moves, two_quiet_years }
+import ./helpers { open_game, open_her_game, press_and_accept }
 import ./playthrough { Diary }
 import ./ribbon { all_patches }
 
@@ -17,15 +17,6 @@ test "a first visit has the eleven founders in bed, each the last carrier of eig
 
 fn patches_kept(tab: BrowserTab) -> Int {
   tab.texts(css(".totals b"))[2].to_int() else panic("the total isn't a number")
-}
-
-// Presses the button and accepts any warning. Returns how many patches the warning was about.
-fn press_and_accept(tab: BrowserTab, target: Str) -> Int {
-  tab.click(target)
-  titles = tab.texts(css("dialog h2"))
-  words = (titles.first() else return 0).words().list()
-  tab.click("Say goodbye")
-  words[words.size - 2].to_int() else panic("the warning has no number")
 }
 
 test "a whole game can be played, and each generation loses just what its warnings said" {
@@ -128,7 +119,7 @@ test "spring, autumn and the end all fit a small phone" {
 
 test "a last chance for every patch, and a supper for every founder, fit a small phone" {
   set_time_limit(2m)
-  tab = open_game(1, [:welcome_litters, :end_generation([]), :welcome_litters, :end_generation([])])
+  tab = open_game(1, two_quiet_years)
   tab.resize(320, 600)
   expect tab.has_text(css(".last-chances"), "198 patches")
     and not tab.overflows_horizontally(css("html"))

@@ -1,21 +1,14 @@
 import test_tabs { BrowserTab, css, open_tab, role }
-import ./boot { Move }
-import ./games { Stop, boot_after, careless_moves, her_moves }
+import ./games { Stop, boot_after, careless_moves, childless_autumn, her_moves }
 import ./helpers { carriers, gold_number, open_game, open_her_game }
 
 with test_tabs
 
 // Violet, Clover and Burdock have had no pups, and the other founders have had two each.
-fn crowded_autumn() -> BrowserTab { open_her_game(1, :autumn(1)) }
-
-// No founder has had a pup, and all of them are packing.
-fn childless_autumn() -> BrowserTab {
-  quiet: List<Move> = [:welcome_litters, :end_generation([])]
-  open_game(1, quiet + quiet + [:welcome_litters])
-}
+fn open_first_autumn() -> BrowserTab { open_her_game(1, :autumn(1)) }
 
 test "spring can't come until enough mice have moved away" {
-  tab = crowded_autumn()
+  tab = open_first_autumn()
   expect tab.texts(css(".bed-count .words > *"))
     == ["Help 3 mice move away.", "10 does and 9 bucks, for 16 beds"]
   expect tab.count(css(".mouse.waiting")) == 3 and tab.is_disabled("Next spring")
@@ -29,7 +22,7 @@ test "spring can't come until enough mice have moved away" {
 }
 
 test "the last carriers are at the bottom of the list, with what they'd take away" {
-  tab = crowded_autumn()
+  tab = open_first_autumn()
   expect tab.texts(css("ol strong"))[16..] == ["Violet", "Clover", "Burdock"]
   expect tab.texts(css("ol .gold")) == ["18", "18", "18"]
   expect tab.texts(css("ol small"))[18] == "buck, 2 springs left"
@@ -37,7 +30,7 @@ test "the last carriers are at the bottom of the list, with what they'd take awa
 
 test "a last carrier stays unless the warning is accepted, and undo brings her back" {
   set_time_limit(2m)
-  tab = crowded_autumn()
+  tab = open_first_autumn()
   tab.click("Move away: Clover")
   expect tab.texts(css("dialog h2")) == ["Clover is the last carrier of 18 patches"]
   expect tab.texts(css("dialog li"))
@@ -56,7 +49,7 @@ test "a last carrier stays unless the warning is accepted, and undo brings her b
 }
 
 test "there's a warning before last carriers retire, which leaves out one who's had supper" {
-  tab = childless_autumn()
+  tab = open_game(1, childless_autumn)
   expect tab.count(css(".mouse.packing")) == 11 and tab.is_visible("The boot will be empty.")
   tab.click("Supper for Yew")
   expect tab.texts(css(".mouse.in_bed .name")) == ["Yew"]
@@ -69,14 +62,14 @@ test "there's a warning before last carriers retire, which leaves out one who's 
 }
 
 test "a warning is withdrawn when another tab changes the boot" {
-  tab = crowded_autumn()
+  tab = open_first_autumn()
   tab.click("Move away: Clover")
   open_tab("/").click("Move away: Pip")
   expect tab.count(css("dialog")) == 0 and tab.count(css(".mouse")) == 18
 }
 
 test "a double click sends one mouse away, and doesn't answer a warning" {
-  tab = crowded_autumn()
+  tab = open_first_autumn()
   tab.double_click("Move away: Pip")
   expect tab.count(css(".mouse")) == 18
   tab.double_click("Move away: Clover")

@@ -1,21 +1,16 @@
-import ./family { Family }
 import ./food { LitterSize }
+import ./games { burdock, clover, fern, nest_of, poppy, primrose, rowan, sloe, teasel, violet, yew }
 import ./ribbon { patches_of }
-
-// A founder's id is its family's place in the table.
-fn nest(mother: Family, father: Family, pups: LitterSize, has_cheese: Bool = false) -> Nest {
-  Nest { pair: Pair { mother: Int(mother), father: Int(father) }, pups, has_cheese }
-}
 
 test "a litter has the pups that it was fed for, and its crumbs are spent" {
   var boot = Boot(1)
-  boot.play(:plan([nest(:poppy, :rowan, 3), nest(:fern, :yew, 1, has_cheese: true)]))
+  boot.play(:plan([nest_of(poppy, rowan, 3), nest_of(fern, yew, 1, has_cheese: true)]))
   expect boot.spare_crumbs() == 2
   boot.play(:welcome_litters)
 
   pups = boot.pedigree.mice[11..]
-  expect pups.map(pup => pup.parents?.mother) == [0, 0, 0, 3]
-  expect pups.map(pup => pup.parents?.father) == [1, 1, 1, 4]
+  expect pups.map(pup => pup.parents?.mother) == [poppy, poppy, poppy, fern]
+  expect pups.map(pup => pup.parents?.father) == [rowan, rowan, rowan, yew]
   expect pups[0].sex != pups[1].sex and pups[1].sex != pups[2].sex
   expect pups[3].ribbon.from_mother.all(family => family == :fern)
   expect pups[3].ribbon.from_father.all(family => family == :yew)
@@ -27,29 +22,29 @@ test "a litter has the pups that it was fed for, and its crumbs are spent" {
 test "a plan needs a doe and a buck to each nest, and food for them all" {
   var boot = Boot(1)
   four = [
-    nest(:poppy, :rowan, 1), nest(:fern, :yew, 1), nest(:violet, :sloe, 1),
-    nest(:clover, :teasel, 1),
+    nest_of(poppy, rowan, 1),
+    nest_of(fern, yew, 1),
+    nest_of(violet, sloe, 1),
+    nest_of(clover, teasel, 1),
   ]
   expect boot.allows(four)
-  expect not boot.allows(four + [nest(:primrose, :burdock, 1)])
-  expect not boot.allows([nest(:poppy, :fern, 1)])
-  expect not boot.allows([nest(:rowan, :poppy, 1)])
-  expect not boot.allows([nest(:poppy, :rowan, 1), nest(:poppy, :yew, 1)])
-  expect not boot.allows([nest(:poppy, :rowan, 1), nest(:fern, :rowan, 1)])
-  expect not boot.allows([
-    Nest { pair: Pair { mother: 0, father: 99 }, pups: 1, has_cheese: false },
-  ])
-  expect boot.allows([nest(:poppy, :rowan, 4), nest(:fern, :yew, 4)])
+  expect not boot.allows(four + [nest_of(primrose, burdock, 1)])
+  expect not boot.allows([nest_of(poppy, fern, 1)])
+  expect not boot.allows([nest_of(rowan, poppy, 1)])
+  expect not boot.allows([nest_of(poppy, rowan, 1), nest_of(poppy, yew, 1)])
+  expect not boot.allows([nest_of(poppy, rowan, 1), nest_of(fern, rowan, 1)])
+  expect not boot.allows([nest_of(poppy, 99, 1)])
+  expect boot.allows([nest_of(poppy, rowan, 4), nest_of(fern, yew, 4)])
   expect boot.play(:plan([
-    nest(:poppy, :rowan, 4),
-    nest(:fern, :yew, 3, has_cheese: true),
+    nest_of(poppy, rowan, 4),
+    nest_of(fern, yew, 3, has_cheese: true),
   ])) fails Refusal.not_allowed
 }
 
 // Eleven founders, and then pups 11 to 14 of Poppy and Rowan and 15 to 18 of Fern and Yew.
-fn crowded_autumn() -> Boot {
+fn after_two_big_litters() -> Boot {
   var boot = Boot(1)
-  boot.play(:plan([nest(:poppy, :rowan, 4), nest(:fern, :yew, 4)]))
+  boot.play(:plan([nest_of(poppy, rowan, 4), nest_of(fern, yew, 4)]))
   boot.play(:welcome_litters)
   boot
 }
@@ -60,7 +55,7 @@ fn pass_generation(edit boot: Boot) {
 }
 
 test "a generation can't end until everyone has a bed" {
-  var boot = crowded_autumn()
+  var boot = after_two_big_litters()
   expect boot.beds_short() == 3
   boot.play(:move_away([11, 12], []))
   expect boot.play(:end_generation([])) fails Refusal.too_few_beds
@@ -72,8 +67,7 @@ test "a generation can't end until everyone has a bed" {
 }
 
 test "a last carrier leaves only after a warning about all that it carries" {
-  var boot = crowded_autumn()
-  violet = Int(Family.violet)
+  var boot = after_two_big_litters()
   hers = patches_of(:violet)
   expect boot.at_stake([violet]) == hers
   expect boot.play(:move_away([violet], [])) fails Refusal.needs_warning
@@ -83,9 +77,9 @@ test "a last carrier leaves only after a warning about all that it carries" {
 }
 
 test "mice that are the last carriers between them need a warning too" {
-  boot = crowded_autumn()
-  expect boot.at_stake([0]).is_empty() and boot.at_stake([11, 12, 13, 14]).is_empty()
-  expect boot.at_stake([0, 11, 12, 13, 14]) == patches_of(:poppy)
+  boot = after_two_big_litters()
+  expect boot.at_stake([poppy]).is_empty() and boot.at_stake([11, 12, 13, 14]).is_empty()
+  expect boot.at_stake([poppy, 11, 12, 13, 14]) == patches_of(:poppy)
 }
 
 test "the founders retire after three springs, and a supper keeps one for a fourth" {
@@ -96,14 +90,14 @@ test "the founders retire after three springs, and a supper keeps one for a four
   expect boot.play(:end_generation([])) fails Refusal.needs_warning
 
   pantry = boot.pantry
-  boot.play(:serve_supper(4))
-  expect boot.pantry == pantry - 2 and boot.staying() == [4]
-  expect boot.play(:serve_supper(4)) fails Refusal.not_allowed
+  boot.play(:serve_supper(yew))
+  expect boot.pantry == pantry - 2 and boot.staying() == [yew]
+  expect boot.play(:serve_supper(yew)) fails Refusal.not_allowed
   boot.play(:end_generation(boot.at_stake(boot.packing())))
-  expect boot.staying() == [4]
+  expect boot.staying() == [yew]
 
   boot.play(:welcome_litters)
-  expect boot.play(:serve_supper(4)) fails Refusal.not_allowed
+  expect boot.play(:serve_supper(yew)) fails Refusal.not_allowed
   boot.play(:end_generation(patches_of(:yew)))
   expect boot.season == :over and boot.generation == 4 and boot.departures.size == 11
 }
@@ -111,13 +105,13 @@ test "the founders retire after three springs, and a supper keeps one for a four
 // An uncle and his niece have a litter of four, in the third spring.
 fn close_litter(seed: Int, has_cheese: Bool) -> Boot {
   var boot = Boot(seed)
-  boot.play(:plan([nest(:poppy, :rowan, 2)]))
+  boot.play(:plan([nest_of(poppy, rowan, 2)]))
   pass_generation(edit boot)
   (sister, uncle) = if boot.mouse(11).sex == :doe { (11, 12) } else { (12, 11) }
-  boot.play(:plan([Nest { pair: Pair { mother: sister, father: 4 }, pups: 2, has_cheese: false }]))
+  boot.play(:plan([nest_of(sister, yew, 2)]))
   pass_generation(edit boot)
   niece = if boot.mouse(13).sex == :doe { 13 } else { 14 }
-  boot.play(:plan([Nest { pair: Pair { mother: niece, father: uncle }, pups: 4, has_cheese }]))
+  boot.play(:plan([nest_of(niece, uncle, 4, has_cheese: has_cheese)]))
   boot.play(:welcome_litters)
   boot
 }

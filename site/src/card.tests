@@ -1,7 +1,7 @@
 import test_tabs { BrowserTab, css, role }
 import ./boot { Boot }
 import ./family { Family }
-import ./games { boot_after, careless_moves, her_moves }
+import ./games { boot_after, careless_moves, her_moves, mouse_named, quiet_year }
 import ./helpers { carriers, gold_number, open_game, open_her_game, pick_elder }
 
 with test_tabs
@@ -51,7 +51,7 @@ test "a card lists and dots just the stretches that no other mouse has" {
   set_time_limit(2m)
   moves = her_moves(2, :spring(13))
   boot = boot_after(2, moves)
-  ziggy = boot.staying().first_where(id => boot.mouse(id).name == "Ziggy") else panic("he's gone")
+  ziggy = mouse_named(boot, "Ziggy")
   others = boot.staying().filter(id => id != ziggy).map(id => stretches(boot, id))
   tab = open_game(2, moves)
   tab.click(role(:button, "Ziggy"))
@@ -105,7 +105,7 @@ test "a card closes when its mouse moves away, and undo doesn't open it again" {
 }
 
 test "last carriers are pointed out in their last spring, and not before" {
-  tab = open_game(1, [:welcome_litters, :end_generation([])])
+  tab = open_game(1, quiet_year)
   expect tab.count(css(".elders button")) == 0
   tab.click("Skip this spring")
   tab.click("Skip it")

@@ -1,6 +1,6 @@
 import test_tabs { css, role }
 import ./boot { Move }
-import ./games { boot_after, careless_moves, her_moves }
+import ./games { boot_after, careless_moves, childless_autumn, her_moves }
 import ./helpers { carriers, gold_number, open_game, open_her_game }
 
 with test_tabs
@@ -32,9 +32,8 @@ test "the twentieth autumn ends in the quilt, with a line and a row for what was
 }
 
 test "a boot that empties ends early, and can be tried again" {
-  quiet: List<Move> = [:welcome_litters, :end_generation(all_patches())]
   hers = patches_alive(boot_after(3, her_moves(3, :end)))
-  tab = open_game(3, quiet + quiet + quiet)
+  tab = open_game(3, childless_autumn + [:end_generation(all_patches())])
   expect tab.texts(css(".finale h2, .verdict")) == [
     "The boot stands empty",
     "The last mouse left in generation 3. The matchmaker alone would have kept {hers}.",

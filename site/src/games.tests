@@ -1,8 +1,36 @@
 // The games that tests start from, as the moves that lead to them.
 import random { Rng }
 import ./boot { Boot, Move }
-import ./food { Nest }
+import ./family { Family }
+import ./food { LitterSize, Nest }
 import ./matchmaker
+import ./pedigree { Id, Pair }
+
+// The founders' ids. The first pup's is 11.
+pub const poppy = Int(Family.poppy)
+pub const rowan = Int(Family.rowan)
+pub const primrose = Int(Family.primrose)
+pub const fern = Int(Family.fern)
+pub const yew = Int(Family.yew)
+pub const teasel = Int(Family.teasel)
+pub const bluebell = Int(Family.bluebell)
+pub const sloe = Int(Family.sloe)
+pub const violet = Int(Family.violet)
+pub const clover = Int(Family.clover)
+pub const burdock = Int(Family.burdock)
+
+pub fn nest_of(mother: Id, father: Id, pups: LitterSize, has_cheese: Bool = false) -> Nest {
+  Nest { pair: Pair { mother, father }, pups, has_cheese }
+}
+
+// A generation that ends without a warning, and with nothing done but what has been planned.
+pub const quiet_year: List<Move> = [:welcome_litters, :end_generation([])]
+
+// No founder has had a pup, so in this third spring all 198 patches are on their last chance.
+pub const two_quiet_years: List<Move> = quiet_year + quiet_year
+
+// That spring is skipped too, and all eleven founders are retiring.
+pub const childless_autumn: List<Move> = two_quiet_years + [Move.welcome_litters]
 
 // A point in a game. The number is the generation, as the page shows it.
 pub type Stop =
@@ -109,10 +137,6 @@ pub fn boot_after(seed: Int, moves: [Move]) -> Boot {
   boot
 }
 
-// No founder has had a pup, so in this third spring all 198 patches are on their last chance.
-pub const two_quiet_years: List<Move> = [
-  :welcome_litters,
-  :end_generation([]),
-  :welcome_litters,
-  :end_generation([]),
-]
+pub fn mouse_named(boot: Boot, name: Str) -> Id {
+  boot.staying().first_where(id => boot.mouse(id).name == name) else panic("{name} isn't staying")
+}

@@ -38,6 +38,15 @@ pub fn pick_elder(tab: BrowserTab, name: Str) {
   tab.click(css(".elders [aria-label^='Last spring for {name},']"))
 }
 
+// Presses the button and accepts any warning. Returns how many patches the warning was about.
+pub fn press_and_accept(tab: BrowserTab, target: Str) -> ignorable Int {
+  tab.click(target)
+  titles = tab.texts(css("dialog h2"))
+  words = (titles.first() else return 0).words().list()
+  tab.click("Say goodbye")
+  words[words.size - 2].to_int() else panic("the warning has no number")
+}
+
 // Bea, Fitz and Nettle are in their last spring, with 27 last chances. Bea and Fitz share eight of
 // them, so two nests could save the same patches.
 pub fn sixth_spring() -> BrowserTab { open_her_game(1, :spring(6)) }

@@ -1,12 +1,12 @@
 import test_tabs { css }
-import ./games { Stop, boot_after, careless_moves }
+import ./games { Stop, boot_after, careless_moves, fern }
 import ./helpers { carriers, open_careless_game, open_game }
 import ./ribbon { patches_of }
 
 with test_tabs
 
 test "the totals and the tapes follow a family's loss" {
-  tab = open_game(1, [:welcome_litters, :move_away([3], patches_of(:fern)), :end_generation([])])
+  tab = open_game(1, [:welcome_litters, :move_away([fern], patches_of(:fern)), :end_generation([])])
   expect tab.texts(css(".totals dd")) == ["2 of 20", "10 of 11", "180 of 198"]
   expect tab.texts(css(".tape.gone span")) == ["Fern"]
   expect tab.texts(css(".tape b"))[2..5] == ["18", "0", "18"]

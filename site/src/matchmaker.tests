@@ -1,6 +1,6 @@
 import ./boot { bed_count }
 import ./family { Family }
-import ./games { boot_after, careless_moves }
+import ./games { boot_after, careless_moves, fern, nest_of, poppy, rowan, yew }
 import ./ribbon { all_patches }
 
 fn after_generations(seed: Int, count: Int) -> Boot {
@@ -50,10 +50,7 @@ test "between unrelated pairs, the founders who have no pups yet come first" {
 
 test "the last crumb makes a litter of one, and then there are no more matches" {
   var boot = Boot(1)
-  boot.play(:plan([
-    Nest { pair: Pair { mother: 0, father: 1 }, pups: 4, has_cheese: true },
-    Nest { pair: Pair { mother: 3, father: 4 }, pups: 1, has_cheese: false },
-  ]))
+  boot.play(:plan([nest_of(poppy, rowan, 4, has_cheese: true), nest_of(fern, yew, 1)]))
   expect suggested_nests(boot).map(nest => nest.pups) == [4, 1, 1]
 }
 

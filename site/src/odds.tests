@@ -1,5 +1,5 @@
 import random
-import ./games { careless_springs }
+import ./games { careless_springs, nest_of, poppy, rowan }
 import ./pedigree { Pair, Pedigree }
 import ./ribbon { Strand, all_patches }
 import ./wording
@@ -60,13 +60,10 @@ test "pups get each patch, and something of each family, as often as its chance 
 test "the most pups that there can be still don't make a patch certain" {
   var pedigree = Pedigree.of_founders(), rng = random.new(1)
   for _ in 0..8 {
-    _ = pedigree.add_pup(Pair { mother: 0, father: 1 }, :doe, 1, false, edit rng)
+    _ = pedigree.add_pup(Pair { mother: poppy, father: rowan }, :doe, 1, false, edit rng)
   }
 
-  nests = [11, 13, 15, 17].map(mother => {
-    Nest { pair: Pair { mother, father: mother + 1 }, pups: 4, has_cheese: false }
-  })
-
+  nests = [11, 13, 15, 17].map(mother => nest_of(mother, mother + 1, 4))
   expect of_patch(pedigree.mice, nests, Patch { family: :poppy, position: 3 }) == whole - 1
   expect wording.percent(of_family(pedigree.mice, nests, :poppy).chance()) == "over 99%"
 }

@@ -2,9 +2,11 @@
 import test_tabs { BoundingBox, BrowserTab, css, role, wait }
 import ./boot { Move }
 import ./food { Nest }
-import ./games { Stop, her_moves, two_quiet_years }
+import ./games {
+  Stop, bluebell, childless_autumn, fern, her_moves, nest_of, poppy, rowan, teasel, two_quiet_years,
+  yew,
+}
 import ./helpers { is_inside, open_card, open_game, open_her_game }
-import ./pedigree { Pair }
 
 with test_tabs
 
@@ -25,7 +27,7 @@ fn open_screen(screen: Screen, has_touch: Bool) -> BrowserTab {
     :longest_forecast | :card_with_places => two_quiet_years + [Move.plan(three_full_nests)]
     :crowded_autumn => her_moves(1, :autumn(6))
     :card_of_a_stayer => her_moves(1, :autumn(1))
-    :card_of_a_retiree => two_quiet_years + [Move.welcome_litters]
+    :card_of_a_retiree => childless_autumn
     :last_autumn => her_moves(1, :settled_autumn(20))
     :ending => her_moves(1, :end)
   }
@@ -38,9 +40,11 @@ fn open_screen(screen: Screen, has_touch: Bool) -> BrowserTab {
   tab
 }
 
-const three_full_nests: List<Nest> = [(0, 1), (3, 4), (6, 5)].map(((mother, father)) => {
-  Nest { pair: Pair { mother, father }, pups: 4, has_cheese: false }
-})
+const three_full_nests: List<Nest> = [
+  nest_of(poppy, rowan, 4),
+  nest_of(fern, yew, 4),
+  nest_of(bluebell, teasel, 4),
+]
 
 test "on a small phone, each season fits, and its buttons are in the panel at their full height" {
   set_time_limit(2m)

@@ -1,9 +1,10 @@
 import test_tabs { BrowserTab, css, role, wait }
 import ./boot { Boot, Move }
 import ./family { Family }
-import ./food { Nest }
-import ./games { Stop, boot_after, careless_moves, her_moves }
-import ./helpers { carriers, is_inside, open_game, open_her_game }
+import ./games {
+  Stop, boot_after, careless_moves, her_moves, nest_of, poppy, rowan, two_quiet_years,
+}
+import ./helpers { carriers, is_inside, open_game, open_her_game, press_and_accept }
 import ./pedigree { Pair }
 import ./ribbon { all_patches, patches_of }
 
@@ -141,9 +142,7 @@ test "patches come loose when only retiring mice have them, and then say who ret
 
 test "in autumn, the quilt owns up to the retiring mice that it doesn't count" {
   // Poppy is about to retire, and Pip is her only pup.
-  nest = Nest { pair: Pair { mother: 0, father: 1 }, pups: 1, has_cheese: false }
-  quiet: List<Move> = [:welcome_litters, :end_generation([])]
-  tab = open_game(1, [Move.plan([nest])] + quiet + quiet + [:welcome_litters])
+  tab = open_game(1, [Move.plan([nest_of(poppy, rowan, 1)])] + two_quiet_years + [:welcome_litters])
   note = "Retiring mice aren’t counted, unless nobody else has the patch."
   expect tab.texts(css(".story > p")).has(note)
   tab.click(css(`[data-patch="Poppy B2"]`))
@@ -206,8 +205,7 @@ test "a patch that two mice retired with names them both, though its square has 
 test "a patch's story names a mouse who moved away with it earlier in the same autumn" {
   tab = open_her_game(1, :autumn(6))
   for button in ["Move away: Perkin", "Choose for me", "Next spring"] {
-    tab.click(button)
-    if tab.is_visible("Say goodbye") { tab.click("Say goodbye") }
+    press_and_accept(tab, button)
   }
 
   expect story_of(tab, "Rowan B5") == [

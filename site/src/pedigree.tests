@@ -1,11 +1,5 @@
 import random
-
-const poppy = 0
-const rowan = 1
-const primrose = 2
-const fern = 3
-const yew = 4
-const teasel = 5
+import ./games { fern, poppy, primrose, rowan, teasel, yew }
 
 fn pup(edit pedigree: Pedigree, mother: Id, father: Id) -> Id {
   var rng = random.new(pedigree.mice.size)

@@ -1,9 +1,8 @@
-import ./games { boot_after, careless_springs, her_moves }
+import ./games { boot_after, careless_springs, her_moves, mouse_named }
 import ./matchmaker
 
 fn stepping_out(boot: Boot, name: Str) -> List<Text> {
-  id = boot.staying().first_where(id => boot.mouse(id).name == name) else panic("no such mouse")
-  open_to(boot, id).map(place => boot.mouse(place.steps_out).name)
+  open_to(boot, mouse_named(boot, name)).map(place => boot.mouse(place.steps_out).name)
 }
 
 test "a single doe can take any doe's place, and a buck any buck's, with no nest or crumb to spare" {
@@ -23,7 +22,7 @@ test "there's no place without a nest, in autumn, or for a mouse who has one or 
 
 test "the least related pair comes first, wherever its nest is" {
   boot = boot_after(2, her_moves(2, :matched_spring(6)))
-  wilf = boot.staying().first_where(id => boot.mouse(id).name == "Wilf") else panic("he's gone")
+  wilf = mouse_named(boot, "Wilf")
   expect open_to(boot, wilf).map(place => boot.mouse(place.nest().pair.mother).name)
     == ["Sorrel", "Kit", "Lark", "Bea"]
   expect open_to(boot, wilf)[0].at == 1

@@ -1,12 +1,15 @@
 import test_tabs { BrowserTab, css, open_tab }
 import ./boot { Boot, Move }
 import ./food { Nest }
-import ./games { boot_after, careless_moves, her_moves, two_quiet_years }
+import ./games {
+  boot_after, burdock, careless_moves, childless_autumn, clover, fern, her_moves, nest_of, poppy,
+  primrose, quiet_year, rowan, teasel, two_quiet_years, violet, yew,
+}
 import ./helpers {
-  carriers, matched_spring, open_card, open_careless_game, open_game, pick_elder, sixth_spring,
+  carriers, matched_spring, open_card, open_careless_game, open_game, pick_elder, press_and_accept,
+  sixth_spring,
 }
 import ./matchmaker
-import ./pedigree { Pair }
 import ./places
 import ./ribbon { all_patches }
 
@@ -26,7 +29,7 @@ test "the forecast follows the nests, and cheese doesn't change it" {
 }
 
 test "a spring with no last chances has no forecast" {
-  tab = open_game(1, two_quiet_years[..each(0, 2)])
+  tab = open_game(1, each([], quiet_year))
   tab.click("Match for me")
   expect tab.count(css(".nest")) == 4 and tab.count(css(".forecast, .amounts, .patch-chances")) == 0
 }
@@ -277,8 +280,7 @@ test "patches with no chance bring no question, and nor do families that have so
 }
 
 test "the question comes even when there's no match to make" {
-  supper: List<Move> = [:welcome_litters, :serve_supper(4), :end_generation(all_patches())]
-  tab = open_game(1, two_quiet_years + supper)
+  tab = open_game(1, childless_autumn + [:serve_supper(yew), :end_generation(all_patches())])
   expect tab.is_disabled("Match for me")
   tab.click("Skip this spring")
   expect question_on(tab)[0] == "Leave 1 family with no chance?"
@@ -297,10 +299,6 @@ test "a question about some families goes stale if another tab changes the nests
 
 fn outcome_on(tab: BrowserTab) -> List<Text> { tab.texts(css(".outcome")) }
 
-fn accept_any_warning(tab: BrowserTab) {
-  if tab.is_visible("Say goodbye") { tab.click("Say goodbye") }
-}
-
 test "autumn says what the pups got and what was forecast, whatever is done afterward" {
   set_time_limit(2m)
   tab = sixth_spring()
@@ -310,8 +308,7 @@ test "autumn says what the pups got and what was forecast, whatever is done afte
   said: List<Text> = ["The pups got 15 of the 27 last chances. The forecast was 14.3."]
   expect outcome_on(tab) == said
   for button in ["Supper for Bea", "Choose for me", "Undo"] {
-    tab.click(button)
-    accept_any_warning(tab)
+    press_and_accept(tab, button)
     expect outcome_on(tab) == said
   }
 
@@ -329,8 +326,7 @@ test "pups who have moved away still count" {
   for id in [11, 12] {
     expect outcome_on(tab) == ["The pups got 36 of the 198 last chances. The forecast was 36.0."]
     tab.click(css("#mouse-{id}"))
-    tab.click(css(".mouse-card header .small"))
-    accept_any_warning(tab)
+    press_and_accept(tab, css(".mouse-card header .small"))
   }
 
   expect tab.count(css(".mouse")) == 11
@@ -338,8 +334,8 @@ test "pups who have moved away still count" {
 }
 
 test "a skipped spring saves nothing, and one with no last chances has nothing to tell" {
-  expect outcome_on(open_game(1, two_quiet_years[..3])) == []
-  expect outcome_on(open_game(1, two_quiet_years + [:welcome_litters]))
+  expect outcome_on(open_game(1, quiet_year + [:welcome_litters])) == []
+  expect outcome_on(open_game(1, childless_autumn))
     == ["With no pups, you saved 0 of the 198 last chances. The forecast was 0.0."]
 }
 
@@ -581,13 +577,14 @@ test "in a careless game, each place's amount is what a plain version works out"
 // Litters of four, three and one grow old together, and then have all the pups that the nests can
 // hold. So their founders' patches get sixteen, twelve and four tosses of a coin.
 fn fullest_spring() -> List<Move> {
-  litters = [(0, 1, 4), (2, 4, 3), (3, 5, 1)].map(((mother, father, pups)) => {
-    Nest { pair: Pair { mother, father }, pups, has_cheese: false }
-  })
+  var moves: List<Move> = [
+    :plan([nest_of(poppy, rowan, 4), nest_of(primrose, yew, 3), nest_of(fern, teasel, 1)]),
+    :welcome_litters,
+    :move_away([violet, clover, burdock], all_patches()),
+    :end_generation([]),
+  ]
 
-  var moves: List<Move> = [:plan(litters), :welcome_litters, :move_away([8, 9, 10], all_patches())]
-  moves += [:end_generation([]), :welcome_litters, :end_generation([]), :welcome_litters]
-  moves.push(:end_generation(all_patches()))
+  moves += quiet_year + [:welcome_litters, :end_generation(all_patches())]
   nests = matchmaker.suggested_nests(boot_after(1, moves))
   moves + [Move.plan(nests.map(nest => Nest { ..nest, pups: 4 }))]
 }

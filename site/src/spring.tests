@@ -1,8 +1,7 @@
 import test_tabs { BrowserTab, css, open_tab, role }
 import ./boot { Move }
-import ./games { Stop, boot_after, careless_moves }
+import ./games { Stop, boot_after, careless_moves, nest_of, poppy, quiet_year, rowan, yew }
 import ./helpers { gold_number, matched_spring, open_card, open_game, open_her_game, pick_elder }
-import ./pedigree { Id }
 
 with test_tabs
 
@@ -53,15 +52,11 @@ test "a half-made plan is still there after a reload" {
   expect tab.texts(css(".nest strong")) == ["Poppy & Rowan"]
 }
 
-fn litter(mother: Id, father: Id, pups: LitterSize) -> Nest {
-  Nest { pair: Pair { mother, father }, pups, has_cheese: false }
-}
-
 // Poppy and Rowan have a doe and a buck, and then the doe has two pups with Yew.
 fn third_spring() -> BrowserTab {
-  first: List<Move> = [:plan([litter(0, 1, 2)]), :welcome_litters, :end_generation([])]
+  first = [Move.plan([nest_of(poppy, rowan, 2)])] + quiet_year
   doe = if boot_after(1, first).mouse(11).sex == :doe { 11 } else { 12 }
-  open_game(1, first + [:plan([litter(doe, 4, 2)]), :welcome_litters, :end_generation([])])
+  open_game(1, first + [Move.plan([nest_of(doe, yew, 2)])] + quiet_year)
 }
 
 test "an uncle and his niece come last in the list, and no closer pair is in it" {
@@ -94,7 +89,7 @@ test "cheese costs two crumbs and halves the risk, and isn't offered where there
 }
 
 test "the harvest that's forecast is the one that comes" {
-  tab = open_game(1, [:welcome_litters, :end_generation([]), :welcome_litters])
+  tab = open_game(1, quiet_year + [:welcome_litters])
   expect tab.texts(css(".pantry > *")) == ["16 crumbs", "Next spring: lean, +5"]
   tab.click("Next spring")
   expect tab.texts(css(".pantry strong")) == ["21 crumbs"]
@@ -186,7 +181,7 @@ test "a retiring mouse isn't pointed out if younger mice have all of its patches
   tab = open_her_game(1, :spring(4))
   expect tab.texts(css(".elders button")) == ["Bram 2"]
   for name in ["Wren", "Alfie"] {
-    tab.click(css(".mouse[aria-label={name}]"))
+    open_card(tab, name)
     expect tab.has_text(css(".mouse-card header"), "1 spring left")
     expect tab.has_text(css(".mouse-card"), "also carried by another mouse")
     expect tab.count(css(".shares")) == 0
@@ -209,7 +204,7 @@ test "a screen reader hears each mouse's numbers in its last spring" {
   expect other.is_visible(role(:button, "Last spring for Alfie, 36 shared"))
 }
 
-fn places_on(tab: BrowserTab) -> List<Text> { tab.texts(css(".places button")) }
+fn place_buttons(tab: BrowserTab) -> List<Text> { tab.texts(css(".places button")) }
 
 fn places_of(names: [Str]) -> List<Text> { names.map(name => "Take {name}’s place") }
 
@@ -217,7 +212,7 @@ test "Violet takes Primrose's place in one press, with no nest or crumb to spare
   tab = matched_spring(1, 1)
   expect tab.count(css(".nest")) == 4 and tab.texts(css(".pantry strong")) == ["0 crumbs"]
   open_card(tab, "Violet")
-  expect places_on(tab) == places_of(["Poppy", "Primrose", "Fern", "Bluebell"])
+  expect place_buttons(tab) == places_of(["Poppy", "Primrose", "Fern", "Bluebell"])
   expect tab.count(css(".amounts")) == 0
   tab.click("Take Primrose’s place")
   expect tab.count(css(".mouse-card, dialog")) == 0 and tab.is_focused(role(:button, "Violet"))
@@ -227,7 +222,7 @@ test "Violet takes Primrose's place in one press, with no nest or crumb to spare
     == ["Poppy & Rowan", "Violet & Yew", "Fern & Teasel", "Bluebell & Sloe"]
   expect tab.texts(css(".nest output")) == List.filled(4, "2 pups")
   open_card(tab, "Primrose")
-  expect places_on(tab) == places_of(["Poppy", "Violet", "Fern", "Bluebell"])
+  expect place_buttons(tab) == places_of(["Poppy", "Violet", "Fern", "Bluebell"])
   open_card(tab, "Violet")
   expect tab.is_visible("Violet has a nest with Yew this spring.")
   expect tab.count(css(".places")) == 0
@@ -253,7 +248,7 @@ test "a mouse isn't offered a place beside a sibling or a parent, and then may h
   for couple in ["Pip & Sloe", "Mabel & Teasel", "Fern & Yew"] { tab.click("Match {couple}") }
   open_card(tab, "Bram")
   expect tab.texts(css(".places strong")) == ["Fern & Bram", "Mabel & Bram"]
-  expect places_on(tab) == places_of(["Yew", "Teasel"])
+  expect place_buttons(tab) == places_of(["Yew", "Teasel"])
 }
 
 test "a nest keeps cheese that its new pair doesn't need, and it can still be taken back" {
@@ -285,7 +280,7 @@ test "a place that another tab has changed isn't left on offer" {
   second.click("Take Primrose’s place")
   expect first.count(css(".places")) == 0
   open_card(first, "Violet")
-  expect places_on(first) == places_of(["Poppy", "Clover", "Fern", "Bluebell"])
+  expect place_buttons(first) == places_of(["Poppy", "Clover", "Fern", "Bluebell"])
   first.click("Take Fern’s place")
   expect second.texts(css(".nest strong"))
     == ["Poppy & Rowan", "Clover & Yew", "Violet & Teasel", "Bluebell & Sloe"]

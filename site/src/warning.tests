@@ -1,7 +1,7 @@
 import test_tabs { BrowserTab, css }
 import ./boot { Boot, Move }
 import ./family { Family }
-import ./games { Stop, boot_after, careless_moves }
+import ./games { Stop, boot_after, careless_moves, childless_autumn }
 import ./helpers { open_careless_game, open_game, open_her_game }
 import ./pedigree { Id }
 
@@ -134,8 +134,7 @@ fn shows_its_title(tab: BrowserTab) -> Bool {
 
 test "on a phone, a long warning opens at the names of those who are leaving" {
   set_time_limit(2m)
-  quiet: List<Move> = [:welcome_litters, :end_generation([])]
-  tab = open_game(1, quiet + quiet + [:welcome_litters])
+  tab = open_game(1, childless_autumn)
   tab.resize(360, 640)
   tab.click("Next spring")
   expect shows_its_title(tab)
