@@ -1,6 +1,6 @@
 import test_tabs { BrowserTab, css, open_tab, role }
 import ./games { Stop, boot_after, careless_moves, childless_autumn, her_moves }
-import ./helpers { carriers, gold_number, open_game, open_her_game }
+import ./helpers { carriers, gold_number, matched_spring, open_game, open_her_game }
 
 with test_tabs
 
@@ -19,6 +19,23 @@ test "spring can't come until enough mice have moved away" {
   expect tab.count(css(".mouse.in_bed")) == 16 and tab.count(css(".mouse")) == 16
   tab.click("Next spring")
   expect tab.is_focused(role(:heading, "Spring of generation 2"))
+}
+
+test "once everyone has a bed, the pups and the news replace the list, until that's undone" {
+  tab = matched_spring(1, 1)
+  tab.click("Welcome 8 pups")
+  expect tab.texts(css(".sign")) == ["No bed yet"]
+  expect tab.texts(css(".mouse.waiting .name")) == ["Tuck", "Wren", "Alfie"]
+
+  tab.click("Choose for me")
+  expect tab.count(css(".sign")) == 0 and tab.texts(css(".panel h3")) == ["This year’s pups"]
+  expect tab.texts(css(".rows strong")).join(" ") == "Pip Bram Mabel Otto Tansy Tuck Wren Alfie"
+  expect tab.texts(css(".rows .new")) == List.filled(8, "new")
+  expect tab.texts(css(".panel .gone")) == ["Poppy, Rowan and Primrose moved away."]
+
+  tab.click("Undo")
+  expect tab.texts(css(".sign")) == ["No bed yet"] and tab.count(css(".panel .gone")) == 0
+  expect tab.texts(css(".panel h3")) == ["Who could move away easiest to spare first"]
 }
 
 test "the last carriers are at the bottom of the list, with what they'd take away" {

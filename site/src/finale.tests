@@ -1,7 +1,7 @@
 import test_tabs { css, role }
 import ./boot { Move }
 import ./games { boot_after, careless_moves, childless_autumn, her_moves }
-import ./helpers { carriers, gold_number, open_game, open_her_game }
+import ./helpers { carriers, gold_number, open_game, open_her_game, question_on }
 
 with test_tabs
 
@@ -78,4 +78,17 @@ test "a finished quilt is given up only on purpose" {
   tab.click(button)
   tab.click("Start again")
   expect tab.is_focused(role(:heading, "Spring of generation 1"))
+}
+
+test "each way of starting again has its own question" {
+  set_time_limit(2m)
+  tab = open_her_game(2, :end)
+  for (button, title) in [
+    ("Try this boot again", "Try this boot again?"),
+    ("Find another boot", "Start a new boot?"),
+  ] {
+    tab.click(button)
+    expect question_on(tab) == [title, "These mice and their quilt will be forgotten."]
+    tab.click("Cancel")
+  }
 }

@@ -38,6 +38,9 @@ pub fn pick_elder(tab: BrowserTab, name: Str) {
   tab.click(css(".elders [aria-label^='Last spring for {name},']"))
 }
 
+// The title and the words of the question that is open, if there is one.
+pub fn question_on(tab: BrowserTab) -> List<Text> { tab.texts(css("dialog :is(h2, p)")) }
+
 // Presses the button and accepts any warning. Returns how many patches the warning was about.
 pub fn press_and_accept(tab: BrowserTab, target: Str) -> ignorable Int {
   tab.click(target)

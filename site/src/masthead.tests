@@ -1,6 +1,6 @@
 import test_tabs { css }
 import ./games { Stop, boot_after, careless_moves, fern }
-import ./helpers { carriers, open_careless_game, open_game }
+import ./helpers { carriers, open_careless_game, open_game, question_on }
 import ./ribbon { patches_of }
 
 with test_tabs
@@ -29,6 +29,17 @@ test "a game that's under way is given up only on purpose" {
   tab.click("New boot")
   tab.click("Start again")
   expect tab.is_visible("Spring of generation 1")
+}
+
+test "a new boot is asked about only once a move has been made" {
+  tab = open_game(1)
+  saved = tab.stored(:local, "boot")
+  tab.click("New boot")
+  expect question_on(tab) == [] and tab.stored(:local, "boot") != saved
+  expect tab.is_visible("Spring of generation 1")
+  tab.click("Match for me")
+  tab.click("New boot")
+  expect question_on(tab) == ["Start a new boot?", "These mice and their quilt will be forgotten."]
 }
 
 test "the rules open and close" {

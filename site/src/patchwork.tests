@@ -4,7 +4,7 @@ import ./family { Family }
 import ./games {
   Stop, boot_after, careless_moves, her_moves, nest_of, poppy, rowan, two_quiet_years,
 }
-import ./helpers { carriers, is_inside, open_game, open_her_game, press_and_accept }
+import ./helpers { carriers, is_inside, matched_spring, open_game, open_her_game, press_and_accept }
 import ./pedigree { Pair }
 import ./ribbon { all_patches, patches_of }
 
@@ -88,6 +88,17 @@ test "a replay runs from the founders to now, unless the slider is moved" {
   expect tab.texts(css(".moment")) == ["Generation 4"] and tab.is_visible("Replay")
 }
 
+test "a replay that's paused stays where it was" {
+  tab = open_her_game(2, :spring(7))
+  expect tab.count(css(".block.lost")) > 0
+  tab.click("Replay")
+  expect tab.texts(css(".look-back button")) == ["Pause"]
+  tab.click("Pause")
+  wait(3s)
+  expect tab.texts(css(".moment")) == ["The founders"] and tab.count(css(".block.lost")) == 0
+  expect tab.texts(css(".look-back button")) == ["Replay"]
+}
+
 test "a patch has its family's color, and is in line with its family's name and its position" {
   tab = open_game(1)
   block = `[data-patch="Fern B2"]`
@@ -150,6 +161,25 @@ test "in autumn, the quilt owns up to the retiring mice that it doesn't count" {
     == ["Pip is its last carrier.", "Poppy has it too, but is retiring."]
   tab.click("Supper for Poppy")
   expect tab.texts(css(".story > p")) == ["Poppy and Pip carry it."]
+}
+
+test "a story names all the retiring mice who have the patch too" {
+  tab = matched_spring(3, 4)
+  tab.click(css(".panel-foot .primary"))
+  tab.click(css(`[data-patch="Bluebell A5"]`))
+  expect tab.texts(css(".story > p"))
+    == ["Ivy is its last carrier.", "Alfie and Wren have it too, but are retiring."]
+}
+
+test "the key to the quilt explains patches that are coming loose, until the game is over" {
+  tab = open_her_game(2, :spring(7))
+  expect tab.texts(css(".story h3")) == ["Reading the quilt"]
+  expect tab.texts(css(".key dt"))
+    == ["A number", "A face and a name", "Coming loose", "Bare linen"]
+
+  ending = open_her_game(2, :end)
+  expect ending.count(css(".block:not(.lost)")) == 105
+  expect ending.texts(css(".key dt")) == ["A number", "A face and a name", "Bare linen"]
 }
 
 // The names of the mice that a patch's story speaks of.

@@ -1,14 +1,8 @@
 import test_tabs { BrowserTab, css, open_tab }
 import ./boot { Boot, Move }
 import ./food { Nest }
-import ./games {
-  boot_after, burdock, careless_moves, childless_autumn, clover, fern, her_moves, nest_of, poppy,
-  primrose, quiet_year, rowan, teasel, two_quiet_years, violet, yew,
-}
-import ./helpers {
-  carriers, matched_spring, open_card, open_careless_game, open_game, pick_elder, press_and_accept,
-  sixth_spring,
-}
+import ./games { boot_after, burdock, careless_moves, childless_autumn, clover, fern, her_moves, nest_of, poppy, primrose, quiet_year, rowan, teasel, two_quiet_years, violet, yew }
+import ./helpers { carriers, matched_spring, open_card, open_careless_game, open_game, pick_elder, press_and_accept, question_on, sixth_spring }
 import ./matchmaker
 import ./places
 import ./ribbon { all_patches }
@@ -221,8 +215,6 @@ test "two founders' families are certain to live on in their pups, and the other
   expect family_chances_on(tab)[..2] == ["Poppy 100%", "Rowan 100%"]
   expect tab.texts(css(".family-chances b"))[2..] == List.filled(9, "0%")
 }
-
-fn question_on(tab: BrowserTab) -> List<Text> { tab.texts(css("dialog :is(h2, p)")) }
 
 test "welcoming the pups asks first if a family has no chance, and a no changes nothing" {
   tab = open_game(1, two_quiet_years)

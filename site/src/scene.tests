@@ -1,11 +1,41 @@
 import test_tabs { BrowserTab, css }
 import ./boot { Boot }
 import ./food { Nest }
-import ./games { Stop, boot_after, careless_moves }
+import ./games { Stop, boot_after, careless_moves, quiet_year }
 import ./helpers { matched_spring, open_card, open_game }
 import ./pedigree { Id, Pair }
 
 with test_tabs
+
+fn in_spectacles(tab: BrowserTab) -> List<Text> { tab.texts(css(".mouse:has(.spectacles) .name")) }
+
+fn skip_spring(tab: BrowserTab) {
+  tab.click("Skip this spring")
+  tab.click("Skip it")
+}
+
+test "a mouse wears spectacles in its last generation, which a supper puts off just once" {
+  tab = open_game(1, quiet_year)
+  skip_spring(tab)
+  expect tab.is_visible("Autumn of generation 2") and in_spectacles(tab) == []
+  tab.click("Next spring")
+  expect in_spectacles(tab).size == 11 and tab.count(css(".sign")) == 0
+
+  skip_spring(tab)
+  expect tab.texts(css(".sign")) == ["Off to the meadow"]
+  tab.click("Supper for Yew")
+  expect in_spectacles(tab).size == 10 and not in_spectacles(tab).has("Yew")
+
+  tab.click("Next spring")
+  tab.click("Say goodbye")
+  expect tab.is_visible("Spring of generation 4") and in_spectacles(tab) == ["Yew"]
+  expect tab.count(css(".ranking")) == 0
+  expect tab.texts(css(".panel .hint")).any(note => note.starts_with("There’s no one to suggest."))
+
+  skip_spring(tab)
+  expect tab.texts(css("[aria-label='Supper for Yew']")) == ["Had one"]
+  expect tab.is_disabled("Supper for Yew") and tab.texts(css(".pantry strong")) == ["27 crumbs"]
+}
 
 // The mice who aren't dimmed, by name, each with any kinship and any heart that it shows.
 fn lit_mice(tab: BrowserTab) -> List<Text> {

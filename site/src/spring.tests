@@ -59,6 +59,19 @@ fn third_spring() -> BrowserTab {
   open_game(1, first + [Move.plan([nest_of(doe, yew, 2)])] + quiet_year)
 }
 
+test "the list shows six pairs or all of them, and gives way to a note once every nest is taken" {
+  tab = open_game(1)
+  tab.click("Show all 30 pairs")
+  expect tab.count(css(".ranking li")) == 30
+  expect tab.texts(css(".ranking + button")) == ["Show fewer"]
+  tab.click("Show fewer")
+  couples = tab.texts(css(".ranking strong"))
+  expect couples.size == 6 and couples[0] == "Poppy & Rowan" and couples[5] == "Primrose & Rowan"
+  tab.click("Match for me")
+  expect tab.count(css(".ranking")) == 0
+  expect tab.is_visible("Every nest is taken. Part a pair to make another match.")
+}
+
 test "an uncle and his niece come last in the list, and no closer pair is in it" {
   tab = third_spring()
   tab.click(css(".ranking + button"))
