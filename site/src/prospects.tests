@@ -1,8 +1,14 @@
 import test_tabs { BrowserTab, css, open_tab }
 import ./boot { Boot, Move }
 import ./food { Nest }
-import ./games { boot_after, burdock, careless_moves, childless_autumn, clover, fern, her_moves, nest_of, poppy, primrose, quiet_year, rowan, teasel, two_quiet_years, violet, yew }
-import ./helpers { carriers, matched_spring, open_card, open_careless_game, open_game, pick_elder, press_and_accept, question_on, sixth_spring }
+import ./games {
+  boot_after, burdock, careless_moves, childless_autumn, clover, fern, her_moves, nest_of, poppy,
+  primrose, quiet_year, rowan, teasel, two_quiet_years, violet, yew,
+}
+import ./helpers {
+  carriers, matched_spring, open_card, open_careless_game, open_game, pick_elder, press_and_accept,
+  question_on, sixth_spring,
+}
 import ./matchmaker
 import ./places
 import ./ribbon { all_patches }

@@ -11,6 +11,7 @@ import ./matchmaker { Match }
 import ./panel { SeasonHeading }
 import ./pedigree { Id, Pair }
 import ./places
+import ./plans
 import ./prospects {
   FamilyChances, ForecastLine, MatchAmount, NestAmounts, PatchChances, PlaceAmount,
 }
@@ -138,11 +139,10 @@ fn spoken(elder: Elder) -> Text {
 
 view NestRow(at: Size, nest: Nest) {
   live couple = couple_name(nest.pair)
-  live fewer = with_pups(at, nest.pups - 1)
-  live more = with_pups(at, nest.pups + 1)
-  live parted = game.boot.nests.filter(other => other != nest)
-  live toggled = replacing(at, Nest { ..nest, has_cheese: not nest.has_cheese })
-  live needs_no_cheese = not nest.has_cheese and game.boot.frailty(nest.pair, false) == 0
+  live fewer = plans.with_pups(game.boot, at, nest.pups - 1)
+  live more = plans.with_pups(game.boot, at, nest.pups + 1)
+  live parted = plans.without(game.boot, nest)
+  live toggled = plans.with_cheese_toggled(game.boot, at)
 
   <li class="nest">
     <Couple pair={nest.pair} has_cheese={nest.has_cheese}/>
@@ -156,7 +156,7 @@ view NestRow(at: Size, nest: Nest) {
       </PlanButton>
     </div>
     <PlanButton
-      nests={if @needs_no_cheese { none } else { @toggled }}
+      nests={@toggled}
       aria-label="Cheese for {@couple}"
       aria-pressed={nest.has_cheese}
       data-tip="Cheese costs {food.cheese_cost} crumbs, and halves the chance of frail pups."
@@ -168,19 +168,6 @@ view NestRow(at: Size, nest: Nest) {
     </PlanButton>
     <NestAmounts without={@parted} with_another={@more}/>
   </li>
-}
-
-fn with_pups(at: Size, count: Int) -> List<Nest>? {
-  nest = try game.boot.nests.get(at)
-  replacing(at, Nest { ..nest, pups: try LitterSize.of(count) })
-}
-
-// This spring's nests with one changed, or none if there isn't the food for that.
-fn replacing(at: Size, nest: Nest) -> List<Nest>? {
-  var nests = game.boot.nests
-  if at >= nests.size { return none }
-  nests[at] = nest
-  if game.boot.allows(nests) { nests } else { none }
 }
 
 view PlanButton(nests: List<Nest>?, children: view(), ...button) {
