@@ -3,7 +3,6 @@ import random { Rng }
 import ./boot { Boot, Move }
 import ./family { Family }
 import ./food { LitterSize, Nest }
-import ./helpers { matched_spring }
 import ./matchmaker
 import ./pedigree { Id, Pair }
 

@@ -2,7 +2,9 @@
 import json
 import test_tabs { BoundingBox, BrowserTab, css, open_blank_tab }
 import ./boot { Boot, Move }
-import ./games { Stop, careless_moves, her_moves }
+import ./games {
+  Stop, boot_after, careless_moves, her_moves, nest_of, poppy, quiet_year, rowan, yew,
+}
 import ./pedigree { Id }
 import ./playthrough { Diary }
 import ./ribbon { Patch, all_patches }
@@ -48,6 +50,14 @@ pub fn press_and_accept(tab: BrowserTab, target: Str) -> ignorable Int {
   words = (titles.first() else return 0).words().list()
   tab.click("Say goodbye")
   words[words.size - 2].to_int() else panic("the warning has no number")
+}
+
+// Poppy and Rowan have Pip and Bram, and then Pip has two pups with Yew. So this spring has
+// parents, siblings, and an uncle and his niece, Bram and Mabel.
+pub fn third_spring() -> BrowserTab {
+  first = [Move.plan([nest_of(poppy, rowan, 2)])] + quiet_year
+  doe = if boot_after(1, first).mouse(11).sex == :doe { 11 } else { 12 }
+  open_game(1, first + [Move.plan([nest_of(doe, yew, 2)])] + quiet_year)
 }
 
 // Bea, Fitz and Nettle are in their last spring, with 27 last chances. Bea and Fitz share eight of

@@ -2,7 +2,10 @@
 import test_tabs { BoundingBox, BrowserTab, css, role, wait }
 import ./boot { Move }
 import ./food { Nest }
-import ./games { Stop, bluebell, childless_autumn, fern, her_moves, nest_of, poppy, rowan, teasel, two_quiet_years, yew }
+import ./games {
+  Stop, bluebell, childless_autumn, fern, her_moves, nest_of, poppy, rowan, teasel, two_quiet_years,
+  yew,
+}
 import ./helpers { is_inside, open_card, open_game, open_her_game }
 
 with test_tabs

@@ -1,20 +1,19 @@
 // Spring's panel, where matches are made and food is shared out.
 import icons { Icon }
 import ./boot { nest_count }
+import ./couple { Couple, couple_name }
 import ./family { Family }
 import ./figures { Face, name_of }
-import ./food { LitterSize, Nest }
+import ./food
 import ./game
 import ./help { Welcome }
 import ./last_chance { Elder }
 import ./matchmaker { Match }
+import ./nests { Nests }
 import ./panel { SeasonHeading }
-import ./pedigree { Id, Pair }
+import ./pedigree { Id }
 import ./places
-import ./plans
-import ./prospects {
-  FamilyChances, ForecastLine, MatchAmount, NestAmounts, PatchChances, PlaceAmount,
-}
+import ./prospects { FamilyChances, ForecastLine, MatchAmount, PatchChances, PlaceAmount }
 import ./wording
 
 pub view Spring(children: view()) {
@@ -66,18 +65,7 @@ fn confirm_no_chance(families: [Family]) -> Bool {
 
 pub view Matchmaking() {
   if game.boot.generation == 1 and game.boot.nests.is_empty() { <Welcome/> }
-  <section aria-label="Nests">
-    <h3>"Nests " <small>"{game.boot.nests.size} of {nest_count}"</small></h3>
-    if game.boot.nests.is_empty() {
-      <p class="hint">
-        "Make up to {nest_count} matches, from the list or by picking a mouse in the boot. "
-        "A gold number counts the patches that no other mouse carries, so those mice need pups."
-      </p>
-    }
-    <ul class="rows" tabindex="-1">
-      for at, nest in game.boot.nests key nest.pair { <NestRow at={at} nest={nest}/> }
-    </ul>
-  </section>
+  <Nests/>
   <LastChances/>
   <section aria-label="The matchmaker's list">
     <h3>"The matchmaker’s list " <small>"least related first"</small></h3>
@@ -135,58 +123,6 @@ fn spoken(elder: Elder) -> Text {
   if not elder.shared.is_empty() { parts.push("{elder.shared.size} shared") }
   if game.boot.is_matched(elder.id) { parts.push("has a nest") }
   parts.join(", ")
-}
-
-view NestRow(at: Size, nest: Nest) {
-  live couple = couple_name(nest.pair)
-  live fewer = plans.with_pups(game.boot, at, nest.pups - 1)
-  live more = plans.with_pups(game.boot, at, nest.pups + 1)
-  live parted = plans.without(game.boot, nest)
-  live toggled = plans.with_cheese_toggled(game.boot, at)
-
-  <li class="nest">
-    <Couple pair={nest.pair} has_cheese={nest.has_cheese}/>
-    <div class="stepper" data-tip="Each pup takes one crumb.">
-      <PlanButton nests={@fewer} aria-label="Fewer pups for {@couple}">
-        <Icon name={icons.minus}/>
-      </PlanButton>
-      <output>{nest.pups.with_noun("pup", "pups")}</output>
-      <PlanButton nests={@more} aria-label="More pups for {@couple}">
-        <Icon name={icons.plus}/>
-      </PlanButton>
-    </div>
-    <PlanButton
-      nests={@toggled}
-      aria-label="Cheese for {@couple}"
-      aria-pressed={nest.has_cheese}
-      data-tip="Cheese costs {food.cheese_cost} crumbs, and halves the chance of frail pups."
-    >
-      <Cheese/>
-    </PlanButton>
-    <PlanButton nests={@parted} aria-label="Part {@couple}">
-      <Icon name={icons.x}/>
-    </PlanButton>
-    <NestAmounts without={@parted} with_another={@more}/>
-  </li>
-}
-
-view PlanButton(nests: List<Nest>?, children: view(), ...button) {
-  <button
-    ...
-    class="icon small ghost"
-    disabled={nests is none}
-    on.click={if nests is some(plan) { game.play(:plan(plan)) }}
-  >
-    children()
-  </button>
-}
-
-view Cheese() {
-  <svg class="cheese" viewBox="0 0 24 24" aria-hidden="true">
-    <path d="M 2 12 L 15 4 Q 21 6 22 12 V 20 H 2 Z M 2 12 H 22"/>
-    <circle cx="8" cy="16" r="1.6"/>
-    <circle cx="16" cy="16.5" r="1.2"/>
-  </svg>
 }
 
 const short_list = 6
@@ -263,20 +199,3 @@ pub view Places(id: Id, on.pair_up) {
     </section>
   }
 }
-
-view Couple(pair: Pair, has_cheese: Bool = false, children: view()) {
-  live kinship = game.boot.pedigree.kinship(pair.mother, pair.father)
-  live frailty = game.boot.frailty(pair, has_cheese)
-
-  <span class="faces"><Face id={pair.mother}/><Face id={pair.father}/></span>
-  <div class="words">
-    <strong>{couple_name(pair)}</strong>
-    <small>
-      "Kinship {wording.kinship(@kinship)} · "
-      <span class.danger={@frailty >= 40}>"{@frailty}% frail"</span>
-    </small>
-    children()
-  </div>
-}
-
-fn couple_name(pair: Pair) -> Text { "{name_of(pair.mother)} & {name_of(pair.father)}" }

@@ -1,33 +1,10 @@
 import test_tabs { BrowserTab, css, open_tab, role }
-import ./boot { Move }
-import ./games { Stop, boot_after, careless_moves, nest_of, poppy, quiet_year, rowan, yew }
-import ./helpers { gold_number, matched_spring, open_card, open_game, open_her_game, pick_elder }
+import ./games { Stop, boot_after, careless_moves, quiet_year }
+import ./helpers {
+  gold_number, matched_spring, open_card, open_game, open_her_game, pick_elder, third_spring,
+}
 
 with test_tabs
-
-test "a match takes a nest and two crumbs, and parting the pair gives them back" {
-  tab = open_game(1)
-  tab.click("Show all 30 pairs")
-  tab.click("Match Fern & Yew")
-  expect tab.texts(css(".nest strong")) == ["Fern & Yew"]
-  expect tab.texts(css(".pantry strong")) == ["6 crumbs"] and tab.count(css(".crumb")) == 6
-  expect tab.count(css(".ranking li")) == 20 and not tab.has_text(css(".ranking"), "Fern")
-  tab.click("Part Fern & Yew")
-  expect tab.count(css(".nest")) == 0 and tab.texts(css(".pantry strong")) == ["8 crumbs"]
-}
-
-test "a litter can be from one pup to four, while the crumbs last" {
-  tab = open_game(1)
-  tab.click("Match Poppy & Rowan")
-  tab.click("Fewer pups for Poppy & Rowan")
-  expect tab.is_disabled("Fewer pups for Poppy & Rowan") and tab.is_visible("Welcome 1 pup")
-  for _ in 0..3 { tab.click("More pups for Poppy & Rowan") }
-  expect tab.is_disabled("More pups for Poppy & Rowan")
-  tab.click("Match for me")
-  expect tab.texts(css(".nest output")) == ["4 pups", "2 pups", "2 pups"]
-  expect tab.is_disabled("More pups for Primrose & Yew") and tab.is_disabled("Match for me")
-  expect tab.has_text(css(".panel"), "There are no crumbs left.")
-}
 
 test "a double click on Match makes one match" {
   tab = open_game(1)
@@ -43,20 +20,6 @@ test "a spring with no matches is skipped only on purpose" {
   tab.click("Skip this spring")
   tab.click("Skip it")
   expect not tab.is_visible("Spring of generation 1")
-}
-
-test "a half-made plan is still there after a reload" {
-  tab = open_game(1)
-  tab.click("Match Poppy & Rowan")
-  tab.reload()
-  expect tab.texts(css(".nest strong")) == ["Poppy & Rowan"]
-}
-
-// Poppy and Rowan have a doe and a buck, and then the doe has two pups with Yew.
-fn third_spring() -> BrowserTab {
-  first = [Move.plan([nest_of(poppy, rowan, 2)])] + quiet_year
-  doe = if boot_after(1, first).mouse(11).sex == :doe { 11 } else { 12 }
-  open_game(1, first + [Move.plan([nest_of(doe, yew, 2)])] + quiet_year)
 }
 
 test "the list shows six pairs or all of them, and gives way to a note once every nest is taken" {
@@ -85,20 +48,6 @@ test "an uncle and his niece come last in the list, and no closer pair is in it"
   notes = tab.texts(css(".ranking small"))
   expect notes.last() == "Kinship 12.5% · 37% frail"
   expect notes[..notes.size - 1].all(note => note == "Kinship 0% · 0% frail")
-}
-
-test "cheese costs two crumbs and halves the risk, and isn't offered where there's none" {
-  tab = third_spring()
-  expect tab.texts(css(".pantry strong")) == ["17 crumbs"]
-  tab.click(css(".ranking + button"))
-  tab.click("Match Mabel & Bram")
-  tab.click("Cheese for Mabel & Bram")
-  expect tab.texts(css(".nest small")) == ["Kinship 12.5% · 18% frail"]
-  expect tab.texts(css(".pantry strong")) == ["13 crumbs"]
-  tab.click("Cheese for Mabel & Bram")
-  expect tab.texts(css(".pantry strong")) == ["15 crumbs"]
-  tab.click("Match Fern & Sloe")
-  expect tab.is_disabled("Cheese for Fern & Sloe")
 }
 
 test "the harvest that's forecast is the one that comes" {
@@ -139,19 +88,6 @@ test "a pair's gold number is the two mice's own, added up" {
   tab.click("Show all {sums.size} pairs")
   expect sums.has(0) and sums.has(1)
   expect tab.texts(css(".ranking .gold")) == sums.filter(sum => sum > 0).map(sum => "{sum}")
-}
-
-test "a nest's buttons change that nest, and no other" {
-  tab = third_spring()
-  tab.click(css(".ranking + button"))
-  for couple in ["Fern & Sloe", "Mabel & Bram", "Violet & Teasel"] { tab.click("Match {couple}") }
-  tab.click("Cheese for Mabel & Bram")
-  tab.click("More pups for Mabel & Bram")
-  tab.click("Fewer pups for Violet & Teasel")
-  expect tab.texts(css(".nest output")) == ["2 pups", "3 pups", "1 pup"]
-  expect tab.texts(css(".nest:has([aria-pressed=true]) strong")) == ["Mabel & Bram"]
-  tab.click("Part Mabel & Bram")
-  expect tab.texts(css(".nest strong")) == ["Fern & Sloe", "Violet & Teasel"]
 }
 
 test "spring points out two families that only Alfie and Wren have, before they both retire" {
