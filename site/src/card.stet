@@ -6,8 +6,9 @@ import ./figures { Face, PatchList, Strands, name_of, stretch_x }
 import ./game
 import ./last_chance
 import ./pedigree { Id }
+import ./ranking { Ranking }
 import ./ribbon { Patch, Strand, position_label, stretch_count }
-import ./spring { Places, Ranking }
+import ./spring { Places }
 import ./wording
 
 pub view Card(resident: Resident) {

@@ -1,7 +1,6 @@
 // Spring's panel, where matches are made and food is shared out.
 import icons { Icon }
-import ./boot { nest_count }
-import ./couple { Couple, couple_name }
+import ./couple { Couple }
 import ./family { Family }
 import ./figures { Face, name_of }
 import ./food
@@ -13,7 +12,8 @@ import ./nests { Nests }
 import ./panel { SeasonHeading }
 import ./pedigree { Id }
 import ./places
-import ./prospects { FamilyChances, ForecastLine, MatchAmount, PatchChances, PlaceAmount }
+import ./prospects { FamilyChances, ForecastLine, PatchChances, PlaceAmount }
+import ./ranking { Ranking }
 import ./wording
 
 pub view Spring(children: view()) {
@@ -123,59 +123,6 @@ fn spoken(elder: Elder) -> Text {
   if not elder.shared.is_empty() { parts.push("{elder.shared.size} shared") }
   if game.boot.is_matched(elder.id) { parts.push("has a nest") }
   parts.join(", ")
-}
-
-const short_list = 6
-
-pub view Ranking(matches: [Match], on.pair_up) {
-  var shows_all = false
-
-  if game.boot.nests.size == nest_count {
-    <p class="hint">"Every nest is taken. Part a pair to make another match."</p>
-  } else if matches.is_empty() {
-    <p class="hint">
-      "There’s no one to suggest. A match needs a single doe and a single buck who aren’t siblings, and neither of whom descends from the other."
-    </p>
-  } else if game.boot.spare_crumbs() == 0 {
-    <p class="hint">"There are no crumbs left. Make a litter smaller to feed another."</p>
-  } else {
-    <ol class="rows ranking" tabindex="-1">
-      for found in matches[
-        ..if @shows_all { matches.size } else { min(matches.size, short_list) }
-      ] {
-        <li>
-          <Couple pair={found.pair}>
-            <MatchAmount nests={matchmaker.nests_with(game.boot, found.pair)}/>
-          </Couple>
-          if found.treasures > 0 {
-            <span
-              class="gold"
-              data-tip="Each of these patches has one of the two as its last carrier."
-            >
-              "{found.treasures}"
-            </span>
-          }
-          <button
-            class="small"
-            aria-label="Match {couple_name(found.pair)}"
-            on.click={
-              if matchmaker.nests_with(game.boot, found.pair) is some(nests)
-                  and game.play(:plan(nests)) {
-                on.pair_up()
-              }
-            }
-          >
-            <Icon name={icons.heart}/>"Match"
-          </button>
-        </li>
-      }
-    </ol>
-    if matches.size > short_list {
-      <button class="link" on.click={@shows_all = not @shows_all}>
-        if @shows_all { "Show fewer" } else { "Show all {matches.size} pairs" }
-      </button>
-    }
-  }
 }
 
 pub view Places(id: Id, on.pair_up) {
