@@ -1,8 +1,8 @@
 import test_tabs { BrowserTab, css, role }
 import ./boot { Boot }
 import ./family { Family }
-import ./games { boot_after, careless_moves, her_moves, mouse_named, quiet_year }
-import ./helpers { carriers, gold_number, open_game, open_her_game, pick_elder }
+import ./games { boot_after, careless_moves, her_moves, mouse_named }
+import ./helpers { open_game, open_her_game }
 
 with test_tabs
 
@@ -102,30 +102,6 @@ test "a card closes when its mouse moves away, and undo doesn't open it again" {
   tab.click("Move away: Pip")
   tab.click("Undo")
   expect tab.count(css(".mouse-card")) == 0 and tab.count(css(".mouse")) == 19
-}
-
-test "last carriers are pointed out in their last spring, and not before" {
-  tab = open_game(1, quiet_year)
-  expect tab.count(css(".elders button")) == 0
-  tab.click("Skip this spring")
-  tab.click("Skip it")
-  tab.click("Next spring")
-  expect tab.count(css(".elders button")) == 11
-  pick_elder(tab, "Sloe")
-  expect tab.is_visible("Founder · buck, 1 spring left")
-}
-
-test "late in a game, each last carrier in its last spring is pointed out with its number" {
-  moves = careless_moves(1, :spring(6))
-  boot = boot_after(1, moves)
-  elders = boot.residents
-    .filter(resident => resident.last_generation == boot.generation)
-    .map(resident => "{boot.mouse(resident.id).name} {gold_number(boot, resident.id)}")
-  expect elders == ["Tuck 1", "Ned 0", "Cobb 0", "Bea 2", "Wilf 1", "Jem 0"]
-  tab = open_game(1, moves)
-  expect tab.texts(css(".elders button"))
-    == ["Tuck 1 1 shared", "Cobb 2 shared", "Bea 2 2 shared", "Wilf 1 1 shared"]
-  expect tab.texts(css(".elders .gold")) == ["1", "2", "1"]
 }
 
 // This autumn's litters have a frail pup.

@@ -2,18 +2,18 @@
 import icons { Icon }
 import ./couple { Couple }
 import ./family { Family }
-import ./figures { Face, name_of }
+import ./figures { name_of }
 import ./food
 import ./game
 import ./help { Welcome }
-import ./last_chance { Elder }
 import ./matchmaker { Match }
 import ./nests { Nests }
 import ./panel { SeasonHeading }
 import ./pedigree { Id }
 import ./places
-import ./prospects { FamilyChances, ForecastLine, PatchChances, PlaceAmount }
+import ./prospects { ForecastLine, PlaceAmount }
 import ./ranking { Ranking }
+import ./their_last_spring { TheirLastSpring }
 import ./wording
 
 pub view Spring(children: view()) {
@@ -66,63 +66,11 @@ fn confirm_no_chance(families: [Family]) -> Bool {
 pub view Matchmaking() {
   if game.boot.generation == 1 and game.boot.nests.is_empty() { <Welcome/> }
   <Nests/>
-  <LastChances/>
+  <TheirLastSpring/>
   <section aria-label="The matchmaker's list">
     <h3>"The matchmaker’s list " <small>"least related first"</small></h3>
     <Ranking matches={game.ranking}/>
   </section>
-}
-
-// The patches that will retire this autumn are the ones that a player most needs to know about.
-view LastChances() {
-  live count = game.last_chances.patches.size
-  live families = game.last_chances.dying_out.map(family => "{family.label}")
-
-  if @count > 0 {
-    <section class="last-chances" aria-label="Last chances">
-      <h3>"Their last spring"</h3>
-      <p class="hint">
-        if @count == 1 { "1 patch is on its" } else { "{@count} patches are on their" }
-        " last chance, with no carrier staying past this autumn."
-      </p>
-      if not @families.is_empty() {
-        <p>
-          <strong class="danger">
-            "That includes all that is left of the {wording.list(@families)} "
-            if @families.size == 1 { "family." } else { "families." }
-          </strong>
-        </p>
-        <FamilyChances/>
-      }
-      <div class="elders">
-        for elder in game.last_chances.elders { <ElderButton elder={elder}/> }
-      </div>
-      <PatchChances/>
-    </section>
-  }
-}
-
-view ElderButton(elder: Elder) {
-  live id = elder.id
-
-  <button class="small" aria-label={spoken(elder)} on.click={game.pick(@id)}>
-    <Face id={@id}/>{name_of(@id)}
-    if not elder.own.is_empty() { <span class="gold">"{elder.own.size}"</span> }
-    if not elder.shared.is_empty() { <span class="shared">"{elder.shared.size} shared"</span> }
-    if game.boot.is_matched(@id) { <Icon name={icons.heart} class="matched"/> }
-  </button>
-}
-
-// All that the mouse's button shows, for a screen reader.
-fn spoken(elder: Elder) -> Text {
-  var parts: List<Text> = ["Last spring for {name_of(elder.id)}"]
-  if not elder.own.is_empty() {
-    parts.push("last carrier of {wording.patches(elder.own.size)}")
-  }
-
-  if not elder.shared.is_empty() { parts.push("{elder.shared.size} shared") }
-  if game.boot.is_matched(elder.id) { parts.push("has a nest") }
-  parts.join(", ")
 }
 
 pub view Places(id: Id, on.pair_up) {

@@ -1,6 +1,6 @@
 import test_tabs { BrowserTab, css, open_tab, role }
 import ./games { Stop, quiet_year }
-import ./helpers { matched_spring, open_card, open_game, open_her_game, pick_elder, third_spring }
+import ./helpers { matched_spring, open_card, open_game, open_her_game, third_spring }
 
 with test_tabs
 
@@ -19,69 +19,6 @@ test "the harvest that's forecast is the one that comes" {
   expect tab.texts(css(".pantry > *")) == ["16 crumbs", "Next spring: lean, +5"]
   tab.click("Next spring")
   expect tab.texts(css(".pantry strong")) == ["21 crumbs"]
-}
-
-test "spring points out two families that only Alfie and Wren have, before they both retire" {
-  tab = open_her_game(3, :spring(4))
-  expect tab.texts(css(".elders button")) == ["Pip 1", "Alfie 36 shared", "Wren 36 shared"]
-  expect tab.texts(css(".elders .gold")) == ["1"]
-  expect tab.texts(css(".last-chances p")) == [
-    "37 patches are on their last chance, with no carrier staying past this autumn.",
-    "That includes all that is left of the Bluebell and Sloe families.",
-  ]
-
-  pick_elder(tab, "Alfie")
-  expect not tab.has_text(css(".mouse-card"), "also carried by another mouse")
-  expect tab.texts(css(".shares :is(h3, p, li)")) == [
-    "Last chance for 36 shared patches",
-    "Shared only with Wren, who also retires this autumn:",
-    "Bluebell from end to end",
-    "Sloe from end to end",
-  ]
-}
-
-test "a mouse's shared patches are shown beside its gold number, and each is counted once" {
-  tab = open_her_game(1, :spring(6))
-  expect tab.texts(css(".elders button")) == ["Bea 8 8 shared", "Fitz 7 8 shared", "Nettle 4"]
-  expect tab.texts(css(".elders .gold")) == ["8", "7", "4"]
-  expect tab.texts(css(".last-chances p"))
-    == ["27 patches are on their last chance, with no carrier staying past this autumn."]
-
-  pick_elder(tab, "Bea")
-  expect tab.is_visible("Last carrier of 8 patches")
-  expect tab.texts(css(".shares :is(h3, p, li)")) == [
-    "Last chance for 8 shared patches",
-    "Shared only with Fitz, who also retires this autumn:",
-    "Poppy C6",
-    "Primrose A2, A3, A4, B3, C4, C5, C6",
-  ]
-}
-
-test "a retiring mouse isn't pointed out if younger mice have all of its patches" {
-  tab = open_her_game(1, :spring(4))
-  expect tab.texts(css(".elders button")) == ["Bram 2"]
-  for name in ["Wren", "Alfie"] {
-    open_card(tab, name)
-    expect tab.has_text(css(".mouse-card header"), "1 spring left")
-    expect tab.has_text(css(".mouse-card"), "also carried by another mouse")
-    expect tab.count(css(".shares")) == 0
-  }
-}
-
-test "a screen reader hears each mouse's numbers in its last spring" {
-  tab = open_her_game(1, :spring(6))
-  tab.click("Match Nettle & Fitz")
-  for label in [
-    "Last spring for Bea, last carrier of 8 patches, 8 shared",
-    "Last spring for Fitz, last carrier of 7 patches, 8 shared, has a nest",
-    "Last spring for Nettle, last carrier of 4 patches, has a nest",
-  ] {
-    expect tab.is_visible(role(:button, label))
-  }
-
-  other = open_her_game(3, :spring(4))
-  expect other.is_visible(role(:button, "Last spring for Pip, last carrier of 1 patch"))
-  expect other.is_visible(role(:button, "Last spring for Alfie, 36 shared"))
 }
 
 fn place_buttons(tab: BrowserTab) -> List<Text> { tab.texts(css(".places button")) }
