@@ -1,6 +1,7 @@
 import test_tabs { BrowserTab, css, open_tab, role }
 import ./games { Stop, boot_after, careless_moves, childless_autumn, her_moves }
-import ./helpers { carriers, gold_number, matched_spring, open_game, open_her_game }
+import ./helpers { matched_spring, open_game, open_her_game }
+import ./plain { carriers, gold_number }
 
 with test_tabs
 

@@ -8,7 +8,7 @@ import ./last_chance
 import ./pedigree { Id }
 import ./ranking { Ranking }
 import ./ribbon { Patch, Strand, position_label, stretch_count }
-import ./spring { Places }
+import ./take_a_place { TakeAPlace }
 import ./wording
 
 pub view Card(resident: Resident) {
@@ -60,7 +60,7 @@ pub view Card(resident: Resident) {
       <p class="hint">"Everything in this ribbon is also carried by another mouse."</p>
     }
     if game.boot.season == :spring {
-      <Places id={@id} on.pair_up={game.put_down()}/>
+      <TakeAPlace id={@id} on.pair_up={game.put_down()}/>
       <Partners id={@id}/>
     }
   </article>

@@ -1,7 +1,8 @@
 import test_tabs { css, role }
 import ./boot { Move }
 import ./games { boot_after, careless_moves, childless_autumn, her_moves }
-import ./helpers { carriers, gold_number, open_game, open_her_game, question_on }
+import ./helpers { open_game, open_her_game, question_on }
+import ./plain { carriers, gold_number }
 
 with test_tabs
 

@@ -1,13 +1,11 @@
-// What the tests share.
+// What the tests of the page share.
 import json
 import test_tabs { BoundingBox, BrowserTab, css, open_blank_tab }
-import ./boot { Boot, Move }
+import ./boot { Move }
 import ./games {
   Stop, boot_after, careless_moves, her_moves, nest_of, poppy, quiet_year, rowan, yew,
 }
-import ./pedigree { Id }
 import ./playthrough { Diary }
-import ./ribbon { Patch, all_patches }
 
 // Opens the page on a saved game.
 pub fn open_game(seed: Int, moves: List<Move> = [], has_touch: Bool = false) -> BrowserTab {
@@ -71,17 +69,11 @@ pub fn matched_spring(seed: Int, generation: Int) -> BrowserTab {
   tab
 }
 
-// These two read the ribbons for themselves, so that they can judge what the page shows.
-pub fn carriers(boot: Boot, patch: Patch) -> List<Id> {
-  boot.residents.map(resident => resident.id).filter(id => {
-    ribbon = boot.mouse(id).ribbon
-    [ribbon.from_mother[patch.position], ribbon.from_father[patch.position]].has(patch.family)
-  })
+pub fn forecast_on(tab: BrowserTab) -> Text { tab.texts(css(".forecast > *")).join(", ") }
+
+pub fn is_forecast_in_view(tab: BrowserTab, height: Int) -> Bool {
+  box = tab.bounding_box(css(".forecast"))
+  box.y >= 0.0 and box.y + box.height <= F64(height)
 }
 
-// How many patches the mouse has that no other mouse who's staying has.
-pub fn gold_number(boot: Boot, id: Id) -> Int {
-  all_patches().map(patch => carriers(boot, patch)).count(ids => {
-    ids.has(id) and ids.all(other => other == id or boot.packing().has(other))
-  })
-}
+pub fn family_chances_on(tab: BrowserTab) -> List<Text> { tab.texts(css(".family-chances li")) }

@@ -1,6 +1,7 @@
 import test_tabs { css }
 import ./games { Stop, boot_after, careless_moves, fern }
-import ./helpers { carriers, open_careless_game, open_game, question_on }
+import ./helpers { open_careless_game, open_game, question_on }
+import ./plain { carriers }
 import ./ribbon { patches_of }
 
 with test_tabs

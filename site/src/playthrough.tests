@@ -1,9 +1,9 @@
 import ./family { Family }
 import ./forecast { Outcome }
 import ./games { careless_moves }
-import ./helpers { carriers }
 import ./matchmaker
 import ./odds
+import ./plain { carriers }
 import ./ribbon { all_patches, patches_of }
 
 fn first_autumn() -> Playthrough {

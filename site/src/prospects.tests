@@ -1,21 +1,19 @@
 import test_tabs { BrowserTab, css, open_tab }
-import ./boot { Boot, Move }
+import ./boot { Move }
 import ./food { Nest }
 import ./games {
   boot_after, burdock, careless_moves, childless_autumn, clover, fern, her_moves, nest_of, poppy,
   primrose, quiet_year, rowan, teasel, two_quiet_years, violet, yew,
 }
 import ./helpers {
-  carriers, matched_spring, open_card, open_careless_game, open_game, pick_elder, press_and_accept,
+  family_chances_on, forecast_on, is_forecast_in_view, open_game, pick_elder, press_and_accept,
   question_on, sixth_spring,
 }
 import ./matchmaker
-import ./places
+import ./plain { carriers, plain_amount, plain_forecast }
 import ./ribbon { all_patches }
 
 with test_tabs
-
-fn forecast_on(tab: BrowserTab) -> Text { tab.texts(css(".forecast > *")).join(", ") }
 
 test "the forecast follows the nests, and cheese doesn't change it" {
   tab = sixth_spring()
@@ -38,11 +36,6 @@ test "the forecast is the same whatever the luck to come" {
   tab = open_game(each(1, 2, 3), two_quiet_years)
   tab.click("Match Poppy & Rowan")
   expect forecast_on(tab) == "Forecast: 36.0 of 198 last chances saved, 162 have no chance"
-}
-
-fn is_forecast_in_view(tab: BrowserTab, height: Int) -> Bool {
-  box = tab.bounding_box(css(".forecast"))
-  box.y >= 0.0 and box.y + box.height <= F64(height)
 }
 
 test "the forecast stays in view while nests change, on a phone or in a low window" {
@@ -198,8 +191,6 @@ fn neglected_spring() -> BrowserTab {
   open_game(1, moves)
 }
 
-fn family_chances_on(tab: BrowserTab) -> List<Text> { tab.texts(css(".family-chances li")) }
-
 test "a family's chance allows for neighboring stretches traveling together" {
   tab = neglected_spring()
   make_match(tab, "Nettle & Wilf", 1)
@@ -337,173 +328,6 @@ test "a skipped spring saves nothing, and one with no last chances has nothing t
     == ["With no pups, you saved 0 of the 198 last chances. The forecast was 0.0."]
 }
 
-fn places_on(tab: BrowserTab) -> List<Text> {
-  List.filled_by(tab.count(css(".places li")), at => {
-    tab.texts(css(".places li:nth-child({at + 1}) :is(strong, small, .amounts, button)")).join(", ")
-  })
-}
-
-// Each nest's pair, its pups, and whether it has cheese.
-fn nests_on(tab: BrowserTab) -> List<Text> {
-  List.filled_by(tab.count(css(".nest")), at => {
-    row = ".nest:nth-child({at + 1})"
-    cheese = if tab.count(css("{row} [aria-pressed=true]")) > 0 { ", cheese" } else { "" }
-    "{tab.texts(css("{row} :is(strong, output)")).join(", ")}{cheese}"
-  })
-}
-
-fn crumbs_on(tab: BrowserTab) -> Text { tab.texts(css(".pantry strong")).join("") }
-
-test "Wilf's places come least related first, and the forecast rises as his row said" {
-  tab = matched_spring(2, 6)
-  expect forecast_on(tab) == "Forecast: 2.3 of 7 last chances saved, 4 have no chance"
-  var nests = nests_on(tab)
-  open_card(tab, "Wilf")
-  expect places_on(tab) == [
-    "Sorrel & Wilf, Kinship 0% · 0% frail, The forecast would rise by 1.5, Take Linus’s place",
-    "Kit & Wilf, Kinship 7.8% · 23% frail, The forecast would rise by 1.5, Take Monty’s place",
-    "Lark & Wilf, Kinship 7.8% · 23% frail, The forecast would rise by 1.5, Take Jem’s place",
-    "Bea & Wilf, Kinship 12.5% · 37% frail, The forecast would rise by 0.8, Take Hob’s place",
-  ]
-
-  tab.click("Take Linus’s place")
-  nests[1] = "Sorrel & Wilf, 2 pups"
-  expect nests_on(tab) == nests and crumbs_on(tab) == "9 crumbs"
-  expect forecast_on(tab) == "Forecast: 3.8 of 7 last chances saved, 2 have no chance"
-}
-
-test "a place counts its nest's own pups and cheese, and keeps them" {
-  tab = matched_spring(2, 6)
-  tab.click("More pups for Lark & Jem")
-  tab.click("Cheese for Lark & Jem")
-  expect crumbs_on(tab) == "6 crumbs"
-  var nests = nests_on(tab)
-  open_card(tab, "Wilf")
-  expect places_on(tab)[2]
-    == "Lark & Wilf, Kinship 7.8% · 11% frail, The forecast would rise by 1.8, Take Jem’s place"
-  tab.click("Take Jem’s place")
-  nests[3] = "Lark & Wilf, 3 pups, cheese"
-  expect nests_on(tab) == nests and crumbs_on(tab) == "6 crumbs"
-  expect tab.texts(css(".forecast b")) == ["4.0"]
-}
-
-// Just the amount and the button of each place.
-fn place_amounts(tab: BrowserTab) -> List<Text> { tab.texts(css(".places :is(.amounts, button)")) }
-
-test "a fall is told in words and isn't asked about, and the place can be taken back" {
-  tab = matched_spring(2, 5)
-  (forecast, nests, saved) = (forecast_on(tab), nests_on(tab), tab.stored(:local, "boot"))
-  expect forecast.starts_with("Forecast: 9.8 of 14 ")
-  open_card(tab, "Cobb")
-  expect place_amounts(tab) == [
-    "The forecast would fall by 9.0", "Take Moss’s place",
-    "The forecast would rise by 0.8", "Take Hob’s place",
-    "The forecast would rise by 0.8", "Take Linus’s place",
-    "The forecast would rise by 0.8", "Take Wilf’s place",
-  ]
-
-  tab.click("Take Moss’s place")
-  expect tab.count(css("dialog, .mouse-card")) == 0
-  expect forecast_on(tab) == "Forecast: 0.8 of 14 last chances saved, 13 have no chance"
-  open_card(tab, "Moss")
-  expect place_amounts(tab)[..2] == ["The forecast would rise by 9.0", "Take Cobb’s place"]
-  tab.click("Take Cobb’s place")
-  expect (forecast_on(tab), nests_on(tab), tab.stored(:local, "boot")) == (forecast, nests, saved)
-}
-
-test "with no crumbs, Barley takes a place in a litter of one, and every patch has a chance" {
-  tab = matched_spring(3, 5)
-  var nests = nests_on(tab)
-  expect nests.size == 3 and crumbs_on(tab) == "0 crumbs"
-  expect forecast_on(tab).starts_with("Forecast: 1.5 of 3 ")
-  open_card(tab, "Barley")
-  expect place_amounts(tab) == [
-    "The forecast would rise by 0.8", "Take Jem’s place",
-    "The forecast would rise by 0.5", "Take Wilf’s place",
-    "The forecast would fall by 0.8", "Take Ned’s place",
-  ]
-
-  expect tab.texts(css(".places li small"))[2] == "Kinship 3.1% · 9% frail"
-  tab.click("Take Wilf’s place")
-  nests[2] = "Tilly & Barley, 1 pup"
-  expect nests_on(tab) == nests and crumbs_on(tab) == "0 crumbs"
-  expect forecast_on(tab) == "Forecast: 2.0 of 3 last chances saved, 0 have no chance"
-}
-
-test "a place that trades one family for another has no amount, and the pups are the new pair's" {
-  tab = open_game(1, two_quiet_years)
-  tab.click("Match Poppy & Rowan")
-  open_card(tab, "Violet")
-  expect places_on(tab) == ["Violet & Rowan, Kinship 0% · 0% frail, Take Poppy’s place"]
-  expect tab.texts(css(".mouse-card h3"))[2..]
-    == ["Take a place least related first", "Partners least related first"]
-  expect tab.count(css(".ranking li")) == 4
-  tab.click("Take Poppy’s place")
-  expect forecast_on(tab) == "Forecast: 36.0 of 198 last chances saved, 162 have no chance"
-  expect family_chances_on(tab).has("Violet 100%") and family_chances_on(tab).has("Poppy 0%")
-
-  tab.click("Welcome 2 pups")
-  expect question_on(tab)[0] == "Leave 9 families with no chance?"
-  expect question_on(tab)[1].contains("Poppy") and not question_on(tab)[1].contains("Violet")
-  tab.click("Welcome the pups")
-  for id in [11, 12] {
-    tab.click(css("#mouse-{id}"))
-    expect tab.texts(css(".parent")) == ["Violet mother", "Rowan father"]
-  }
-}
-
-test "a place's words aren't squeezed or covered by its button, on a phone or wider" {
-  set_time_limit(2m)
-  tab = matched_spring(2, 5)
-  open_card(tab, "Cobb")
-  for width in [320, 390, 490, 1000] {
-    tab.resize(width, 700)
-    expect not tab.overflows_horizontally(css("html"))
-    expect not tab.overflows_horizontally(css(".panel-body"))
-    for at in 1..=4 {
-      words = tab.bounding_box(css(".places li:nth-child({at}) .words"))
-      button = tab.bounding_box(css(".places li:nth-child({at}) button"))
-
-      // The pair, its kinship and its amount take a line each.
-      expect words.height < 60.0
-      expect button.y >= words.y + words.height or button.x >= words.x + words.width
-    }
-  }
-
-  tab.resize(320, 568)
-  tab.click("Take Wilf’s place")
-  expect nests_on(tab).has("Ivy & Cobb, 2 pups") and is_forecast_in_view(tab, 568)
-}
-
-// The slow model, from the rules' own words. These floats are all exact, since they only halve.
-fn plain_forecast(boot: Boot, nests: [Nest]) -> F64 {
-  lasting = boot.residents.filter(resident => resident.last_generation > boot.generation)
-  var total = 0.0
-  for patch in all_patches() {
-    if lasting.any(resident => carriers(boot, patch).has(resident.id)) { continue }
-    var missed = 1.0
-    for nest in nests {
-      for id in [nest.pair.mother, nest.pair.father] {
-        ribbon = boot.mouse(id).ribbon
-        stretches = [ribbon.from_mother[patch.position], ribbon.from_father[patch.position]]
-        for _ in 0..nest.pups {
-          missed *= F64(stretches.count(family => family != patch.family)) / 2.0
-        }
-      }
-    }
-
-    total += 1.0 - missed
-  }
-
-  total
-}
-
-// An amount as it should read, or nothing if it shouldn't be shown.
-fn plain_amount(amount: F64) -> List<Text> {
-  if amount == 0.0 { return [] }
-  [if amount < 0.05 { "under 0.1" } else { ((amount * 10.0 + 0.5).floor() / 10.0).to_fixed(1) }]
-}
-
 test "in every spring of a careless game, each amount is what a plain version works out" {
   set_time_limit(5m)
   moves = careless_moves(2)
@@ -542,36 +366,6 @@ test "in every spring of a careless game, each amount is what a plain version wo
   expect shown > 100
 }
 
-// Eight springs are enough for many rises and falls.
-test "in a careless game, each place's amount is what a plain version works out" {
-  set_time_limit(5m)
-  moves = careless_moves(2, :spring(9))
-  var rises = List<F64>()
-  for at, move in moves {
-    if move is not :welcome_litters { continue }
-    boot = boot_after(2, moves[..at])
-    tab = open_game(2, moves[..at])
-    for id in boot.staying().filter(id => not boot.is_matched(id)) {
-      var expected = List<Text>()
-      for place in places.open_to(boot, id) {
-        rise = plain_forecast(boot, place.nests) - plain_forecast(boot, boot.nests)
-        verb = if rise < 0.0 { "fall" } else { "rise" }
-        expected += plain_amount(rise.abs()).map(size => "The forecast would {verb} by {size}")
-        expected.push("Take {boot.mouse(place.steps_out).name}’s place")
-        rises.push(rise)
-      }
-
-      tab.click(css("#mouse-{id}"))
-      expect place_amounts(tab) == expected
-    }
-
-    tab.close()
-  }
-
-  expect rises.has(0.0) and rises.count(rise => rise > 0.0) > 10
-  expect rises.count(rise => rise < 0.0) > 10
-}
-
 // Litters of four, three and one grow old together, and then have all the pups that the nests can
 // hold. So their founders' patches get sixteen, twelve and four tosses of a coin.
 fn fullest_spring() -> List<Move> {
@@ -598,13 +392,4 @@ test "with sixteen pups, near certainties are one group, tiny amounts show, and 
   tab.click("Fewer pups for Wren & Otto")
   expect nest_amounts(tab, "Wren & Otto")
     == ["Adds 0.1 to the forecast", "Another pup would add under 0.1"]
-}
-
-test "a place that would lower the forecast by a 32nd is a fall of under 0.1, and back is a rise" {
-  tab = open_careless_game(2, :matched_spring(6))
-  open_card(tab, "Sorrel")
-  expect places_on(tab).any(row => row.ends_with("would fall by under 0.1, Take Bea’s place"))
-  tab.click("Take Bea’s place")
-  open_card(tab, "Bea")
-  expect places_on(tab).any(row => row.ends_with("would rise by under 0.1, Take Sorrel’s place"))
 }

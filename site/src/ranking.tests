@@ -1,6 +1,7 @@
 import test_tabs { css }
 import ./games { boot_after, careless_moves }
-import ./helpers { gold_number, open_game, third_spring }
+import ./helpers { open_game, third_spring }
+import ./plain { gold_number }
 
 with test_tabs
 

@@ -1,17 +1,13 @@
 // Spring's panel, where matches are made and food is shared out.
 import icons { Icon }
-import ./couple { Couple }
 import ./family { Family }
-import ./figures { name_of }
 import ./food
 import ./game
 import ./help { Welcome }
 import ./matchmaker { Match }
 import ./nests { Nests }
 import ./panel { SeasonHeading }
-import ./pedigree { Id }
-import ./places
-import ./prospects { ForecastLine, PlaceAmount }
+import ./prospects { ForecastLine }
 import ./ranking { Ranking }
 import ./their_last_spring { TheirLastSpring }
 import ./wording
@@ -71,26 +67,4 @@ pub view Matchmaking() {
     <h3>"The matchmaker’s list " <small>"least related first"</small></h3>
     <Ranking matches={game.ranking}/>
   </section>
-}
-
-pub view Places(id: Id, on.pair_up) {
-  live offered = places.open_to(game.boot, id)
-
-  if not @offered.is_empty() {
-    <section class="places" aria-label="Take a place">
-      <h3>"Take a place " <small>"least related first"</small></h3>
-      <ol class="rows">
-        for place in @offered {
-          <li>
-            <Couple pair={place.nest().pair} has_cheese={place.nest().has_cheese}>
-              <PlaceAmount nests={place.nests}/>
-            </Couple>
-            <button class="small" on.click={if game.play(:plan(place.nests)) { on.pair_up() }}>
-              "Take {name_of(place.steps_out)}’s place"
-            </button>
-          </li>
-        }
-      </ol>
-    </section>
-  }
 }

@@ -2,9 +2,8 @@ import test_tabs { BrowserTab, css, role }
 import ./boot { Boot }
 import ./family { Family }
 import ./games { boot_after, careless_moves, quiet_year }
-import ./helpers {
-  carriers, gold_number, open_card, open_game, open_her_game, pick_elder, sixth_spring,
-}
+import ./helpers { open_card, open_game, open_her_game, pick_elder, sixth_spring }
+import ./plain { carriers, gold_number }
 import ./ribbon { Patch, all_patches, patches_of, position_label }
 import ./wording
 
