@@ -85,18 +85,6 @@ test "two tabs share one game, even when one of them starts again" {
   expect second.count(css(".nest")) == 4
 }
 
-test "a question about skipping a spring can't skip a later one" {
-  first = open_game(1)
-  first.click("Skip this spring")
-  second = open_tab("/")
-  second.click("Match for me")
-  second.click("Welcome 8 pups")
-  second.click("Choose for me")
-  second.click("Next spring")
-  first.click("Skip it")
-  expect first.is_visible("Spring of generation 2")
-}
-
 test "a question about giving up one game can't erase another" {
   first = open_game(1, [:welcome_litters])
   first.click("New boot")

@@ -1,3 +1,4 @@
+.outcome { font-size: 0.9rem }
 .bed-count {
   display: flex;
   align-items: center;

@@ -7,7 +7,6 @@ import ./game
 import ./matchmaker
 import ./panel { SeasonHeading }
 import ./pedigree { Id }
-import ./prospects { OutcomeLine }
 import ./wording
 
 pub view Autumn(children: view()) {
@@ -36,6 +35,21 @@ pub view Autumn(children: view()) {
       <Icon name={icons.arrow_right}/>
     </button>
   </footer>
+}
+
+// What the pups got of the spring's last chances, beside what was forecast.
+view OutcomeLine() {
+  live has_pups = game.boot.pedigree.mice.any(mouse => mouse.born == game.boot.generation)
+
+  if game.outcome is some(outcome) {
+    <p class="outcome">
+      if @has_pups { "The pups got " } else { "With no pups, you saved " }
+      <b>"{outcome.saved}"</b>
+      " of the {outcome.last_chances.with_noun("last chance", "last chances")}. The forecast was "
+      <b>{wording.amount(outcome.expected)}</b>
+      "."
+    </p>
+  }
 }
 
 pub view Farewells() {

@@ -1,6 +1,8 @@
 import test_tabs { BrowserTab, css, open_tab, role }
-import ./games { Stop, boot_after, careless_moves, childless_autumn, her_moves }
-import ./helpers { matched_spring, open_game, open_her_game }
+import ./games {
+  Stop, boot_after, careless_moves, childless_autumn, her_moves, quiet_year, two_quiet_years,
+}
+import ./helpers { matched_spring, open_game, open_her_game, press_and_accept, sixth_spring }
 import ./plain { carriers, gold_number }
 
 with test_tabs
@@ -135,4 +137,46 @@ test "on a phone, every row has its ribbon, lined up with the others and larger 
 
   expect tab.count(css(".retiring .ribbon")) == boot.packing().size
   expect not tab.overflows_horizontally(css("html"))
+}
+
+fn outcome_on(tab: BrowserTab) -> List<Text> { tab.texts(css(".outcome")) }
+
+test "autumn says what the pups got and what was forecast, whatever is done afterward" {
+  set_time_limit(2m)
+  tab = sixth_spring()
+  expect outcome_on(tab) == []
+  tab.click("Match for me")
+  tab.click("Welcome 8 pups")
+  said: List<Text> = ["The pups got 15 of the 27 last chances. The forecast was 14.3."]
+  expect outcome_on(tab) == said
+  for button in ["Supper for Bea", "Choose for me", "Undo"] {
+    press_and_accept(tab, button)
+    expect outcome_on(tab) == said
+  }
+
+  tab.reload()
+  expect outcome_on(tab) == said
+  tab.click(css(".mouse:last-of-type"))
+  expect tab.count(css(".mouse-card")) == 1 and outcome_on(tab) == said
+}
+
+test "pups who have moved away still count" {
+  tab = open_game(1, two_quiet_years)
+  tab.click("Match Poppy & Rowan")
+  tab.click("Welcome 2 pups")
+  tab.click("Welcome the pups")
+  for id in [11, 12] {
+    expect outcome_on(tab) == ["The pups got 36 of the 198 last chances. The forecast was 36.0."]
+    tab.click(css("#mouse-{id}"))
+    press_and_accept(tab, css(".mouse-card header .small"))
+  }
+
+  expect tab.count(css(".mouse")) == 11
+  expect outcome_on(tab) == ["The pups got 36 of the 198 last chances. The forecast was 36.0."]
+}
+
+test "a skipped spring saves nothing, and one with no last chances has nothing to tell" {
+  expect outcome_on(open_game(1, quiet_year + [:welcome_litters])) == []
+  expect outcome_on(open_game(1, childless_autumn))
+    == ["With no pups, you saved 0 of the 198 last chances. The forecast was 0.0."]
 }

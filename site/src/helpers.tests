@@ -33,6 +33,13 @@ pub fn is_inside(inner: BoundingBox, outer: BoundingBox) -> Bool {
 
 pub fn open_card(tab: BrowserTab, name: Str) { tab.click(css(".mouse[aria-label={name}]")) }
 
+pub fn make_match(tab: BrowserTab, couple: Str, pups: Int) {
+  if tab.count(css("[aria-label='Match {couple}']")) == 0 { tab.click(css(".ranking + button")) }
+  tab.click("Match {couple}")
+  if pups == 1 { tab.click("Fewer pups for {couple}") }
+  for _ in 2..pups { tab.click("More pups for {couple}") }
+}
+
 // Opens a mouse's card from "Their last spring".
 pub fn pick_elder(tab: BrowserTab, name: Str) {
   tab.click(css(".elders [aria-label^='Last spring for {name},']"))
@@ -61,6 +68,19 @@ pub fn third_spring() -> BrowserTab {
 // Bea, Fitz and Nettle are in their last spring, with 27 last chances. Bea and Fitz share eight of
 // them, so two nests could save the same patches.
 pub fn sixth_spring() -> BrowserTab { open_her_game(1, :spring(6)) }
+
+// The matchmaker plays three generations, and then two springs are skipped. That leaves eight
+// families with nothing but last chances.
+pub fn neglected_spring() -> BrowserTab {
+  var moves = her_moves(1, :spring(4))
+  for _ in 0..2 {
+    moves.push(:welcome_litters)
+    boot = boot_after(1, moves)
+    moves.push(:end_generation(boot.at_stake(boot.packing())))
+  }
+
+  open_game(1, moves)
+}
 
 // The matchmaker's game up to that spring, and then a press of "Match for me".
 pub fn matched_spring(seed: Int, generation: Int) -> BrowserTab {

@@ -13,5 +13,3 @@
 .family-chances h4 { margin: 0; font-size: 0.9rem }
 .family-chances ul { display: flex; flex-wrap: wrap; gap: 0 0.9rem; margin: 0 0 0.6rem; padding: 0; list-style: none; font-size: 0.9rem }
 .family-chances li { margin: 0; white-space: nowrap }
-
-.outcome { font-size: 0.9rem }

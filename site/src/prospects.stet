@@ -1,4 +1,4 @@
-// The forecast, as the panel shows it.
+// The forecast, as spring's panel shows it.
 import ./figures { PatchList, Swatch }
 import ./food { Nest }
 import ./game
@@ -99,18 +99,4 @@ pub view PlaceAmount(nests: [Nest]) {
 // A plan that can't be made adds nothing.
 fn rise_with(nests: List<Nest>?) -> Int {
   if nests is some(plan) { game.forecast.rise_with(game.boot, plan) } else { 0 }
-}
-
-pub view OutcomeLine() {
-  live has_pups = game.boot.pedigree.mice.any(mouse => mouse.born == game.boot.generation)
-
-  if game.outcome is some(outcome) {
-    <p class="outcome">
-      if @has_pups { "The pups got " } else { "With no pups, you saved " }
-      <b>"{outcome.saved}"</b>
-      " of the {outcome.last_chances.with_noun("last chance", "last chances")}. The forecast was "
-      <b>{wording.amount(outcome.expected)}</b>
-      "."
-    </p>
-  }
 }

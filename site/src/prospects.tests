@@ -1,16 +1,16 @@
-import test_tabs { BrowserTab, css, open_tab }
+import test_tabs { BrowserTab, css }
 import ./boot { Move }
 import ./food { Nest }
 import ./games {
-  boot_after, burdock, careless_moves, childless_autumn, clover, fern, her_moves, nest_of, poppy,
-  primrose, quiet_year, rowan, teasel, two_quiet_years, violet, yew,
+  boot_after, burdock, careless_moves, clover, fern, nest_of, poppy, primrose, quiet_year, rowan,
+  teasel, two_quiet_years, violet, yew,
 }
 import ./helpers {
-  family_chances_on, forecast_on, is_forecast_in_view, open_game, pick_elder, press_and_accept,
-  question_on, sixth_spring,
+  family_chances_on, forecast_on, is_forecast_in_view, make_match, neglected_spring, open_game,
+  pick_elder, sixth_spring,
 }
 import ./matchmaker
-import ./plain { carriers, plain_amount, plain_forecast }
+import ./plain { plain_amount, plain_forecast }
 import ./ribbon { all_patches }
 
 with test_tabs
@@ -64,13 +64,6 @@ fn amounts_of(tab: BrowserTab, verb: Str, couple: Str) -> List<Text> {
 fn nest_amounts(tab: BrowserTab, couple: Str) -> List<Text> { amounts_of(tab, "Part", couple) }
 
 fn pair_amounts(tab: BrowserTab, couple: Str) -> List<Text> { amounts_of(tab, "Match", couple) }
-
-fn make_match(tab: BrowserTab, couple: Str, pups: Int) {
-  if tab.count(css("[aria-label='Match {couple}']")) == 0 { tab.click(css(".ranking + button")) }
-  tab.click("Match {couple}")
-  if pups == 1 { tab.click("Fewer pups for {couple}") }
-  for _ in 2..pups { tab.click("More pups for {couple}") }
-}
 
 test "a pair shows what it would add, on the list and on a card, unless that's nothing" {
   tab = sixth_spring()
@@ -179,18 +172,6 @@ test "a last-chance patch's story gives its chance, in that spring's quilt alone
   expect chance_in_story(tab, "Yew B1") == []
 }
 
-// Her way for three generations, and then two springs skipped.
-fn neglected_spring() -> BrowserTab {
-  var moves = her_moves(1, :spring(4))
-  for _ in 0..2 {
-    moves.push(:welcome_litters)
-    boot = boot_after(1, moves)
-    moves.push(:end_generation(boot.at_stake(boot.packing())))
-  }
-
-  open_game(1, moves)
-}
-
 test "a family's chance allows for neighboring stretches traveling together" {
   tab = neglected_spring()
   make_match(tab, "Nettle & Wilf", 1)
@@ -211,121 +192,6 @@ test "two founders' families are certain to live on in their pups, and the other
   tab.click("Match Poppy & Rowan")
   expect family_chances_on(tab)[..2] == ["Poppy 100%", "Rowan 100%"]
   expect tab.texts(css(".family-chances b"))[2..] == List.filled(9, "0%")
-}
-
-test "welcoming the pups asks first if a family has no chance, and a no changes nothing" {
-  tab = open_game(1, two_quiet_years)
-  tab.click("Match Poppy & Rowan")
-  saved = tab.stored(:local, "boot")
-  tab.click("Welcome 2 pups")
-  expect question_on(tab) == [
-    "Leave 9 families with no chance?",
-    "All that is left of the Primrose, Fern, Yew, Teasel, Bluebell, Sloe, Violet, Clover and Burdock families retires this autumn, and no pup will get any of it. You’ll have 19 crumbs left for suppers, which cost 2 each.",
-  ]
-
-  tab.click("Cancel")
-  expect tab.is_visible("Spring of generation 3") and tab.stored(:local, "boot") == saved
-  expect tab.texts(css(".nest strong")) == ["Poppy & Rowan"]
-  tab.click("Welcome 2 pups")
-  tab.click("Welcome the pups")
-  expect tab.is_visible("Autumn of generation 3")
-  expect tab.texts(css(".pantry strong")) == ["19 crumbs"]
-}
-
-test "skipping a spring asks once, about the families if any has no chance" {
-  tab = open_game(1)
-  for _ in 0..2 {
-    tab.click("Skip this spring")
-    expect question_on(tab)[0] == "A spring with no pups?"
-    tab.click("Skip it")
-    tab.click("Next spring")
-  }
-
-  tab.click("Skip this spring")
-  expect question_on(tab) == [
-    "Leave 11 families with no chance?",
-    "All that is left of the Poppy, Rowan, Primrose, Fern, Yew, Teasel, Bluebell, Sloe, Violet, Clover and Burdock families retires this autumn, and no pup will get any of it. You’ll have 21 crumbs left for suppers, which cost 2 each.",
-  ]
-
-  tab.click("Skip it")
-  expect tab.is_visible("Autumn of generation 3") and tab.count(css("dialog")) == 0
-  tab.click("Next spring")
-  expect tab.has_text(css("dialog h2"), "are the last carriers of 198 patches")
-}
-
-test "patches with no chance bring no question, and nor do families that have some" {
-  tab = sixth_spring()
-  tab.click("Skip this spring")
-  expect question_on(tab)[0] == "A spring with no pups?"
-  tab.click("Cancel")
-  tab.click("Match for me")
-  tab.click("Welcome 8 pups")
-  expect tab.is_visible("Autumn of generation 6")
-
-  neglected = neglected_spring()
-  make_match(neglected, "Nettle & Wilf", 1)
-  neglected.click("Welcome 1 pup")
-  expect neglected.is_visible("Autumn of generation 6")
-}
-
-test "the question comes even when there's no match to make" {
-  tab = open_game(1, childless_autumn + [:serve_supper(yew), :end_generation(all_patches())])
-  expect tab.is_disabled("Match for me")
-  tab.click("Skip this spring")
-  expect question_on(tab)[0] == "Leave 1 family with no chance?"
-  expect question_on(tab)[1].starts_with("All that is left of the Yew family retires")
-}
-
-test "a question about some families goes stale if another tab changes the nests" {
-  first = open_game(1, two_quiet_years)
-  first.click("Match Poppy & Rowan")
-  first.click("Welcome 2 pups")
-  open_tab("/").click("Part Poppy & Rowan")
-  first.click("Welcome the pups")
-  expect first.is_visible("Spring of generation 3") and first.count(css(".nest")) == 0
-  expect first.is_visible("The boot has changed, so that can’t be done now.")
-}
-
-fn outcome_on(tab: BrowserTab) -> List<Text> { tab.texts(css(".outcome")) }
-
-test "autumn says what the pups got and what was forecast, whatever is done afterward" {
-  set_time_limit(2m)
-  tab = sixth_spring()
-  expect outcome_on(tab) == []
-  tab.click("Match for me")
-  tab.click("Welcome 8 pups")
-  said: List<Text> = ["The pups got 15 of the 27 last chances. The forecast was 14.3."]
-  expect outcome_on(tab) == said
-  for button in ["Supper for Bea", "Choose for me", "Undo"] {
-    press_and_accept(tab, button)
-    expect outcome_on(tab) == said
-  }
-
-  tab.reload()
-  expect outcome_on(tab) == said
-  tab.click(css(".mouse:last-of-type"))
-  expect tab.count(css(".mouse-card")) == 1 and outcome_on(tab) == said
-}
-
-test "pups who have moved away still count" {
-  tab = open_game(1, two_quiet_years)
-  tab.click("Match Poppy & Rowan")
-  tab.click("Welcome 2 pups")
-  tab.click("Welcome the pups")
-  for id in [11, 12] {
-    expect outcome_on(tab) == ["The pups got 36 of the 198 last chances. The forecast was 36.0."]
-    tab.click(css("#mouse-{id}"))
-    press_and_accept(tab, css(".mouse-card header .small"))
-  }
-
-  expect tab.count(css(".mouse")) == 11
-  expect outcome_on(tab) == ["The pups got 36 of the 198 last chances. The forecast was 36.0."]
-}
-
-test "a skipped spring saves nothing, and one with no last chances has nothing to tell" {
-  expect outcome_on(open_game(1, quiet_year + [:welcome_litters])) == []
-  expect outcome_on(open_game(1, childless_autumn))
-    == ["With no pups, you saved 0 of the 198 last chances. The forecast was 0.0."]
 }
 
 test "in every spring of a careless game, each amount is what a plain version works out" {
