@@ -1,6 +1,6 @@
 import json
 import test_tabs { BrowserTab, css, open_blank_tab, open_tab, role }
-import ./games { Stop, boot_after, her_moves, two_quiet_years }
+import ./games { Stop, boot_after, her_moves }
 import ./helpers { open_game, open_her_game, press_and_accept }
 import ./playthrough { Diary }
 import ./ribbon { all_patches }
@@ -96,23 +96,6 @@ test "a question about giving up one game can't erase another" {
   first.click("Start again")
   expect second.stored(:local, "boot") == newer and second.count(css(".nest")) == 4
   expect first.is_visible("The boot has changed, so that can’t be done now.")
-}
-
-test "spring, autumn and the end all fit a small phone" {
-  set_time_limit(2m)
-  tab = open_her_game(2, each(Stop.matched_spring(12), :autumn(12), :end))
-  tab.resize(each(320, 340), 700)
-  expect not tab.overflows_horizontally(css("html"))
-}
-
-test "a last chance for every patch, and a supper for every founder, fit a small phone" {
-  set_time_limit(2m)
-  tab = open_game(1, two_quiet_years)
-  tab.resize(320, 600)
-  expect tab.has_text(css(".last-chances"), "198 patches")
-    and not tab.overflows_horizontally(css("html"))
-  for button in ["Skip this spring", "Skip it", "Next spring"] { tab.click(button) }
-  expect tab.count(css(".suppers b")) == 11 and not tab.overflows_horizontally(css("dialog"))
 }
 
 test "pressing things at random never breaks the page" {

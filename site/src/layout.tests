@@ -1,4 +1,4 @@
-// What fits, and what stays in sight, in windows of many sizes.
+// What fits, and what stays in sight, on every kind of screen and in windows of many sizes.
 import test_tabs { BoundingBox, BrowserTab, css, role, wait }
 import ./boot { Move }
 import ./food { Nest }
@@ -62,6 +62,11 @@ test "on a small phone, each season fits, and its buttons are in the panel at th
   }
 }
 
+// Whether nothing is too wide for the page, or for its part of the panel.
+fn fits(tab: BrowserTab) -> Bool {
+  not tab.overflows_horizontally(css("html, .panel > *, .mouse-card header .words"))
+}
+
 test "at any width, nothing on any screen is too wide for the page or for its part of the panel" {
   set_time_limit(5m)
   screen = each(Screen.all)
@@ -72,8 +77,30 @@ test "at any width, nothing on any screen is too wide for the page or for its pa
   // rest are phones, and the narrowest window that gets each layout.
   for width in [if has_touch { 320 } else { 305 }, 360, 369, 390, 401, 481, 577, 993, 1153] {
     tab.resize(width, 600)
-    expect not tab.overflows_horizontally(css("html, .panel > *, .mouse-card header .words"))
+    expect fits(tab)
   }
+}
+
+// These screens have other mice and other numbers than those above. A touch screen has larger
+// buttons, so a page can fit without one and not with one.
+test "the middle and the end of another game fit a small phone too" {
+  set_time_limit(2m)
+  stop = each(Stop.matched_spring(12), :autumn(12), :end)
+  tab = open_her_game(2, stop, has_touch: each(false, true))
+  for width in [320, 340] {
+    tab.resize(width, 700)
+    expect fits(tab)
+  }
+}
+
+test "a last chance for every patch, and a supper for every founder, fit a small phone" {
+  set_time_limit(2m)
+  tab = open_game(1, two_quiet_years)
+  tab.resize(320, 600)
+  expect tab.has_text(css(".last-chances"), "198 patches")
+    and not tab.overflows_horizontally(css("html"))
+  for button in ["Skip this spring", "Skip it", "Next spring"] { tab.click(button) }
+  expect tab.count(css(".suppers b")) == 11 and not tab.overflows_horizontally(css("dialog"))
 }
 
 // Whether all of it is in the window, and is neither behind the season's buttons nor cut off by a
