@@ -75,7 +75,7 @@ pub view Farewells() {
 view Retiring() {
   live packing = game.boot.residents
     .filter(resident => game.boot.is_packing(resident))
-    .sorted_by(resident => -game.boot.at_stake([resident.id]).size)
+    .sorted_by(resident => -game.boot.gold_patches(resident.id).size)
 
   if not @packing.is_empty() {
     <section aria-label="Retiring">
@@ -88,7 +88,7 @@ view Retiring() {
           <li>
             <Face id={resident.id}/>
             <strong class="words">{name_of(resident.id)}</strong>
-            <Treasures id={resident.id}/>
+            <GoldNumber id={resident.id}/>
             <RowRibbon id={resident.id}/>
             <SupperButton resident={resident}/>
           </li>
@@ -98,8 +98,8 @@ view Retiring() {
   }
 }
 
-view Treasures(id: Id) {
-  live count = game.boot.at_stake([id]).size
+view GoldNumber(id: Id) {
+  live count = game.boot.gold_patches(id).size
 
   if @count > 0 {
     <span
@@ -174,7 +174,7 @@ view MouseRow(resident: Resident, children: view()) {
       </span>
       <small>{wording.outlook(game.boot, resident)}</small>
     </div>
-    <Treasures id={resident.id}/>
+    <GoldNumber id={resident.id}/>
     <RowRibbon id={resident.id}/>
     children()
   </li>
@@ -182,7 +182,7 @@ view MouseRow(resident: Resident, children: view()) {
 
 view RowRibbon(id: Id) {
   <span class="strands">
-    <Strands ribbon={game.boot.mouse(id).ribbon} marked={game.boot.at_stake([id])}/>
+    <Strands ribbon={game.boot.mouse(id).ribbon} marked={game.boot.gold_patches(id)}/>
   </span>
 }
 

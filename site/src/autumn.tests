@@ -104,17 +104,17 @@ test "each mouse's gold number is right, in the boot and in autumn's lists" {
   tab = open_game(1, moves)
   for resident in boot.residents {
     count = gold_number(boot, resident.id)
-    expect tab.texts(css("#mouse-{resident.id} .treasures"))
+    expect tab.texts(css("#mouse-{resident.id} .gold-badge"))
       == if count == 0 { [] } else { ["{count}"] }
   }
 
   for (list, ids) in [(".retiring", boot.packing()), ("ol.rows", boot.staying())] {
-    golden = ids.filter(id => gold_number(boot, id) > 0)
+    last_carriers = ids.filter(id => gold_number(boot, id) > 0)
     names = tab.texts(css("{list} li:has(.gold) strong"))
     counts = tab.texts(css("{list} .gold"))
     expect counts.has("1")
     expect List.filled_by(names.size, at => "{names[at]} {counts[at]}").sorted()
-      == golden.map(id => "{boot.mouse(id).name} {gold_number(boot, id)}").sorted()
+      == last_carriers.map(id => "{boot.mouse(id).name} {gold_number(boot, id)}").sorted()
   }
 }
 

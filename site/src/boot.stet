@@ -172,6 +172,9 @@ fn Boot.is_kept_without(self, ids: [Id], patch: Patch) -> Bool {
   })
 }
 
+// The patches that a mouse is the last carrier of, which its gold number counts.
+pub fn Boot.gold_patches(self, id: Id) -> List<Patch> { @at_stake([id]) }
+
 pub fn Boot.can_have_supper(self, resident: Resident) -> Bool {
   @is_packing(resident) and not resident.has_had_supper and @pantry >= food.supper_cost
 }

@@ -14,9 +14,9 @@ import ./wording
 pub view Card(resident: Resident) {
   live id = resident.id
   live mouse = game.boot.mouse(@id)
-  live treasures = game.boot.at_stake([@id])
-  live shared: List<Patch> =
-    game.last_chances.elders.first_where(elder => elder.id == @id)?.shared else []
+  live gold_patches = game.boot.gold_patches(@id)
+  live shared_patches: List<Patch> =
+    game.last_chances.elders.first_where(elder => elder.id == @id)?.shared_patches else []
 
   <article class="mouse-card" aria-labelledby="picked">
     <header>
@@ -42,21 +42,21 @@ pub view Card(resident: Resident) {
         <Parent id={pair.mother} role="mother" gift={@mouse.ribbon.from_mother}/>
       }
       <span class="own">{@mouse.name}</span>
-      <Strands ribbon={@mouse.ribbon} marked={@treasures}/>
+      <Strands ribbon={@mouse.ribbon} marked={@gold_patches}/>
       if @mouse.parents is some(pair) {
         <Parent id={pair.father} role="father" gift={@mouse.ribbon.from_father}/>
       }
       <span></span>
       <Ruler/>
     </div>
-    if not @treasures.is_empty() {
+    if not @gold_patches.is_empty() {
       <section aria-label="Last carrier of">
-        <h3>"Last carrier of {wording.patches(@treasures.size)}"</h3>
-        <PatchList patches={@treasures}/>
+        <h3>"Last carrier of {wording.patches(@gold_patches.size)}"</h3>
+        <PatchList patches={@gold_patches}/>
       </section>
     }
-    if not @shared.is_empty() { <Shares id={@id} patches={@shared}/> }
-    if @treasures.is_empty() and @shared.is_empty() {
+    if not @shared_patches.is_empty() { <Shares id={@id} patches={@shared_patches}/> }
+    if @gold_patches.is_empty() and @shared_patches.is_empty() {
       <p class="hint">"Everything in this ribbon is also carried by another mouse."</p>
     }
     if game.boot.season == :spring {

@@ -84,7 +84,7 @@ fn verdict(yours: Int, hers: Int, generation: Int) -> Text {
   "{outcome} {comparison}"
 }
 
-data Keeper { id: Id, name: Text, carries: Int, last_carrier_of: Int }
+data Keeper { id: Id, name: Text, carries: Int, gold_number: Int }
 Keeper is fields.Fields
 
 fn keeper(id: Id) -> Keeper {
@@ -92,7 +92,7 @@ fn keeper(id: Id) -> Keeper {
     id,
     name: game.boot.mouse(id).name,
     carries: all_patches().count(patch => game.boot.pedigree.carries(id, patch)),
-    last_carrier_of: game.boot.at_stake([id]).size,
+    gold_number: game.boot.gold_patches(id).size,
   }
 }
 
@@ -101,18 +101,17 @@ view Keepers() {
     data_table.column("name", "Mouse"),
     data_table.column("ribbon", "Ribbon", sortable: false, has_data: false),
     data_table.column("carries", "Carries", numeric: true),
-    data_table.column("last_carrier_of", "Last carrier of", numeric: true),
+    data_table.column("gold_number", "Last carrier of", numeric: true),
   ]
   live keepers = game.boot.staying().map(id => keeper(id))
-  live table =
-    data_table.table(@keepers, row => row.name, @columns, default_sort: "-last_carrier_of")
+  live table = data_table.table(@keepers, row => row.name, @columns, default_sort: "-gold_number")
 
   <data_table.Table table={@table} label="The mice who keep the quilt" empty="Nobody is left.">
     view cell(row, field) {
       match field {
         "name" => <span class="keeper"><Face id={row.id}/>{row.name}</span>
         "ribbon" => <span class="strands">
-          <Strands ribbon={game.boot.mouse(row.id).ribbon} marked={game.boot.at_stake([row.id])}/>
+          <Strands ribbon={game.boot.mouse(row.id).ribbon} marked={game.boot.gold_patches(row.id)}/>
         </span>
         else => "{@table.cell_text(row, field)}"
       }

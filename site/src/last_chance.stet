@@ -8,9 +8,9 @@ import ./rulebook {
   goes_with, has_patch, is_in_boot, is_on_last_chance, lives_among, retirees, sees_off,
 }
 
-// A mouse in its last spring. `own` has the patches that its gold number counts, and `shared` has
-// those that it shares only with other mice who retire this autumn.
-pub data Elder { key id: Id, own: List<Patch>, shared: List<Patch> }
+// A mouse in its last spring. It shares its `shared_patches` only with other mice who retire this
+// autumn, so its gold number doesn't count them.
+pub data Elder { key id: Id, gold_patches: List<Patch>, shared_patches: List<Patch> }
 
 // The patches on their last chance, the mice who carry any, and the families that have no others.
 pub data LastChances { patches: List<Patch>, elders: List<Elder>, dying_out: List<Family> }
@@ -62,20 +62,20 @@ fn elder_with(boot: Boot, patches: [Patch], id: Id) -> Elder {
   claim result.id == id and has_its_part(boot, patches, result)
 
   carried = patches.filter(patch => boot.pedigree.carries(id, patch))
-  golden = boot.at_stake([id])
+  gold_patches = boot.gold_patches(id)
   Elder {
     id,
-    own: carried.filter(patch => golden.has(patch)),
-    shared: carried.filter(patch => not golden.has(patch)),
+    gold_patches: carried.filter(patch => gold_patches.has(patch)),
+    shared_patches: carried.filter(patch => not gold_patches.has(patch)),
   }
 }
 
 spec fn has_its_part(boot: Boot, patches: [Patch], elder: Elder) -> Bool {
   every patch: Patch {
     is_carried = patches.has(patch) and has_patch(boot.pedigree.mice[elder.id], patch)
-    is_golden = goes_with(boot, [elder.id], patch)
-    elder.own.has(patch) == (is_carried and is_golden)
-      and elder.shared.has(patch) == (is_carried and not is_golden)
+    is_gold = goes_with(boot, [elder.id], patch)
+    elder.gold_patches.has(patch) == (is_carried and is_gold)
+      and elder.shared_patches.has(patch) == (is_carried and not is_gold)
   }
 }
 
@@ -126,7 +126,8 @@ spec fn points_out(told: LastChances, boot: Boot, patch: Patch) -> Bool {
   told.patches.has(patch) and every resident in boot.residents {
     if has_patch(boot.pedigree.mice[resident.id], patch) {
       any elder in told.elders {
-        elder.id == resident.id and (elder.own.has(patch) or elder.shared.has(patch))
+        elder.id == resident.id
+          and (elder.gold_patches.has(patch) or elder.shared_patches.has(patch))
       }
     }
   }

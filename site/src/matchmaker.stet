@@ -6,8 +6,8 @@ import ./rulebook { is_fair_plan, kinship_of, may_be_matched, may_be_suggested, 
 
 const usual_litter = 2
 
-// `treasures` counts the patches that either mouse is the last carrier of.
-pub data Match { key pair: Pair, kinship: Kinship, treasures: Int }
+// A pair's gold number is its two mice's, added up.
+pub data Match { key pair: Pair, kinship: Kinship, gold_number: Int }
 
 // Every eligible pair of mice that are still single, least related first. Between pairs that are
 // equally related, the one with more to lose comes first.
@@ -31,14 +31,15 @@ pub fn ranking(boot: Boot) -> List<Match> {
     not boot.pedigree.are_too_close(found.pair.mother, found.pair.father)
   }
 
-  treasures = Map.of(boot.residents, resident => (resident.id, boot.at_stake([resident.id]).size))
+  gold_numbers =
+    Map.of(boot.residents, resident => (resident.id, boot.gold_patches(resident.id).size))
   open_pairs(boot)
     .map(pair => Match {
       pair,
       kinship: boot.pedigree.kinship(pair.mother, pair.father),
-      treasures: treasures[pair.mother] + treasures[pair.father],
+      gold_number: gold_numbers[pair.mother] + gold_numbers[pair.father],
     })
-    .sorted_by(found => (found.kinship, -found.treasures))
+    .sorted_by(found => (found.kinship, -found.gold_number))
 }
 
 fn open_pairs(boot: Boot) -> List<Pair> {

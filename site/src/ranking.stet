@@ -28,12 +28,12 @@ pub view Ranking(matches: [Match], on.pair_up) {
           <Couple pair={found.pair}>
             <MatchAmount nests={matchmaker.nests_with(game.boot, found.pair)}/>
           </Couple>
-          if found.treasures > 0 {
+          if found.gold_number > 0 {
             <span
               class="gold"
               data-tip="Each of these patches has one of the two as its last carrier."
             >
-              "{found.treasures}"
+              "{found.gold_number}"
             </span>
           }
           <button

@@ -45,7 +45,7 @@
 }
 .mouse:not(.in_bed) .name { inset-inline: 5.5%; border-radius: 0 0 4cqw 4cqw; background: #fffaf0d9; font-size: clamp(14cqw, 0.7rem, 19cqw) }
 
-.treasures {
+.gold-badge {
   position: absolute;
   top: 40%;
   left: 0;

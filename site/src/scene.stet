@@ -27,7 +27,7 @@ view Sign(top: F64, children: view()) {
 view SeatedMouse(seat: Seat) {
   live id = seat.resident.id
   live mouse = game.boot.mouse(@id)
-  live treasures = game.boot.at_stake([@id])
+  live gold_patches = game.boot.gold_patches(@id)
   live is_picked = game.picked?.id == @id
   live suitor = suitor_except(@id)
   live offer = matchmaker.kinship_if_paired(game.boot, try @suitor, @id)
@@ -38,16 +38,16 @@ view SeatedMouse(seat: Seat) {
     id="mouse-{@id}"
     aria-label={@mouse.name}
     aria-pressed={@is_picked}
-    data-tip={summary(seat.resident, @treasures.size)}
+    data-tip={summary(seat.resident, @gold_patches.size)}
     on.click={if @is_picked { game.put_down() } else { game.pick(@id) }}
     style.left="{100.0 * seat.spot.x / picture_width}%"
     style.top="{100.0 * seat.spot.y / picture_height}%"
     style.width="{100.0 * seating.bed_width * seat.spot.scale / picture_width}%"
   >
     <Body seat={seat}/>
-    <span class="blanket"><Strands ribbon={@mouse.ribbon} marked={@treasures}/></span>
+    <span class="blanket"><Strands ribbon={@mouse.ribbon} marked={@gold_patches}/></span>
     <span class="name">{@mouse.name}</span>
-    if not @treasures.is_empty() { <span class="treasures">"{@treasures.size}"</span> }
+    if not @gold_patches.is_empty() { <span class="gold-badge">"{@gold_patches.size}"</span> }
     <span class="corner">
       if @offer is some(kinship) { <span class="offer">{wording.kinship(kinship)}</span> }
       if game.boot.is_matched(@id) { <Icon class="heart" name={icons.heart}/> }
@@ -62,9 +62,13 @@ fn suitor_except(id: Id) -> Id? {
   if is_looking and picked != id { picked } else { none }
 }
 
-fn summary(resident: Resident, treasures: Int) -> Text {
+fn summary(resident: Resident, gold_number: Int) -> Text {
   outlook = "A {wording.outlook(game.boot, resident)}."
-  if treasures == 0 { outlook } else { "{outlook} Last carrier of {wording.patches(treasures)}." }
+  if gold_number == 0 {
+    outlook
+  } else {
+    "{outlook} Last carrier of {wording.patches(gold_number)}."
+  }
 }
 
 // A mouse wears spectacles in its last generation, and shoulders a bundle when it's packing.

@@ -113,7 +113,7 @@ test "on a phone or wider, no kinship covers a heart" {
   expect tab.count(css(".mouse:has(.offer):has(.heart)")) == 4
   for width in [305, 390, 768, 1280] {
     tab.resize(width, 800)
-    labels = tab.bounding_boxes(css(".mouse :is(.offer, .treasures, .name)"))
+    labels = tab.bounding_boxes(css(".mouse :is(.offer, .gold-badge, .name)"))
     for heart in tab.bounding_boxes(css(".mouse .heart")) {
       expect not labels.any(label => label.overlaps(heart))
     }

@@ -39,8 +39,10 @@ view ElderButton(elder: Elder) {
 
   <button class="small" aria-label={spoken(elder)} on.click={game.pick(@id)}>
     <Face id={@id}/>{name_of(@id)}
-    if not elder.own.is_empty() { <span class="gold">"{elder.own.size}"</span> }
-    if not elder.shared.is_empty() { <span class="shared">"{elder.shared.size} shared"</span> }
+    if not elder.gold_patches.is_empty() { <span class="gold">"{elder.gold_patches.size}"</span> }
+    if not elder.shared_patches.is_empty() {
+      <span class="shared">"{elder.shared_patches.size} shared"</span>
+    }
     if game.boot.is_matched(@id) { <Icon name={icons.heart} class="matched"/> }
   </button>
 }
@@ -48,11 +50,11 @@ view ElderButton(elder: Elder) {
 // All that the mouse's button shows, for a screen reader.
 fn spoken(elder: Elder) -> Text {
   var parts: List<Text> = ["Last spring for {name_of(elder.id)}"]
-  if not elder.own.is_empty() {
-    parts.push("last carrier of {wording.patches(elder.own.size)}")
+  if not elder.gold_patches.is_empty() {
+    parts.push("last carrier of {wording.patches(elder.gold_patches.size)}")
   }
 
-  if not elder.shared.is_empty() { parts.push("{elder.shared.size} shared") }
+  if not elder.shared_patches.is_empty() { parts.push("{elder.shared_patches.size} shared") }
   if game.boot.is_matched(elder.id) { parts.push("has a nest") }
   parts.join(", ")
 }

@@ -141,10 +141,10 @@ test "every spring of a careless game points out just what waiting would lose, a
     expect buttons.size == ids.size
     for place, id in ids {
       name = boot.mouse(id).name
-      own = lost.count(patch => carriers(boot, patch) == [id])
+      gold = lost.count(patch => carriers(boot, patch) == [id])
       shared = lost.filter(patch => carriers(boot, patch).has(id) and carriers(boot, patch) != [id])
       var label = copy name
-      if own > 0 { label.add(" {own}") }
+      if gold > 0 { label.add(" {gold}") }
       if shared.size > 0 { label.add(" {shared.size} shared") }
       expect buttons[place] == label
 
