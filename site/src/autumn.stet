@@ -73,18 +73,18 @@ pub view Farewells() {
 // These rows are small, so that the list under them stays in sight. Only a phone shows their
 // ribbons.
 view Retiring() {
-  live packing = game.boot.residents
-    .filter(resident => game.boot.is_packing(resident))
+  live retiring = game.boot.residents
+    .filter(resident => game.boot.is_retiring(resident))
     .sorted_by(resident => -game.boot.gold_patches(resident.id).size)
 
-  if not @packing.is_empty() {
+  if not @retiring.is_empty() {
     <section aria-label="Retiring">
       <h3>
         "Retiring "
         <small>"a supper of {food.supper_cost} crumbs keeps one a generation longer"</small>
       </h3>
-      <ul class="rows retiring" tabindex="-1">
-        for resident in @packing {
+      <ul class="rows retirees" tabindex="-1">
+        for resident in @retiring {
           <li>
             <Face id={resident.id}/>
             <strong class="words">{name_of(resident.id)}</strong>

@@ -70,7 +70,7 @@ test "a last carrier stays unless the warning is accepted, and undo brings her b
 
 test "there's a warning before last carriers retire, which leaves out one who's had supper" {
   tab = open_game(1, childless_autumn)
-  expect tab.count(css(".mouse.packing")) == 11 and tab.is_visible("The boot will be empty.")
+  expect tab.count(css(".mouse.retiring")) == 11 and tab.is_visible("The boot will be empty.")
   tab.click("Supper for Yew")
   expect tab.texts(css(".mouse.in_bed .name")) == ["Yew"]
   expect tab.is_visible("There can be no more pups without a doe and a buck.")
@@ -108,7 +108,7 @@ test "each mouse's gold number is right, in the boot and in autumn's lists" {
       == if count == 0 { [] } else { ["{count}"] }
   }
 
-  for (list, ids) in [(".retiring", boot.packing()), ("ol.rows", boot.staying())] {
+  for (list, ids) in [(".retirees", boot.retiring()), ("ol.rows", boot.staying())] {
     last_carriers = ids.filter(id => gold_number(boot, id) > 0)
     names = tab.texts(css("{list} li:has(.gold) strong"))
     counts = tab.texts(css("{list} .gold"))
@@ -125,9 +125,9 @@ test "on a phone, every row has its ribbon, lined up with the others and larger 
   boot = boot_after(1, moves)
   tab = open_game(1, moves)
   tab.resize(each(320, 480), 700)
-  first = tab.bounding_box(css(".retiring li:first-child .ribbon"))
+  first = tab.bounding_box(css(".retirees li:first-child .ribbon"))
   expect first.width > 260.0 and first.height > 24.0
-  for list in [".retiring", ".rows:not(.retiring)"] {
+  for list in [".retirees", ".rows:not(.retirees)"] {
     expect tab.count(css("{list} > li")) > 0
     for row in 1..=tab.count(css("{list} > li")) {
       box = tab.bounding_box(css("{list} > li:nth-child({row}) .ribbon"))
@@ -135,7 +135,7 @@ test "on a phone, every row has its ribbon, lined up with the others and larger 
     }
   }
 
-  expect tab.count(css(".retiring .ribbon")) == boot.packing().size
+  expect tab.count(css(".retirees .ribbon")) == boot.retiring().size
   expect not tab.overflows_horizontally(css("html"))
 }
 

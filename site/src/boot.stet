@@ -132,24 +132,24 @@ pub fn Boot.allows(self, nests: [Nest]) -> Bool {
 
 fn share_a_mouse(a: Pair, b: Pair) -> Bool { a.mother == b.mother or a.father == b.father }
 
-// In the autumn of its last generation, a mouse packs to retire to the meadow.
-pub fn Boot.is_packing(self, resident: Resident) -> Bool {
+// In the autumn of its last generation, a mouse is retiring to the meadow.
+pub fn Boot.is_retiring(self, resident: Resident) -> Bool {
   claim result == is_retiring(self, resident)
 
   @season == :autumn and resident.last_generation <= @generation
 }
 
-pub fn Boot.packing(self) -> List<Id> {
+pub fn Boot.retiring(self) -> List<Id> {
   claim result == retirees(self)
 
-  @residents.filter(resident => @is_packing(resident)).map(resident => resident.id)
+  @residents.filter(resident => @is_retiring(resident)).map(resident => resident.id)
 }
 
 pub fn Boot.staying(self) -> List<Id> {
   claim result == stayers(self)
   claim result.all_distinct(id => id)
 
-  @residents.filter(resident => not @is_packing(resident)).map(resident => resident.id)
+  @residents.filter(resident => not @is_retiring(resident)).map(resident => resident.id)
 }
 
 pub fn Boot.beds_short(self) -> Int { max(@staying().size - bed_count, 0) }
@@ -168,7 +168,9 @@ pub fn Boot.at_stake(self, ids: [Id]) -> List<Patch> {
 
 fn Boot.is_kept_without(self, ids: [Id], patch: Patch) -> Bool {
   @residents.any(resident => {
-    @pedigree.carries(resident.id, patch) and not @is_packing(resident) and not ids.has(resident.id)
+    @pedigree.carries(resident.id, patch)
+      and not @is_retiring(resident)
+      and not ids.has(resident.id)
   })
 }
 
@@ -176,7 +178,7 @@ fn Boot.is_kept_without(self, ids: [Id], patch: Patch) -> Bool {
 pub fn Boot.gold_patches(self, id: Id) -> List<Patch> { @at_stake([id]) }
 
 pub fn Boot.can_have_supper(self, resident: Resident) -> Bool {
-  @is_packing(resident) and not resident.has_had_supper and @pantry >= food.supper_cost
+  @is_retiring(resident) and not resident.has_had_supper and @pantry >= food.supper_cost
 }
 
 // This is the only way to change a boot.
@@ -287,7 +289,7 @@ fn Boot.welcome_pup(edit self, nest: Nest, sex: Sex, edit rng: random.Rng) {
   @residents.push(Resident { id, last_generation: @generation + springs })
 }
 
-// A supper keeps a mouse who's packing for one more generation.
+// A supper keeps a mouse who's retiring for one more generation.
 fn Boot.serve_supper(edit self, id: Id) {
   at = @residents.find_where(resident => resident.id == id) else fail Refusal.not_allowed
   if not @can_have_supper(@residents[at]) { fail Refusal.not_allowed }
@@ -317,7 +319,7 @@ fn Boot.end_generation(edit self, warned: [Patch]) {
   claim if succeeds { keeps_time(old self, :end_generation(warned), self) }
 
   if @beds_short() > 0 { fail Refusal.too_few_beds }
-  leaving = @packing()
+  leaving = @retiring()
   prove every resident in @residents { leaving.has(resident.id) == is_retiring(self, resident) }
 
   // Those who are left are the ones whose beds were just counted.
@@ -344,7 +346,7 @@ fn Boot.say_goodbye(edit self, ids: [Id], warned: [Patch]) {
   if not @at_stake(ids).all(patch => warned.has(patch)) { fail Refusal.needs_warning }
   leaving = @residents.filter(resident => ids.has(resident.id))
   @departures += leaving.map(resident => {
-    Departure { id: resident.id, generation: @generation, is_retired: @is_packing(resident) }
+    Departure { id: resident.id, generation: @generation, is_retired: @is_retiring(resident) }
   })
 
   @residents.retain(resident => not ids.has(resident.id))

@@ -86,14 +86,14 @@ test "the founders retire after three springs, and a supper keeps one for a four
   var boot = Boot(1)
   for _ in 0..2 { pass_generation(edit boot) }
   boot.play(:welcome_litters)
-  expect boot.packing().size == 11
+  expect boot.retiring().size == 11
   expect boot.play(:end_generation([])) fails Refusal.needs_warning
 
   pantry = boot.pantry
   boot.play(:serve_supper(yew))
   expect boot.pantry == pantry - 2 and boot.staying() == [yew]
   expect boot.play(:serve_supper(yew)) fails Refusal.not_allowed
-  boot.play(:end_generation(boot.at_stake(boot.packing())))
+  boot.play(:end_generation(boot.at_stake(boot.retiring())))
   expect boot.staying() == [yew]
 
   boot.play(:welcome_litters)

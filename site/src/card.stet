@@ -28,7 +28,7 @@ pub view Card(resident: Resident) {
           " · {wording.outlook(game.boot, resident)}"
         </small>
       </div>
-      if game.boot.is_packing(resident) {
+      if game.boot.is_retiring(resident) {
         <SupperButton resident={resident}/>
       } else if game.boot.season == :autumn {
         <MoveButton resident={resident}/>

@@ -31,7 +31,7 @@ pub fn Farewell.moving_away(boot: Boot, leavers: [Id]) -> Farewell {
 pub fn Farewell.retiring(boot: Boot) -> Farewell {
   claim result.leavers == retirees(boot) and result.ends_generation and tells_all(boot, result)
 
-  farewell_to(boot, boot.packing(), true)
+  farewell_to(boot, boot.retiring(), true)
 }
 
 spec fn tells_all(boot: Boot, farewell: Farewell) -> Bool {
@@ -103,7 +103,7 @@ fn retirees_with(boot: Boot, going: [Patch]) -> List<Retiree> {
   claim has_every_retiree(boot, going, result)
 
   boot.residents
-    .filter(resident => boot.is_packing(resident))
+    .filter(resident => boot.is_retiring(resident))
     .map(resident => as_retiree(boot, going, resident))
     .filter(retiree => retiree.patch_count > 0)
 }

@@ -71,7 +71,7 @@ pub fn her_moves(seed: Int, stop: Stop) -> List<Move> {
     record(edit boot, edit moves, :welcome_litters)
     leavers = matchmaker.suggested_leavers(boot)
     record(edit boot, edit moves, :move_away(leavers, boot.at_stake(leavers)))
-    record(edit boot, edit moves, :end_generation(boot.at_stake(boot.packing())))
+    record(edit boot, edit moves, :end_generation(boot.at_stake(boot.retiring())))
   }
 
   moves_until(moves, stop)
@@ -84,8 +84,8 @@ pub fn careless_moves(seed: Int, stop: Stop = :end) -> List<Move> {
   while boot.season != :over {
     record(edit boot, edit moves, :plan(careless_nests(boot, edit rng)))
     record(edit boot, edit moves, :welcome_litters)
-    for id in boot.packing() {
-      resident = boot.resident(id) else panic("a mouse who's packing isn't at home")
+    for id in boot.retiring() {
+      resident = boot.resident(id) else panic("a mouse who's retiring isn't at home")
       if boot.can_have_supper(resident) and rng.chance(0.5) {
         record(edit boot, edit moves, :serve_supper(id))
       }
@@ -96,7 +96,7 @@ pub fn careless_moves(seed: Int, stop: Stop = :end) -> List<Move> {
       record(edit boot, edit moves, :move_away(leavers, boot.at_stake(leavers)))
     }
 
-    record(edit boot, edit moves, :end_generation(boot.at_stake(boot.packing())))
+    record(edit boot, edit moves, :end_generation(boot.at_stake(boot.retiring())))
   }
 
   moves_until(moves, stop)

@@ -76,7 +76,7 @@ pub fn neglected_spring() -> BrowserTab {
   for _ in 0..2 {
     moves.push(:welcome_litters)
     boot = boot_after(1, moves)
-    moves.push(:end_generation(boot.at_stake(boot.packing())))
+    moves.push(:end_generation(boot.at_stake(boot.retiring())))
   }
 
   open_game(1, moves)

@@ -108,7 +108,7 @@ const tips_in_the_rules: List<(Text, Text)> = [
   (".stepper", "Each pup takes a crumb"),
   (".nest [aria-pressed]", "Cheese costs 2 crumbs, and halves the risk."),
   (".ranking .gold", "it’s the last carrier of three patches"),
-  ("li:has(> .strands) .gold, .retiring .gold", "only the mice who are staying keep a patch safe"),
+  ("li:has(> .strands) .gold, .retirees .gold", "only the mice who are staying keep a patch safe"),
   ("[aria-label^=Supper]", "a supper of 2 crumbs will keep one for another generation, once."),
   ("[aria-label=Undo]", "can be undone until the autumn ends"),
 ]

@@ -115,7 +115,7 @@ pub fn easiest_to_spare(boot: Boot, going: [Id]) -> List<Id> {
   claim never panics
 
   choices =
-    boot.residents.filter(resident => not boot.is_packing(resident) and not going.has(resident.id))
+    boot.residents.filter(resident => not boot.is_retiring(resident) and not going.has(resident.id))
   scores = choices.map(
     resident => (boot.at_stake(going + [resident.id]).size, resident.last_generation, resident.id)
   )
@@ -189,5 +189,5 @@ pub fn play_generation(edit boot: Boot) {
 
   leavers = suggested_leavers(boot)
   boot.play(:move_away(leavers, boot.at_stake(leavers)))
-  boot.play(:end_generation(boot.at_stake(boot.packing())))
+  boot.play(:end_generation(boot.at_stake(boot.retiring())))
 }

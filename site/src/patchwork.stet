@@ -23,7 +23,7 @@ pub view Patchwork() {
   }
 
   // Nobody is retiring in an earlier quilt, which shows the end of its generation.
-  live retiring: List<Id> = if @past is none { game.boot.packing() } else { [] }
+  live retiring: List<Id> = if @past is none { game.boot.retiring() } else { [] }
 
   // The box is scrolled and not drawn afresh, since a screen reader is listening to it.
   task start_each_story_at_its_top {

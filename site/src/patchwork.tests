@@ -208,7 +208,7 @@ test "in any season, a living patch's story names just the mice in the boot who 
 test "a story of an earlier quilt names the mice who carried the patch then" {
   moves = her_moves(2, :autumn(12))
   (now, then) = (boot_after(2, moves), boot_after(2, her_moves(2, :spring(9))))
-  patch = all_patches().max_by(patch => carriers(now, patch).count(id => now.packing().has(id)))
+  patch = all_patches().max_by(patch => carriers(now, patch).count(id => now.retiring().has(id)))
     else panic("there are no patches")
   tab = open_game(2, moves)
   tab.click(css("[data-patch=\"{patch.label()}\"]"))
@@ -258,7 +258,7 @@ fn losses_in(seed: Int, moves: [Move]) -> Map<Patch, (Int, Text)> {
       var ways = List<Text>()
       for (is_retiring, verb) in [(false, "moved away"), (true, "retired")] {
         names = carriers(autumn, patch)
-          .filter(id => autumn.packing().has(id) == is_retiring)
+          .filter(id => autumn.retiring().has(id) == is_retiring)
           .map(id => autumn.mouse(id).name)
         if not names.is_empty() { ways.push("{wording.list(names)} {verb}") }
       }

@@ -15,7 +15,7 @@ pub fn carriers(boot: Boot, patch: Patch) -> List<Id> {
 // How many patches the mouse has that no other mouse who's staying has.
 pub fn gold_number(boot: Boot, id: Id) -> Int {
   all_patches().map(patch => carriers(boot, patch)).count(ids => {
-    ids.has(id) and ids.all(other => other == id or boot.packing().has(other))
+    ids.has(id) and ids.all(other => other == id or boot.retiring().has(other))
   })
 }
 

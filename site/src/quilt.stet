@@ -5,7 +5,7 @@ import ./pedigree { Id, Mouse, Pedigree }
 import ./ribbon { Patch, all_patches }
 import ./rulebook { has_patch, is_in_boot, retirees, stayers }
 
-// A patch is slipping away if the only mice who carry it are packing. A lost patch remembers when
+// A patch is slipping away if the only mice who carry it are retiring. A lost patch remembers when
 // its last carrier left.
 pub type Fate = shared(List<Id>) | last(Id) | slipping(List<Id>) | lost(Departure)
 
@@ -42,10 +42,10 @@ pub fn of(boot: Boot) -> Quilt {
   }
 
   prove every id: Id {
-    boot.is_home(id) == (boot.staying().has(id) or boot.packing().has(id))
+    boot.is_home(id) == (boot.staying().has(id) or boot.retiring().has(id))
   }
 
-  sew(boot.pedigree, boot.staying(), boot.packing(), boot.departures)
+  sew(boot.pedigree, boot.staying(), boot.retiring(), boot.departures)
 }
 
 // A square names all the mice who keep its patch, or else all who are retiring with it, or else the
@@ -55,11 +55,11 @@ spec fn is_its_fate(
   patch: Patch,
   mice: [Mouse],
   staying: [Id],
-  packing: [Id],
+  retiring: [Id],
   gone: [Departure],
 ) -> Bool {
   keepers = staying.filter(id => id < mice.size and has_patch(mice[id], patch))
-  leavers = packing.filter(id => id < mice.size and has_patch(mice[id], patch))
+  leavers = retiring.filter(id => id < mice.size and has_patch(mice[id], patch))
   match fate {
     :shared(ids) => ids == keepers and ids.size >= 2
     :last(id) => keepers == [id]
@@ -87,10 +87,10 @@ pub fn after(boot: Boot, generation: Int) -> Quilt {
   sew(boot.pedigree, home, [], gone)
 }
 
-fn sew(pedigree: Pedigree, staying: [Id], packing: [Id], gone: [Departure]) -> Quilt {
+fn sew(pedigree: Pedigree, staying: [Id], retiring: [Id], gone: [Departure]) -> Quilt {
   Quilt {
     squares: all_patches().map(patch => {
-      Square { patch, fate: fate_of(patch, pedigree, staying, packing, gone) }
+      Square { patch, fate: fate_of(patch, pedigree, staying, retiring, gone) }
     }),
   }
 }
@@ -99,19 +99,19 @@ fn fate_of(
   patch: Patch,
   pedigree: Pedigree,
   staying: [Id],
-  packing: [Id],
+  retiring: [Id],
   gone: [Departure],
 ) -> Fate {
   claim (result is :lost(_))
     == not (staying.any(id => pedigree.carries(id, patch))
-      or packing.any(id => pedigree.carries(id, patch)))
-  claim is_its_fate(result, patch, pedigree.mice, staying, packing, gone)
+      or retiring.any(id => pedigree.carries(id, patch)))
+  claim is_its_fate(result, patch, pedigree.mice, staying, retiring, gone)
 
   keepers = staying.filter(id => pedigree.carries(id, patch))
   if keepers is [only] { return :last(only) }
   if not keepers.is_empty() { return :shared(keepers) }
 
-  leavers = packing.filter(id => pedigree.carries(id, patch))
+  leavers = retiring.filter(id => pedigree.carries(id, patch))
   if not leavers.is_empty() { return :slipping(leavers) }
 
   last = gone.last_where(departure => pedigree.carries(departure.id, patch))

@@ -7,7 +7,7 @@ test "at first each founder is the last carrier of a whole row" {
   expect quilt.squares.all(square => square.fate == :last(Int(square.patch.family)))
 }
 
-test "a patch slips while its carrier packs, and is then lost with that mouse" {
+test "a patch slips while its carrier is retiring, and is then lost with that mouse" {
   var boot = Boot(1)
   boot.play(:welcome_litters)
   boot.play(:move_away([0], all_patches()))

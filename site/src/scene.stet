@@ -12,8 +12,8 @@ import ./wording
 pub view Scene() {
   <section class="scene" aria-label="The boot">
     <Scenery/>
-    if not game.boot.packing().is_empty() {
-      <Sign top={seating.packing_top}>"Off to the meadow"</Sign>
+    if not game.boot.retiring().is_empty() {
+      <Sign top={seating.retiring_top}>"Off to the meadow"</Sign>
     }
     if game.boot.beds_short() > 0 { <Sign top={seating.waiting_top}>"No bed yet"</Sign> }
     for seat in seating.seats(game.boot) key seat.resident.id { <SeatedMouse seat={seat}/> }
@@ -71,14 +71,14 @@ fn summary(resident: Resident, gold_number: Int) -> Text {
   }
 }
 
-// A mouse wears spectacles in its last generation, and shoulders a bundle when it's packing.
+// A mouse wears spectacles in its last generation, and shoulders a bundle when it's retiring.
 view Body(seat: Seat) {
   live id = seat.resident.id
   live is_pup = game.boot.mouse(@id).born == game.boot.generation
 
   <svg class="body" viewBox="0 0 114 70" aria-hidden="true">
     <g transform="translate(57 70) scale({if @is_pup { 0.82 } else { 1.0 }})">
-      if seat.place == :packing {
+      if seat.place == :retiring {
         <path class="stick" d="M -10 -4 L -44 -40"/>
         <circle class="bundle" cx="-43" cy="-27" r="11"/>
       }

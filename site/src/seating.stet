@@ -13,10 +13,10 @@ const floors = [5, 5, 2, 2, 2]
 const outside_left = 392.0
 const outside_width = 396.0
 const outside_height = 116.0
-pub const packing_top = 112.0
+pub const retiring_top = 112.0
 pub const waiting_top = 262.0
 
-pub type Place = in_bed | waiting | packing
+pub type Place = in_bed | waiting | retiring
 pub data Spot { x: F64, y: F64, scale: F64 = 1.0 }
 pub data Seat { resident: Resident, place: Place, spot: Spot }
 
@@ -35,7 +35,7 @@ fn lay_out_beds() -> List<Spot> {
 
 // The oldest mice have the beds, and the youngest wait outside if there aren't enough.
 pub fn seats(boot: Boot) -> List<Seat> {
-  (packing, staying) = (boot.packing(), boot.staying())
+  (retiring, staying) = (boot.retiring(), boot.staying())
   boot.residents.map(resident => match staying.find(resident.id) {
     some(at) if at < bed_count => Seat { resident, place: :in_bed, spot: beds[at] }
     some(at) => {
@@ -43,8 +43,8 @@ pub fn seats(boot: Boot) -> List<Seat> {
       Seat { resident, place: :waiting, spot }
     }
     none => {
-      at = packing.find(resident.id) else panic("a mouse is neither staying nor packing")
-      Seat { resident, place: :packing, spot: in_crowd(at, packing.size, packing_top) }
+      at = retiring.find(resident.id) else panic("a mouse is neither staying nor retiring")
+      Seat { resident, place: :retiring, spot: in_crowd(at, retiring.size, retiring_top) }
     }
   })
 }

@@ -80,7 +80,7 @@ test "every autumn of a careless game ends with an exact warning, or with nothin
     boot = boot_after(1, moves[..at])
     tab = open_game(1, moves[..at])
     tab.click(css(".panel-foot .primary"))
-    expected = warning_for(boot, boot.packing())
+    expected = warning_for(boot, boot.retiring())
     expect warning_on(tab) == expected
     expect tab.is_visible("Autumn of generation {boot.generation}") == not expected.is_empty()
     tab.close()
@@ -103,7 +103,7 @@ test "a mouse with a family's one last patch is said to have all that's left of 
 test "a warning has the patches that retiring mice share, and names each mouse who has any" {
   tab = open_careless_game(1, :autumn(12))
   tab.click("Next spring")
-  expect tab.count(css(".mouse.packing")) == 6 and tab.count(css("dialog .face")) == 4
+  expect tab.count(css(".mouse.retiring")) == 6 and tab.count(css("dialog .face")) == 4
   expect warning_on(tab) == [
     "Acorn, Midge, Cora and Honey are the last carriers of 6 patches",
     "Rowan B2 That’s all that is left of the family.",
@@ -225,7 +225,7 @@ fn suppers_that_help(boot: Boot, leavers: [Id]) -> List<Text> {
 
 fn retiring_with(boot: Boot, leavers: [Id]) -> List<Text> {
   going = boot.at_stake(leavers)
-  boot.packing().filter(id => not leavers.has(id)).filter_map(id => {
+  boot.retiring().filter(id => not leavers.has(id)).filter_map(id => {
     count = going.count(patch => has_stretch(boot, id, patch.family, patch.position))
     what = if going.size == 1 { "it" } else { "{count} of them" }
     if count == 0 {
@@ -246,7 +246,7 @@ test "in careless games, a warning offers just the suppers that help, or else is
     for at, move in moves {
       if move is not :move_away([_], [_, ..]) | :end_generation([_, ..]) { continue }
       boot = boot_after(seed, moves[..at])
-      leavers = if move is :move_away(ids, _) { ids } else { boot.packing() }
+      leavers = if move is :move_away(ids, _) { ids } else { boot.retiring() }
       (others, suppers) = (retiring_with(boot, leavers), suppers_that_help(boot, leavers))
       ends_generation = move is :end_generation(_)
       if not ends_generation and others.is_empty() { continue }
