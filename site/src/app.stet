@@ -2,7 +2,7 @@
 import widgets/dialog
 import widgets/toasts
 import widgets/tooltips
-import ./autumn { Autumn, Farewells }
+import ./autumn { Autumn, WhoStays }
 import ./boot { warnings_in }
 import ./card { Card }
 import ./finale { Finale }
@@ -76,7 +76,7 @@ view Play() {
       if game.boot.season == :spring {
         <Spring><CardOr><Matchmaking/></CardOr></Spring>
       } else {
-        <Autumn><CardOr><Farewells/></CardOr></Autumn>
+        <Autumn><CardOr><WhoStays/></CardOr></Autumn>
       }
     </div>
   </div>

@@ -54,10 +54,10 @@ test "a saved game that can't be read gives way to a new one, and the player is 
 }
 
 test "whatever is cut from a save, it's either read or reported, and then its text is kept" {
-  whole = json.encode(Diary { seed: 1, moves: her_moves(1, :spring(3)) })
-  start = whole.size * each(0..10) / 10
-  length = each(0, 1, 59, whole.size)
-  damaged = "{whole[..start]}{whole[min(start + length, whole.size)..]}"
+  intact = json.encode(Diary { seed: 1, moves: her_moves(1, :spring(3)) })
+  start = intact.size * each(0..10) / 10
+  length = each(0, 1, 59, intact.size)
+  damaged = "{intact[..start]}{intact[min(start + length, intact.size)..]}"
   is_readable = json.try_decode<Playthrough>(damaged) is not none
   tab = open_blank_tab()
   tab.store(:local, "boot", damaged)

@@ -52,7 +52,7 @@ view OutcomeLine() {
   }
 }
 
-pub view Farewells() {
+pub view WhoStays() {
   <BedCount/>
   <Retiring/>
   if game.boot.beds_short() > 0 {

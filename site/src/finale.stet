@@ -58,7 +58,7 @@ fn kept_by_generation(boot: Boot) -> List<Int> {
 }
 
 fn headline() -> Text {
-  match game.patchwork.families_kept() {
+  match game.quilt.families_kept() {
     0 => "The boot stands empty"
     1 => "One family lives on"
     kept if kept == Family.all.size => "All eleven families live on"

@@ -1,7 +1,7 @@
 // The crumbs that fall from the giant's table, and what they do for a litter.
 import json { Json }
 import random
-import ./pedigree { Kinship, Pair, certain }
+import ./pedigree { Kinship, Pair, full_kinship }
 
 pub const largest_litter = 4
 pub const cheese_cost = 2
@@ -35,7 +35,7 @@ pub fn Nest.cost(self) -> Int {
 pub fn frailty(kinship: Kinship, has_cheese: Bool) -> Int {
   claim 0 <= result <= 90
 
-  percent = min(300 * kinship / certain, 90)
+  percent = min(300 * kinship / full_kinship, 90)
   if has_cheese { percent / 2 } else { percent }
 }
 
@@ -45,12 +45,12 @@ pub proof fn closer_kin_have_frailer_litters(far: Kinship, close: Kinship, has_c
 
   // Unrelated mice run no risk, and up to a kinship of 30%, each further 1% raises it.
   claim frailty(0, has_cheese) == 0
-  claim if far + certain / 100 <= close <= certain * 3 / 10 {
+  claim if far + full_kinship / 100 <= close <= full_kinship * 3 / 10 {
     frailty(far, has_cheese) < frailty(close, has_cheese)
   }
 }
 
 expect frailty(0, false) == 0
-expect frailty(certain / 16, false) == 18
-expect frailty(certain / 16, true) == 9
-expect frailty(certain / 2, false) == 90
+expect frailty(full_kinship / 16, false) == 18
+expect frailty(full_kinship / 16, true) == 9
+expect frailty(full_kinship / 2, false) == 90

@@ -10,7 +10,7 @@ import ./last_chance
 import ./matchmaker
 import ./pedigree { Id }
 import ./playthrough { Playthrough }
-import ./quilt
+import ./quilt as quilts
 
 const seed_count = 1_000_000_000
 
@@ -18,7 +18,7 @@ var first_seed = Random.below(seed_count)
 live saved = storage.slot("boot", Playthrough(@first_seed), on.outside_change: forget_choices())
 
 pub live boot = @saved.value.boot
-pub live patchwork = quilt.of(@boot)
+pub live quilt = quilts.of(@boot)
 pub live ranking = matchmaker.ranking(@boot)
 pub live last_chances = last_chance.of(@boot)
 pub live forecast = forecasts.of(@boot)

@@ -16,11 +16,11 @@ pub view Masthead() {
         <dt>"Generation"</dt><dd><b>"{game.boot.generation}"</b>" of {generation_count}"</dd>
       </div>
       <div>
-        <dt>"Families"</dt><dd><b>"{game.patchwork.families_kept()}"</b>" of {Family.all.size}"</dd>
+        <dt>"Families"</dt><dd><b>"{game.quilt.families_kept()}"</b>" of {Family.all.size}"</dd>
       </div>
       <div>
         <dt><a href="#quilt">"Patches"</a></dt>
-        <dd><b>"{game.patchwork.patches_kept()}"</b>" of {all_patches().size}"</dd>
+        <dd><b>"{game.quilt.patches_kept()}"</b>" of {all_patches().size}"</dd>
       </div>
     </dl>
     <div class="tools">
@@ -39,7 +39,7 @@ pub view Masthead() {
 pub view FamilyTapes() {
   <div class="tapes" role="group" aria-label="Pick out one family's color">
     for family in Family.all {
-      kept = game.patchwork.patches_kept_of(family)
+      kept = game.quilt.patches_kept_of(family)
       <button
         class="plain tape"
         class.gone={kept == 0}
@@ -50,8 +50,7 @@ pub view FamilyTapes() {
         <span>{family.label}</span>
         <b>"{kept}"</b>
         <svg viewBox="0 0 {stretch_count} 1" preserveAspectRatio="none" aria-hidden="true">
-          for square in game.patchwork.squares
-              if square.patch.family == family and square.survives() {
+          for square in game.quilt.squares if square.patch.family == family and square.survives() {
             <rect x={square.patch.position} width="1" height="1" fill={family.color}/>
           }
         </svg>

@@ -19,7 +19,7 @@ pub view Patchwork() {
   live shown = if @past is some(generation) and generation < game.boot.generation {
     quilt.after(game.boot, generation)
   } else {
-    game.patchwork
+    game.quilt
   }
 
   // Nobody is retiring in an earlier quilt, which shows the end of its generation.
@@ -57,7 +57,7 @@ pub view Patchwork() {
 
 view LookBack(edit past: Int?) {
   live now = game.boot.generation
-  live place = @past else @now
+  live slider_at = @past else @now
   live moment = match @past {
     some(0) => "The founders"
     some(generation) => "Generation {generation}"
@@ -77,7 +77,7 @@ view LookBack(edit past: Int?) {
 
   // A move in the game brings the quilt back to the present.
   task follow_the_game {
-    restart on game.patchwork
+    restart on game.quilt
 
     replay.stop()
     @past = none
@@ -97,7 +97,7 @@ view LookBack(edit past: Int?) {
       aria-valuetext={@moment}
       min="0"
       max={@now}
-      value={@place}
+      value={@slider_at}
       on.input={
         replay.stop()
         @past = if value < @now { value } else { none }

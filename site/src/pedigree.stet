@@ -8,7 +8,7 @@ import ./rulebook {
   descends_from, has_patch, is_well_bred, kinship_of, may_have_pups, share_a_parent,
 }
 
-// A mouse's id is its place in the record, so parents always have smaller ids than their pups.
+// A mouse's id is its index in the record, so parents always have smaller ids than their pups.
 pub type Id = Size
 
 pub data Pair { mother: Id, father: Id }
@@ -19,10 +19,10 @@ pub fn Pair.has(self, id: Id) -> Bool { @mother == id or @father == id }
 pub data Mouse { name: Text, sex: Sex, parents: Pair?, ribbon: Ribbon, born: Int, is_frail: Bool }
 
 // Kinship is the chance that a stretch drawn from one mouse, and one drawn from the same position
-// in another, are copies of the same strand of a founder. It's counted in parts of `certain`, which
-// is fine enough that twenty generations of halving never have to round.
-pub const certain = 2.pow(41)
-pub type Kinship = Int where 0 <= it <= certain
+// in another, are copies of the same strand of a founder. It's counted in parts of
+// `full_kinship`, which is fine enough that twenty generations of halving never have to round.
+pub const full_kinship = 2.pow(41)
+pub type Kinship = Int where 0 <= it <= full_kinship
 
 // Row n of `kinships` has mouse n's kinship with each older mouse, and then with itself.
 pub type Pedigree { pub readonly mice: List<Mouse>, kinships: List<List<Kinship>> }
@@ -58,9 +58,9 @@ pub type Pedigree { pub readonly mice: List<Mouse>, kinships: List<List<Kinship>
 
 // The textbook definition, for a mouse and another that's no younger. Founders are unrelated.
 spec fn defined_kinship(kinships: [List<Kinship>], mouse: Mouse, id: Id, other: Id) -> Int {
-  pair = mouse.parents else return if other == id { certain / 2 } else { 0 }
+  pair = mouse.parents else return if other == id { full_kinship / 2 } else { 0 }
   if other == id {
-    return (certain + look_up(kinships, pair.mother, pair.father)) / 2
+    return (full_kinship + look_up(kinships, pair.mother, pair.father)) / 2
   }
 
   (look_up(kinships, pair.mother, other) + look_up(kinships, pair.father, other)) / 2
@@ -81,7 +81,7 @@ pub fn Pedigree.of_founders() -> Pedigree {
   })
 
   kinships = List.filled_by(mice.size, id => {
-    List.filled_by(id + 1, other => Kinship(if other == id { certain / 2 } else { 0 }))
+    List.filled_by(id + 1, other => Kinship(if other == id { full_kinship / 2 } else { 0 }))
   })
 
   Pedigree { mice, kinships }
@@ -115,7 +115,7 @@ pub fn Pedigree.add_pup(
     Kinship((@kinship(mother, other) + @kinship(father, other)) / 2)
   })
 
-  row.push((certain + @kinship(mother, father)) / 2)
+  row.push((full_kinship + @kinship(mother, father)) / 2)
 
   @kinships.push(row)
   @mice.push(Mouse { name, sex, parents, ribbon, born, is_frail })

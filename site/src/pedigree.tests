@@ -16,13 +16,13 @@ test "kinship has its textbook values" {
   inbred = pup(edit pedigree, niece, cousin)
 
   expect pedigree.kinship(poppy, rowan) == 0
-  expect pedigree.kinship(poppy, poppy) == certain / 2
-  expect pedigree.kinship(poppy, sister) == certain / 4
-  expect pedigree.kinship(sister, brother) == certain / 4
-  expect pedigree.kinship(half_sister, brother) == certain / 8
-  expect pedigree.kinship(brother, niece) == certain / 8
-  expect pedigree.kinship(niece, cousin) == certain / 16
-  expect pedigree.kinship(inbred, inbred) == certain / 32 * 17
+  expect pedigree.kinship(poppy, poppy) == full_kinship / 2
+  expect pedigree.kinship(poppy, sister) == full_kinship / 4
+  expect pedigree.kinship(sister, brother) == full_kinship / 4
+  expect pedigree.kinship(half_sister, brother) == full_kinship / 8
+  expect pedigree.kinship(brother, niece) == full_kinship / 8
+  expect pedigree.kinship(niece, cousin) == full_kinship / 16
+  expect pedigree.kinship(inbred, inbred) == full_kinship / 32 * 17
 }
 
 test "siblings and ancestors are too close, and cousins and uncles aren't" {
@@ -80,7 +80,7 @@ test "kinship agrees exactly with another method, twenty generations deep" (seed
 
   for a, row in kinships_by_shares(pedigree.mice) {
     for b, expected in row {
-      expect F64(pedigree.kinship(a, b)) == expected * F64(certain)
+      expect F64(pedigree.kinship(a, b)) == expected * F64(full_kinship)
     }
   }
 }

@@ -46,18 +46,18 @@ pub spec fn descends_from(mice: [Mouse], id: Int, elder: Int) -> Bool {
     or descends_from(mice, pair.father, elder)
 }
 
-const whole = 2.pow(41)
+const full_kinship = 2.pow(41)
 
-// The textbook recurrence, in parts of a whole. Founders are unrelated.
+// The textbook recurrence, in parts of `full_kinship`. Founders are unrelated.
 pub spec fn kinship_of(mice: [Mouse], a: Int, b: Int) -> Int {
   decreases a + b
 
   (elder, younger) = (min(a, b), max(a, b))
   if elder < 0 or younger >= mice.size { return 0 }
-  pair = mice[younger].parents else return if a == b { whole / 2 } else { 0 }
+  pair = mice[younger].parents else return if a == b { full_kinship / 2 } else { 0 }
   if pair.mother >= younger or pair.father >= younger { return 0 }
   if a == b {
-    return (whole + kinship_of(mice, pair.mother, pair.father)) / 2
+    return (full_kinship + kinship_of(mice, pair.mother, pair.father)) / 2
   }
 
   (kinship_of(mice, pair.mother, elder) + kinship_of(mice, pair.father, elder)) / 2

@@ -33,7 +33,7 @@ view SeatedMouse(seat: Seat) {
   live offer = matchmaker.kinship_if_paired(game.boot, try @suitor, @id)
 
   <button
-    class="plain mouse {seat.place.name}"
+    class="plain mouse {seat.area.name}"
     class.unsuitable={@suitor is not none and @offer is none}
     id="mouse-{@id}"
     aria-label={@mouse.name}
@@ -78,7 +78,7 @@ view Body(seat: Seat) {
 
   <svg class="body" viewBox="0 0 114 70" aria-hidden="true">
     <g transform="translate(57 70) scale({if @is_pup { 0.82 } else { 1.0 }})">
-      if seat.place == :retiring {
+      if seat.area == :retiring {
         <path class="stick" d="M -10 -4 L -44 -40"/>
         <circle class="bundle" cx="-43" cy="-27" r="11"/>
       }

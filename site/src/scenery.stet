@@ -48,7 +48,7 @@ view Bunting() {
     <g transform="translate({356.0 + 434.0 * along} {y}) rotate({10.0 - 22.0 * along})">
       <path
         class="pennant"
-        class.faded={game.patchwork.patches_kept_of(family) == 0}
+        class.faded={game.quilt.patches_kept_of(family) == 0}
         fill={family.color}
         style.animation-delay="{at * -370}ms"
         d="M -14 0 H 14 L 0 30 Z"

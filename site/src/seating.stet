@@ -16,9 +16,9 @@ const outside_height = 116.0
 pub const retiring_top = 112.0
 pub const waiting_top = 262.0
 
-pub type Place = in_bed | waiting | retiring
+pub type Area = in_bed | waiting | retiring
 pub data Spot { x: F64, y: F64, scale: F64 = 1.0 }
-pub data Seat { resident: Resident, place: Place, spot: Spot }
+pub data Seat { resident: Resident, area: Area, spot: Spot }
 
 pub const beds: List<Spot> = lay_out_beds()
 
@@ -37,14 +37,14 @@ fn lay_out_beds() -> List<Spot> {
 pub fn seats(boot: Boot) -> List<Seat> {
   (retiring, staying) = (boot.retiring(), boot.staying())
   boot.residents.map(resident => match staying.find(resident.id) {
-    some(at) if at < bed_count => Seat { resident, place: :in_bed, spot: beds[at] }
+    some(at) if at < bed_count => Seat { resident, area: :in_bed, spot: beds[at] }
     some(at) => {
       spot = in_crowd(at - bed_count, boot.beds_short(), waiting_top)
-      Seat { resident, place: :waiting, spot }
+      Seat { resident, area: :waiting, spot }
     }
     none => {
       at = retiring.find(resident.id) else panic("a mouse is neither staying nor retiring")
-      Seat { resident, place: :retiring, spot: in_crowd(at, retiring.size, retiring_top) }
+      Seat { resident, area: :retiring, spot: in_crowd(at, retiring.size, retiring_top) }
     }
   })
 }

@@ -115,8 +115,8 @@ fn shares_on(tab: BrowserTab) -> List<Text> {
     }
 
     for patch in all_patches() {
-      places = line.strip_prefix("{patch.family.label} ") else continue
-      if places == "from end to end" or places.contains(position_label(patch.position)) {
+      positions = line.strip_prefix("{patch.family.label} ") else continue
+      if positions == "from end to end" or positions.contains(position_label(patch.position)) {
         found.push("{patch.label()}: {with_whom}")
       }
     }
@@ -139,14 +139,14 @@ test "every spring of a careless game points out just what waiting would lose, a
     ids = boot.staying().filter(id => lost.any(patch => carriers(boot, patch).has(id)))
     buttons = tab.texts(css(".elders button"))
     expect buttons.size == ids.size
-    for place, id in ids {
+    for row, id in ids {
       name = boot.mouse(id).name
       gold = lost.count(patch => carriers(boot, patch) == [id])
       shared = lost.filter(patch => carriers(boot, patch).has(id) and carriers(boot, patch) != [id])
       var label = copy name
       if gold > 0 { label.add(" {gold}") }
       if shared.size > 0 { label.add(" {shared.size} shared") }
-      expect buttons[place] == label
+      expect buttons[row] == label
 
       pick_elder(tab, name)
       expect not tab.has_text(css(".mouse-card"), "also carried by another mouse")

@@ -15,14 +15,14 @@ fn has_stretch(boot: Boot, id: Id, family: Family, at: Int) -> Bool {
   ribbon.from_mother[at] == family or ribbon.from_father[at] == family
 }
 
-const places = "A1 A2 A3 A4 A5 A6 B1 B2 B3 B4 B5 B6 C1 C2 C3 C4 C5 C6"
+const position_labels = "A1 A2 A3 A4 A5 A6 B1 B2 B3 B4 B5 B6 C1 C2 C3 C4 C5 C6"
 
 // What the warning should say, worked out from the ribbons with none of the page's own helpers.
 fn warning_for(boot: Boot, leavers: [Id]) -> List<Text> {
   var lines = List<Text>(), carriers = Set<Id>(), total = 0
   for family in Family.all {
     var going = List<Text>(), is_any_left = false
-    for at, place in places.words().list() {
+    for at, label in position_labels.words().list() {
       holders = boot.residents.filter(resident => has_stretch(boot, resident.id, family, at))
       leaving = holders.filter(holder => leavers.has(holder.id))
       is_kept = holders.any(holder => {
@@ -30,7 +30,7 @@ fn warning_for(boot: Boot, leavers: [Id]) -> List<Text> {
       })
 
       if not is_kept and not leaving.is_empty() {
-        going.push(place)
+        going.push(label)
         for holder in leaving { carriers.add(holder.id) }
       } else if not holders.is_empty() {
         is_any_left = true

@@ -2,12 +2,12 @@
 import big { Integer }
 import ./boot { Boot, Resident }
 import ./odds { Chance, Fraction, whole }
-import ./pedigree { Kinship, certain }
+import ./pedigree { Kinship, full_kinship }
 
 // Rounded to a tenth of a percent.
 pub fn kinship(amount: Kinship) -> Text {
   if amount == 0 { return "0%" }
-  tenths = (amount * 1000 + certain / 2) / certain
+  tenths = (amount * 1000 + full_kinship / 2) / full_kinship
   if tenths == 0 { "under 0.1%" } else { "{tenths / 10}.{tenths % 10}%" }
 }
 
@@ -46,7 +46,9 @@ pub fn outlook(boot: Boot, resident: Resident) -> Text {
   if springs == 0 { kind } else { "{kind}, {springs.with_noun("spring", "springs")} left" }
 }
 
-expect [0, 1, certain / 16, certain / 4].map(kinship) == ["0%", "under 0.1%", "6.3%", "25.0%"]
+expect [0, 1, full_kinship / 16, full_kinship / 4].map(kinship)
+  == ["0%", "under 0.1%", "6.3%", "25.0%"]
+
 expect [0, 1, whole / 20, whole / 20 + 1].map(amount) == ["0.0", "under 0.1", "under 0.1", "0.1"]
 expect [whole / 4 - 1, whole / 4, 198 * whole - 1].map(amount) == ["0.2", "0.3", "198.0"]
 
