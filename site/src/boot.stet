@@ -2,14 +2,14 @@
 // when the pups have grown and there aren't enough beds.
 import json { Json }
 import random
-import ./family { Sex }
+import ./family { Family, Sex }
 import ./food { Nest }
 import ./pedigree { Id, Mouse, Pair, Pedigree }
-import ./ribbon { Patch, all_patches }
+import ./ribbon { Patch, all_patches, patches_of }
 import ./rulebook {
-  crumbs_for, goes_with, has_no_mouse_twice, houses_pups, is_fair, is_fair_plan, is_in_boot,
-  is_retiring, is_well_bred, keeps_accounts, keeps_house, keeps_time, lives_among, may_be_matched,
-  names_all_that_goes, parents_in, retirees, sees_off, stayers,
+  crumbs_for, goes_with, has_no_mouse_twice, houses_pups, is_all_that_is_left, is_fair,
+  is_fair_plan, is_in_boot, is_retiring, is_well_bred, keeps_accounts, keeps_house, keeps_time,
+  lives_among, may_be_matched, names_all_that_goes, parents_in, retirees, sees_off, stayers,
 }
 
 pub const bed_count = 16
@@ -176,6 +176,14 @@ fn Boot.is_kept_without(self, ids: [Id], patch: Patch) -> Bool {
 
 // The patches that a mouse is the last carrier of, which its gold number counts.
 pub fn Boot.gold_patches(self, id: Id) -> List<Patch> { @at_stake([id]) }
+
+// Whether the family has nothing left but some of these patches.
+pub fn Boot.is_dying_out(self, going: [Patch], family: Family) -> Bool {
+  claim result == is_all_that_is_left(self, going, family)
+
+  going.any(patch => patch.family == family)
+    and patches_of(family).all(patch => going.has(patch) or not @is_alive(patch))
+}
 
 pub fn Boot.can_have_supper(self, resident: Resident) -> Bool {
   @is_retiring(resident) and not resident.has_had_supper and @pantry >= food.supper_cost

@@ -1,6 +1,5 @@
 import ./food { LitterSize }
 import ./games { burdock, clover, fern, nest_of, poppy, primrose, rowan, sloe, teasel, violet, yew }
-import ./ribbon { patches_of }
 
 test "a litter has the pups that it was fed for, and its crumbs are spent" {
   var boot = Boot(1)

@@ -16,7 +16,7 @@ pub view Card(resident: Resident) {
   live mouse = game.boot.mouse(@id)
   live gold_patches = game.boot.gold_patches(@id)
   live shared_patches: List<Patch> =
-    game.last_chances.elders.first_where(elder => elder.id == @id)?.shared_patches else []
+    game.forecast.elders.first_where(elder => elder.id == @id)?.shared_patches else []
 
   <article class="mouse-card" aria-labelledby="picked">
     <header>

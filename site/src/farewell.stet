@@ -2,9 +2,10 @@
 import ./boot { Boot, Move, Resident }
 import ./family { Family }
 import ./pedigree { Id }
-import ./ribbon { Patch, patches_of }
+import ./ribbon { Patch }
 import ./rulebook {
-  goes_with, has_patch, is_fair, is_in_boot, is_retiring, keeps_house, retirees, sees_off, stayers,
+  goes_with, has_patch, is_all_that_is_left, is_fair, is_in_boot, is_retiring, keeps_house,
+  retirees, sees_off, stayers,
 }
 
 // A retiring mouse who has some of a farewell's patches, all of which a supper would keep.
@@ -76,19 +77,13 @@ spec fn count_carried(boot: Boot, id: Id, patches: [Patch]) -> Int {
   patches.count(patch => id < boot.pedigree.mice.size and has_patch(boot.pedigree.mice[id], patch))
 }
 
-pub spec fn is_all_that_is_left(boot: Boot, going: [Patch], family: Family) -> Bool {
-  (any patch in going { patch.family == family }) and every patch: Patch {
-    if patch.family == family and is_in_boot(boot, patch) { going.has(patch) }
-  }
-}
-
 fn farewell_to(boot: Boot, leavers: [Id], ends_generation: Bool) -> Farewell {
   claim result.leavers == leavers and result.ends_generation == ends_generation
   claim tells_all(boot, result)
 
   patches = boot.at_stake(leavers)
   carriers = leavers.filter(id => patches.any(patch => boot.pedigree.carries(id, patch)))
-  dying_out = Family.all.filter(family => is_dying_out(boot, patches, family))
+  dying_out = Family.all.filter(family => boot.is_dying_out(patches, family))
   Farewell {
     leavers,
     ends_generation,
@@ -117,13 +112,6 @@ fn as_retiree(boot: Boot, going: [Patch], resident: Resident) -> Retiree {
     patch_count: going.count(patch => boot.pedigree.carries(resident.id, patch)),
     can_have_supper: boot.can_have_supper(resident),
   }
-}
-
-pub fn is_dying_out(boot: Boot, going: [Patch], family: Family) -> Bool {
-  claim result == is_all_that_is_left(boot, going, family)
-
-  going.any(patch => patch.family == family)
-    and patches_of(family).all(patch => going.has(patch) or not boot.is_alive(patch))
 }
 
 pub fn Farewell.move(self) -> Move {

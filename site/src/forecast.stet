@@ -1,18 +1,20 @@
-// What this spring's nests should save of the patches that are on their last chance.
+// This spring's last chances, and what its nests should save of them.
 import ./boot { Boot }
 import ./family { Family }
-import ./farewell { is_all_that_is_left, is_dying_out }
 import ./food { Nest }
-import ./last_chance
+import ./last_chance { Elder, has_every_elder }
 import ./odds { Chance, FamilyOdds, Fraction, always_gives }
 import ./pedigree { Mouse }
-import ./ribbon { Patch, comes_from, is_shuffled_from }
-import ./rulebook { has_family, has_patch, has_patch_twice, parents_in, is_fair, is_on_last_chance }
+import ./ribbon { Patch, all_patches, comes_from, is_shuffled_from }
+import ./rulebook {
+  has_family, has_patch, has_patch_twice, is_all_that_is_left, is_fair, is_in_boot,
+  is_on_last_chance, parents_in, retirees, sees_off,
+}
 
 pub data Prospect { patch: Patch, chance: Chance }
 
-// `families` has those with nothing left but last chances.
-pub data Forecast { prospects: List<Prospect>, families: List<FamilyOdds> }
+// The patches on their last chance, the mice who carry any, and the families that have no others.
+pub data Forecast { prospects: List<Prospect>, elders: List<Elder>, families: List<FamilyOdds> }
 
 pub fn of(boot: Boot) -> Forecast {
   claim every patch: Patch {
@@ -21,6 +23,7 @@ pub fn of(boot: Boot) -> Forecast {
 
   claim result.prospects.all_distinct(prospect => prospect.patch)
   claim result.prospects.map(prospect => prospect.patch) == last_chance.patches_in(boot)
+  claim has_every_elder(boot, last_chance.patches_in(boot), result.elders)
   claim every family: Family {
     (any chances in result.families { chances.family == family })
       == is_all_that_is_left(boot, last_chance.patches_in(boot), family)
@@ -40,10 +43,10 @@ pub fn of(boot: Boot) -> Forecast {
   })
 
   families = Family.all
-    .filter(family => is_dying_out(boot, patches, family))
+    .filter(family => boot.is_dying_out(patches, family))
     .map(family => odds.of_family(boot.pedigree.mice, boot.nests, family))
 
-  Forecast { prospects, families }
+  Forecast { prospects, elders: last_chance.elders_with(boot, patches), families }
 }
 
 // How many patches the pups will save on average, in parts of `odds.whole`.
@@ -86,6 +89,56 @@ pub fn outcome(spring: Boot, autumn: Boot) -> Outcome? {
     ),
     expected: forecast.total(),
   }
+}
+
+// The harm, said without the rule: whatever is lost by skipping a spring, serving no supper and
+// moving nobody was pointed out in that spring, on each mouse who had it.
+pub fn nothing_slips_by(before: Boot) -> ProofOnly<Bool> {
+  claim succeeds == (before.season == :spring)
+  claim if succeeds { result }
+
+  told = of(before)
+  patches = last_chance.patches_in(before)
+  prove has_every_elder(before, patches, told.elders)
+  prove every patch in patches { points_out(told, before, patch) }
+  var after = copy before
+  after.play(:plan([]))
+  after.play(:welcome_litters)
+  spec autumn = after
+  prove autumn.residents == before.residents
+  prove every resident in before.residents {
+    retirees(autumn).has(resident.id) == (resident.last_generation <= before.generation)
+  }
+
+  after.play(:end_generation(all_patches()))
+  prove sees_off(autumn, retirees(autumn), after) and after.pedigree.mice == before.pedigree.mice
+  prove every resident in before.residents {
+    resident.last_generation <= before.generation or after.residents.has(resident)
+  }
+
+  prove every patch: Patch {
+    if is_in_boot(before, patch) and not is_in_boot(after, patch) { patches.has(patch) }
+  }
+
+  proof_only(
+    every patch: Patch {
+      if is_in_boot(before, patch) and not is_in_boot(after, patch) {
+        points_out(told, before, patch)
+      }
+    }
+  )
+}
+
+spec fn points_out(told: Forecast, boot: Boot, patch: Patch) -> Bool {
+  (any prospect in told.prospects { prospect.patch == patch })
+    and every resident in boot.residents {
+      if has_patch(boot.pedigree.mice[resident.id], patch) {
+        any elder in told.elders {
+          elder.id == resident.id
+            and (elder.gold_patches.has(patch) or elder.shared_patches.has(patch))
+        }
+      }
+    }
 }
 
 // The harm, said without the rule: the births never give the lie to a chance of nothing, or to a

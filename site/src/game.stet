@@ -6,7 +6,6 @@ import ./boot { Move }
 import ./family { Family }
 import ./farewell { Farewell }
 import ./forecast as forecasts
-import ./last_chance
 import ./matchmaker
 import ./pedigree { Id }
 import ./playthrough { Playthrough }
@@ -20,7 +19,6 @@ live saved = storage.slot("boot", Playthrough(@first_seed), on.outside_change: f
 pub live boot = @saved.value.boot
 pub live quilt = quilts.of(@boot)
 pub live ranking = matchmaker.ranking(@boot)
-pub live last_chances = last_chance.of(@boot)
 pub live forecast = forecasts.of(@boot)
 pub live outcome = forecasts.outcome(try @saved.value.last_spring(), @boot)
 pub live can_undo = @saved.value.can_undo()

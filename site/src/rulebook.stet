@@ -173,6 +173,13 @@ pub spec fn goes_with(boot: Boot, leavers: [Size], patch: Patch) -> Bool {
     }
 }
 
+// Some of the family's patches are going, and the boot has no others.
+pub spec fn is_all_that_is_left(boot: Boot, going: [Patch], family: Family) -> Bool {
+  (any patch in going { patch.family == family }) and every patch: Patch {
+    if patch.family == family and is_in_boot(boot, patch) { going.has(patch) }
+  }
+}
+
 // It's spring, and every mouse who has the patch retires this autumn.
 pub spec fn is_on_last_chance(boot: Boot, patch: Patch) -> Bool {
   boot.season == :spring and is_in_boot(boot, patch) and every resident in boot.residents {

@@ -7,8 +7,8 @@ import ./prospects { FamilyChances, PatchChances }
 import ./wording
 
 pub view TheirLastSpring() {
-  live count = game.last_chances.patches.size
-  live families = game.last_chances.dying_out.map(family => "{family.label}")
+  live count = game.forecast.prospects.size
+  live families = game.forecast.families.map(odds => "{odds.family.label}")
 
   if @count > 0 {
     <section class="last-chances" aria-label="Last chances">
@@ -27,7 +27,7 @@ pub view TheirLastSpring() {
         <FamilyChances/>
       }
       <div class="elders">
-        for elder in game.last_chances.elders { <ElderButton elder={elder}/> }
+        for elder in game.forecast.elders { <ElderButton elder={elder}/> }
       </div>
       <PatchChances/>
     </section>
