@@ -12,6 +12,7 @@ pub data Match { key pair: Pair, kinship: Kinship, gold_number: Int }
 // Every eligible pair of mice that are still single, least related first. Between pairs that are
 // equally related, the one with more to lose comes first.
 pub fn ranking(boot: Boot) -> List<Match> {
+  // She never suggests siblings or direct ancestors.
   claim every found in result { may_be_suggested(boot, found.pair) }
   claim every pair: Pair {
     if may_be_suggested(boot, pair) { result.any(found => found.pair == pair) }
@@ -25,11 +26,6 @@ pub fn ranking(boot: Boot) -> List<Match> {
   }
 
   claim every at in 1..result.size { result[at - 1].kinship <= result[at].kinship }
-
-  // She never suggests siblings or direct ancestors.
-  claim every found in result {
-    not boot.pedigree.are_too_close(found.pair.mother, found.pair.father)
-  }
 
   gold_numbers =
     Map.of(boot.residents, resident => (resident.id, boot.gold_patches(resident.id).size))

@@ -27,20 +27,6 @@ pub fn of(boot: Boot) -> Quilt {
     )
   }
 
-  claim every square in result.squares {
-    (square.fate is :last(_))
-      == (boot.staying().count(id => boot.pedigree.carries(id, square.patch)) == 1)
-  }
-
-  // A mouse that's named as the last carrier has the patch, and nobody else who's staying does.
-  claim every square in result.squares {
-    if square.fate is :last(carrier) {
-      boot.staying().has(carrier) and every id in boot.staying() {
-        boot.pedigree.carries(id, square.patch) == (id == carrier)
-      }
-    }
-  }
-
   prove every id: Id {
     boot.is_home(id) == (boot.staying().has(id) or boot.retiring().has(id))
   }
@@ -49,7 +35,7 @@ pub fn of(boot: Boot) -> Quilt {
 }
 
 // A square names all the mice who keep its patch, or else all who are retiring with it, or else the
-// last of its carriers to have left.
+// last of its carriers to have left. It calls a mouse the last carrier just when no other keeps it.
 spec fn is_its_fate(
   fate: Fate,
   patch: Patch,
