@@ -15,6 +15,24 @@ test "a first visit has the eleven founders in bed, each the last carrier of eig
   expect tab.count(css(".bed")) == 16 and tab.count(css(".crumb")) == 8
 }
 
+// If this test changes, so must README.md's "Play a first generation".
+test "the README's first generation goes as it says, whatever the seed" {
+  tab = open_game(each(0, 1, 2, 3, 999_999_999))
+  tab.click("Match for me")
+  expect tab.texts(css(".nest strong"))[0] == "Poppy & Rowan"
+  expect tab.texts(css(".nest output")) == List.filled(4, "2 pups")
+  expect tab.texts(css(".pantry strong")) == ["0 crumbs"]
+  tab.click("Welcome 8 pups")
+  expect tab.is_visible("Help 3 mice move away.")
+  tab.click("Move away: Clover")
+  expect tab.is_visible("Clover is the last carrier of 18 patches")
+  tab.click("Not yet")
+  tab.click("Choose for me")
+  expect tab.is_visible("Poppy, Rowan and Primrose moved away.")
+  tab.click("Next spring")
+  expect tab.texts(css(".totals dd")) == ["2 of 20", "11 of 11", "198 of 198"]
+}
+
 fn patches_kept(tab: BrowserTab) -> Int {
   tab.texts(css(".totals b"))[2].to_int() else panic("the total isn't a number")
 }
