@@ -3,7 +3,7 @@ import ./games {
   Stop, boot_after, careless_moves, childless_autumn, her_moves, quiet_year, two_quiet_years,
 }
 import ./helpers { matched_spring, open_game, open_her_game, press_and_accept, sixth_spring }
-import ./plain { carriers, gold_number }
+import ./plain { gold_number }
 
 with test_tabs
 

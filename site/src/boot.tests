@@ -1,4 +1,3 @@
-import ./food { LitterSize }
 import ./games { burdock, clover, fern, nest_of, poppy, primrose, rowan, sloe, teasel, violet, yew }
 
 test "a litter has the pups that it was fed for, and its crumbs are spent" {

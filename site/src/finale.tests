@@ -1,5 +1,4 @@
 import test_tabs { css, role }
-import ./boot { Move }
 import ./games { boot_after, careless_moves, childless_autumn, her_moves }
 import ./helpers { open_game, open_her_game, question_on }
 import ./plain { carriers, gold_number }

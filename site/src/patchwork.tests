@@ -5,7 +5,6 @@ import ./games {
   Stop, boot_after, careless_moves, her_moves, nest_of, poppy, rowan, two_quiet_years,
 }
 import ./helpers { is_inside, matched_spring, open_game, open_her_game, press_and_accept }
-import ./pedigree { Pair }
 import ./plain { carriers }
 import ./ribbon { all_patches, patches_of }
 

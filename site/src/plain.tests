@@ -1,5 +1,5 @@
 // Slow, plain versions of the rules, which judge what the page shows. They read the ribbons for
-// themselves, and are meant to repeat the game's code, so don't have them call it.
+// themselves, and are meant to repeat the game's code, so keep them separate from it.
 import ./boot { Boot }
 import ./food { Nest }
 import ./pedigree { Id }

@@ -4,7 +4,7 @@ import ./family { Family }
 import ./food
 import ./game
 import ./help { Welcome }
-import ./matchmaker { Match }
+import ./matchmaker
 import ./nests { Nests }
 import ./panel { SeasonHeading }
 import ./prospects { ForecastLine }
